@@ -1,0 +1,90 @@
+// What the caller asks for, and the checks that it has to pass.
+
+import ./space { Vector }
+
+// One item on board, with its center of gravity. A negative amount is an item that's been removed.
+pub data Weight { amount: F64, center: Vector }
+
+pub data Ship {
+  weights: [Weight],
+  // The weight of a unit volume of the water, in the same unit as the amounts.
+  water_density: F64,
+}
+
+pub data Settings {
+  // How far buoyancy may differ from weight, as a fraction of the weight. Between 0 and 1.
+  weight_tolerance: F64 = 1e-6,
+  // A length above 0: how far buoyancy may act ahead of or behind the weight. A righting lever
+  // that's no longer than this counts as no lever.
+  lever_tolerance: F64 = 1e-5,
+  // The longest step in heel, in degrees from 0.001 to 90. Whatever comes and goes again within
+  // one step can be missed.
+  max_step: F64 = 2.0,
+}
+
+// Why a call was refused. A number is an index into the caller's array.
+pub type Problem =
+  | bad_weight(Size)
+  | bad_total_weight
+  | bad_density
+  | bad_heel(Size)
+  | bad_weight_tolerance
+  | bad_lever_tolerance
+  | bad_max_step
+
+Problem is Shown {
+  fn text(self) -> Text {
+    match self {
+      :bad_weight(index) => "weights[{index}] has a number that isn't finite"
+      :bad_total_weight => "the weights must have a positive, finite total and a finite center"
+      :bad_density => "water_density must be positive, and give the ship a finite, nonzero volume"
+      :bad_heel(index) => "heels[{index}] must be from -360 to 360 degrees"
+      :bad_weight_tolerance => "weight_tolerance must be between 0 and 1"
+      :bad_lever_tolerance => "lever_tolerance must be positive and finite"
+      :bad_max_step => "max_step must be from 0.001 to 90 degrees"
+    }
+  }
+}
+
+// Returns a sentence that says what was wrong.
+export fn Problem.message(self) -> Text { "{self}" }
+
+pub const full_turn = 360.0
+
+// What has to be balanced at each angle, and how closely.
+pub data Task { total: Weight, water_density: F64, settings: Settings }
+
+pub fn Task.new(ship: Ship, settings: Settings) -> Task fails Problem {
+  if not 0.0 < settings.weight_tolerance < 1.0 { fail :bad_weight_tolerance }
+  if not is_positive(settings.lever_tolerance) { fail :bad_lever_tolerance }
+  if not 0.001 <= settings.max_step <= 90.0 { fail :bad_max_step }
+
+  task = Task { total: add_up(ship.weights), water_density: ship.water_density, settings }
+  if not is_positive(task.volume()) { fail :bad_density }
+  task
+}
+
+// Returns the volume of water that the ship has to displace.
+pub fn Task.volume(self) -> F64 { @total.amount / @water_density }
+
+// Returns a length about as large as the ship, so that steps in depth suit any unit.
+pub fn Task.scale(self) -> F64 { @volume().cbrt() }
+
+pub fn check_heels(heels: [F64]) fails Problem {
+  if heels.find_where(heel => not heel.abs() <= full_turn) is some(index) { fail :bad_heel(index) }
+}
+
+fn add_up(weights: [Weight]) -> Weight fails Problem {
+  var amount = 0.0, moment = Vector { x: 0.0, y: 0.0, z: 0.0 }
+  for index, weight in weights {
+    if not (weight.amount.is_finite() and weight.center.is_finite()) { fail :bad_weight(index) }
+    amount += weight.amount
+    moment += weight.center * weight.amount
+  }
+
+  center = moment / amount
+  if not (is_positive(amount) and center.is_finite()) { fail :bad_total_weight }
+  Weight { amount, center }
+}
+
+fn is_positive(number: F64) -> Bool { number > 0.0 and number.is_finite() }
