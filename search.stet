@@ -1,0 +1,81 @@
+// Finds where a function of one number rises through zero, with no need for a good first guess.
+
+// Why there's no floating position at some heel.
+pub type Reason =
+  // The geometry gave no answer, a negative volume or a number that isn't finite.
+  | no_measurement
+  // The hull can't displace the ship's weight at any depth.
+  | sinks
+  // The ship trims until it stands on its bow or its stern.
+  | upends
+  // No position met the tolerances, as happens if they're finer than the geometry's own accuracy.
+  | no_convergence
+
+pub data Search {
+  start: F64,
+  first_step: F64,
+  longest_step: F64,
+  // The search stays between -limit and limit, and fails with `beyond_limit` if the zero doesn't.
+  limit: F64,
+  beyond_limit: Reason,
+  tolerance: F64,
+}
+
+type Probe { at: F64, error: F64 }
+
+const max_probes = 150
+const max_retreats = 6
+
+// Goes up from a negative error, or down from a positive one, until the error is within tolerance.
+// If it jumps past zero instead, this returns the place of the jump. Either way, the result is
+// the last number that `error_at` was given.
+pub fn find_zero(search: Search, error_at: fn(F64) -> F64 fails Reason) -> F64 fails Reason {
+  var near = Probe { at: search.start, error: error_at(search.start) }
+  if near.error.abs() <= search.tolerance { return near.at }
+
+  direction = -near.error.sign()
+  var step = search.first_step, retreats = 0
+  for _ in 0..max_probes {
+    if near.at * direction >= search.limit { fail search.beyond_limit }
+
+    at = direction * min(near.at * direction + step, search.limit)
+    error = error_at(at) catch reason {
+      if reason is not :no_measurement or retreats >= max_retreats { fail reason }
+      retreats += 1
+      step /= 2.0
+      continue
+    }
+
+    if error.abs() <= search.tolerance { return at }
+    if error * direction > 0.0 { return close_in(search, near, Probe { at, error }, error_at) }
+    near = Probe { at, error }
+    step = min(step * 2.0, search.longest_step)
+  }
+
+  fail :no_convergence
+}
+
+// Narrows a bracket by the Illinois method, whose two ends have errors of opposite signs.
+fn close_in(
+  search: Search,
+  first: Probe,
+  second: Probe,
+  error_at: fn(F64) -> F64 fails Reason,
+) -> F64 fails Reason {
+  var older = first, newer = second
+  for round in 0..max_probes {
+    width = older.at - newer.at
+    if width.abs() <= search.first_step * 1e-12 { break }
+
+    // Interpolation crawls where the function is flat, so every fourth round takes the middle.
+    share = if round % 4 == 3 { 0.5 } else { newer.error / (newer.error - older.error) }
+    at = newer.at + width * share
+    error = error_at(at)
+    if error.abs() <= search.tolerance { return at }
+
+    if (error > 0.0) == (newer.error > 0.0) { older.error /= 2.0 } else { older = copy newer }
+    newer = Probe { at, error }
+  }
+
+  newer.at
+}

@@ -1,0 +1,54 @@
+const from_zero = Search {
+  start: 0.0,
+  first_step: 1.0,
+  longest_step: 1000.0,
+  limit: 100.0,
+  beyond_limit: :upends,
+  tolerance: 1e-9,
+}
+
+test "a zero is found on either side, past a flat stretch" (zero: i8) {
+  root = F64(zero) * 0.7
+  expect find_zero(from_zero, x => (x - root).clamp(-0.01, 3.0)).is_near(root, 1e-9)
+}
+
+test "the zero that's found is a rising one, and not just the nearest" {
+  expect find_zero(Search { ..from_zero, start: 3.3 }, x => x.sin()).is_near(6.283185307, 1e-8)
+}
+
+test "short steps find a zero that long ones pass over" {
+  search = Search { ..from_zero, longest_step: 2.0 }
+  expect find_zero(search, x => 2.0 - (x - 22.0).abs()).is_near(20.0, 1e-9)
+  expect find_zero(from_zero, x => 2.0 - (x - 22.0).abs()) fails :upends
+}
+
+test "the search stops at its limit" {
+  error = each(-1.0, 1.0)
+  var farthest = 0.0
+  expect find_zero(from_zero, x => {
+    farthest = max(farthest, x.abs())
+    error
+  }) fails :upends
+
+  expect farthest == 100.0
+}
+
+test "a jump past zero is located, and is the last place probed" {
+  var last = 0.0
+  found = find_zero(from_zero, x => {
+    last = x
+    if x < 4.4 { -1.0 } else { 50.0 }
+  })
+
+  expect found.is_near(4.4, 1e-9) and found == last
+}
+
+fn measurable_up_to_five(x: F64, zero: F64) -> F64 fails Reason {
+  if x > 5.0 { fail :no_measurement }
+  x - zero
+}
+
+test "a step that can't be measured is shortened" {
+  expect find_zero(from_zero, x => measurable_up_to_five(x, 4.5)).is_near(4.5, 1e-9)
+  expect find_zero(from_zero, x => measurable_up_to_five(x, 6.0)) fails :no_measurement
+}
