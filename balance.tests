@@ -1,0 +1,74 @@
+import ./shapes { Barge, at, barge, loaded, measure_ball, wall_sided_lever }
+import ./task { Settings }
+
+fn settled(task: Task, heel: F64 = 0.0, hull: Barge = barge) -> Equilibrium fails Reason {
+  settle(task, Pose { heel, trim: 0.0, sinkage: 0.0 }, position => hull.measure(position))
+}
+
+test "a barge floats level at the draft that its weight calls for" {
+  (draft, height) = each((0.001, 15.0), (5.0, -20.0), (5.0, 15.0), (9.9, 15.0), (9.999, 3.0))
+  point = settled(loaded(draft * 1000.0, at(0.0, 0.0, height)))
+  expect point.position.depth.is_near(draft, draft * 1e-6) and point.position.trim == 0.0
+}
+
+test "the lever is the one that the wall-sided formula gives" {
+  heel = each(-40.0, 0.0, 10.0, 45.0)
+  point = settled(loaded(5000.0, at(0.0, 0.0, 3.0)), heel)
+  expect point.lever.is_near(wall_sided_lever(3.0, heel), 1e-7)
+}
+
+test "a weight forward trims the bow down" {
+  // The wall-sided formula holds lengthwise too, and gives the weight's place for 2 degrees.
+  slope = 2.0.to_radians().tan()
+  radius = 100.0 * 100.0 / (12.0 * 5.0)
+  forward = slope * (2.5 + radius - 3.0 + radius / 2.0 * slope * slope)
+  side = each(1.0, -1.0)
+  point = settled(loaded(5000.0, at(forward * side, 0.0, 3.0)))
+  expect point.position.trim.is_near(2.0 * side, 1e-5)
+}
+
+test "the unit of length doesn't matter" {
+  unit = each(1e-3, 1e3)
+  hull = Barge { length: 100.0 * unit, beam: 10.0 * unit, height: 10.0 * unit }
+  settings = Settings { lever_tolerance: 1e-5 * unit }
+  point = settled(loaded(5000.0 * unit.powi(3), at(0.0, 0.0, 3.0 * unit), settings), 20.0, hull)
+  expect (point.lever / unit).is_near(wall_sided_lever(3.0, 20.0), 1e-7)
+}
+
+test "a ship that's too heavy sinks" {
+  expect settled(loaded(10_001.0, at(0.0, 0.0, 3.0))) fails :sinks
+}
+
+test "a ship with its weight in the bow upends" {
+  expect settled(loaded(5000.0, at(45.0, 0.0, 6.0))) fails :upends
+}
+
+test "a top-heavy ship that's awash upends at the least push" {
+  expect settled(loaded(9999.0, at(0.0, 0.0, 15.0))) fails :upends
+}
+
+test "a ship doesn't stay on a knife edge in trim" {
+  // Turned sideways, the barge lolls in trim, to where tan² = 2 × 0.1 ÷ (5 / 3).
+  sideways = Barge { length: 10.0, beam: 100.0, height: 10.0 }
+  point = settled(loaded(5000.0, at(0.0, 0.0, 2.5 + 5.0 / 3.0 + 0.1)), 0.0, sideways)
+  expect point.position.trim.is_near(0.12.sqrt().atan().to_degrees(), 0.01)
+}
+
+test "a hull that's content at any trim keeps the one that it has" {
+  start = Pose { heel: 30.0, trim: 7.0, sinkage: 0.0 }
+  expect settle(loaded(1.0, at(0.0, 0.0, 0.0)), start, measure_ball).position.trim == 7.0
+}
+
+test "a measurement that makes no sense is a failure" {
+  center = at(0.0, 0.0, 0.0)
+  answer: Immersion? = each(
+    none,
+    some(Immersion { volume: -1.0, center }),
+    some(Immersion { volume: F64.nan(), center }),
+    some(Immersion { volume: F64.infinity(), center }),
+    some(Immersion { volume: 1.0, center: at(0.0, F64.nan(), 0.0) }),
+  )
+
+  start = Pose { heel: 0.0, trim: 0.0, sinkage: 0.0 }
+  expect settle(loaded(1.0, center), start, _ => answer) fails :no_measurement
+}

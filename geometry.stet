@@ -1,0 +1,28 @@
+// The one place where the caller's geometry is asked anything.
+
+import ./search { Reason }
+import ./space { Immersion, Position }
+
+// Returns the caller's measurement, if it's one that can be used.
+pub fn immersion_at(position: Position, measure: fn(Position) -> Immersion?) -> Immersion
+    fails Reason {
+  claim if succeeds { was_measured(position, result) }
+
+  // Extreme input can make a search overflow, and the caller shouldn't have to deal with that.
+  if not (position.depth.is_finite() and position.up.is_finite()) { fail :no_convergence }
+
+  immersion = ask(position, measure) else fail :no_measurement
+  if not (immersion.volume >= 0.0 and immersion.volume.is_finite()) { fail :no_measurement }
+  if immersion.volume > 0.0 and not immersion.center.is_finite() { fail :no_measurement }
+  immersion
+}
+
+// A claim can't name a callback's calls, but it can name this function's.
+fn ask(position: Position, measure: fn(Position) -> Immersion?) -> Immersion? { measure(position) }
+
+// The caller was asked about exactly this position, and gave exactly this answer.
+pub spec fn was_measured(position: Position, immersion: Immersion) -> Bool {
+  any ask(asked, _) returned answer {
+    identical(asked, position) and identical(answer, some(immersion))
+  }
+}

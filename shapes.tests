@@ -1,0 +1,73 @@
+// Hulls for the tests, and the textbook answers for them.
+
+import ./space { Immersion, Position, Vector }
+import ./task { Settings, Task, Weight }
+
+pub fn at(x: F64, y: F64, z: F64) -> Vector { Vector { x, y, z } }
+
+// A box whose origin is in the middle of its bottom.
+pub data Barge { length: F64, beam: F64, height: F64 }
+
+// With 5000 units of fresh water displaced it draws 5, and its metacenter is 4.1667 above the keel.
+pub const barge = Barge { length: 100.0, beam: 10.0, height: 10.0 }
+
+pub fn loaded(amount: F64, center: Vector, settings: Settings = Settings {}) -> Task {
+  Task { total: Weight { amount, center }, water_density: 1.0, settings }
+}
+
+// Each face's corners, counterclockwise from outside. A corner's bits are its x, y and z.
+const faces = [[0, 2, 3, 1], [4, 5, 7, 6], [0, 1, 5, 4], [2, 6, 7, 3], [0, 4, 6, 2], [1, 3, 7, 5]]
+
+fn Barge.corner(self, bits: Int) -> Vector {
+  at((F64(bits % 2) - 0.5) * @length, (F64(bits / 2 % 2) - 0.5) * @beam, F64(bits / 4) * @height)
+}
+
+// Adds up tetrahedra between each face's wet part and a point on the surface.
+pub fn Barge.measure(self, position: Position) -> Immersion? {
+  apex = position.up * position.depth
+  var volume = 0.0, moment = at(0.0, 0.0, 0.0)
+  for face in faces {
+    wet = wet_part(face.map(bits => @corner(bits)), position)
+    for i in 2..wet.size {
+      (a, b, c) = (wet[0], wet[i - 1], wet[i])
+      part = cross(b - a, c - a).dot(a - apex) / 6.0
+      volume += part
+      moment += (a + b + c + apex) * (part / 4.0)
+    }
+  }
+
+  Immersion { volume: max(volume, 0.0), center: moment / volume }
+}
+
+fn wet_part(corners: [Vector], position: Position) -> List<Vector> {
+  var wet = List<Vector>()
+  for i, a in corners {
+    b = corners[(i + 1) % corners.size]
+    (from, to) = (position.height_of(a), position.height_of(b))
+    if from <= 0.0 { wet.push(a) }
+    if (from <= 0.0) != (to <= 0.0) { wet.push(a + (b - a) * (from / (from - to))) }
+  }
+
+  wet
+}
+
+fn cross(a: Vector, b: Vector) -> Vector {
+  at(a.y * b.z - a.z * b.y, a.z * b.x - a.x * b.z, a.x * b.y - a.y * b.x)
+}
+
+// A ball of radius 1 around the origin, which floats the same way at every angle.
+pub fn measure_ball(position: Position) -> Immersion? {
+  draft = (position.depth + 1.0).clamp(0.0, 2.0)
+  below = 0.75 * (2.0 - draft).powi(2) / (3.0 - draft)
+  Immersion {
+    volume: 1.0471975511965976 * draft * draft * (3.0 - draft),
+    center: position.up * -below,
+  }
+}
+
+// The wall-sided formula for `barge` at a draft of 5, which is exact up to 45 degrees.
+pub fn wall_sided_lever(gravity_height: F64, heel: F64) -> F64 {
+  radius = 10.0 * 10.0 / (12.0 * 5.0)
+  angle = heel.to_radians()
+  angle.sin() * (2.5 + radius - gravity_height + radius / 2.0 * angle.tan().powi(2))
+}
