@@ -1,5 +1,6 @@
 // Finds the depth and trim at which the ship floats, at one angle of heel.
 
+import vectors { Vec2, vec2 }
 import ./geometry { immersion_at, was_measured }
 import ./search { Reason, Search, find_zero }
 import ./space { Immersion, Position }
@@ -28,6 +29,11 @@ pub spec fn is_balanced(point: Equilibrium, task: Task) -> Bool {
 // A position as the solver sees it. `sinkage` is the depth of the center of gravity, so that how
 // well a guess carries over to another angle doesn't depend on where the caller put the origin.
 pub data Pose { heel: F64, trim: F64, sinkage: F64 }
+
+pub fn Equilibrium.pose(self, task: Task) -> Pose {
+  sinkage = -@position.height_of(task.total.center)
+  Pose { heel: @position.heel, trim: @position.trim, sinkage }
+}
 
 // In degrees. At 90 the ship stands on end, and heeling it only turns it on the spot.
 const max_trim = 89.0
@@ -60,8 +66,11 @@ pub fn settle(task: Task, start: Pose, measure: fn(Position) -> Immersion?) -> E
   }
 
   trim = find_zero(search, tried => float_at(task, edit pose, tried, measure))
-  reading = read(task, Pose { heel: start.heel, trim, sinkage: pose.sinkage }, measure)
-  reading.accept(task) else fail :no_convergence
+  found = Pose { heel: start.heel, trim, sinkage: pose.sinkage }
+  if read(task, found, measure).accept(task) is some(point) { return point }
+
+  // Depth and trim were each found by themselves, and very fine tolerances can need them together.
+  correct(task, found, measure)
 }
 
 // Moves the pose to this trim and to the depth at which it floats. Returns the trimming lever.
@@ -91,6 +100,86 @@ fn float_at(task: Task, edit pose: Pose, trim: F64, measure: fn(Position) -> Imm
   lever
 }
 
+const max_corrections = 10
+
+// In degrees. An equilibrium that's further than this from its guess may not be the one that the
+// ship would reach, since a hull can have several at one heel.
+const max_trim_correction = 2.0
+
+// Finds the equilibrium that's close to `guess` in a few measurements, by Broyden's method. It
+// fails at the first sign of trouble, so that its caller can try a better guess.
+pub fn correct(task: Task, guess: Pose, measure: fn(Position) -> Immersion?) -> Equilibrium
+    fails Reason {
+  claim if succeeds {
+    is_balanced(result, task) and identical(result.position.heel, guess.heel)
+  }
+
+  if not guess.trim.abs() <= max_trim { fail :upends }
+  var reading = read(task, guess, measure)
+  var slopes = measure_slopes(task, guess, reading, measure)
+  if not slopes.trim_stiffness() * trim_nudge >= -task.settings.lever_tolerance {
+    fail :no_convergence
+  }
+
+  if reading.accept(task) is some(point) { return point }
+
+  var trim = guess.trim, sinkage = guess.sinkage
+  for _ in 0..max_corrections {
+    step = slopes.step_to_zero(reading.errors())
+    sinkage += step.x * task.scale()
+    trim += step.y.to_degrees()
+    is_near = (sinkage - guess.sinkage).abs() <= task.scale()
+      and (trim - guess.trim).abs() <= max_trim_correction
+      and trim.abs() <= max_trim
+
+    if not is_near { break }
+    reading = read(task, Pose { heel: guess.heel, trim, sinkage }, measure)
+    if reading.accept(task) is some(point) { return point }
+    slopes.learn(step, reading.errors())
+  }
+
+  fail :no_convergence
+}
+
+// How each error changes with a step, whose x is sinkage in units of the task's scale and whose y
+// is trim in radians.
+type Slopes { excess: Vec2<F64>, moment: Vec2<F64> }
+
+// The step by which slopes are measured. It's long enough for geometry in single precision.
+const slope_step = 1e-4
+
+fn measure_slopes(
+  task: Task,
+  pose: Pose,
+  here: Reading,
+  measure: fn(Position) -> Immersion?,
+) -> Slopes fails Reason {
+  deeper = Pose { ..pose, sinkage: pose.sinkage + slope_step * task.scale() }
+  tipped = Pose { ..pose, trim: pose.trim + slope_step.to_degrees() }
+  by_sinkage = (read(task, deeper, measure).errors() - here.errors()) / slope_step
+  by_trim = (read(task, tipped, measure).errors() - here.errors()) / slope_step
+  Slopes { excess: vec2(by_sinkage.x, by_trim.x), moment: vec2(by_sinkage.y, by_trim.y) }
+}
+
+// Returns the trimming lever that one more degree of trim would add, if the ship stayed afloat.
+fn Slopes.trim_stiffness(self) -> F64 {
+  // A hull that's all under water doesn't change its depth as it trims.
+  per_radian = if @excess.x > 0.0 { @excess.cross(@moment) / @excess.x } else { @moment.y }
+  per_radian.to_radians()
+}
+
+// Returns the step that would cancel both errors. It isn't finite if there's no such step.
+fn Slopes.step_to_zero(self, errors: Vec2<F64>) -> Vec2<F64> {
+  vec2(errors.y * @excess.y - errors.x * @moment.y, errors.x * @moment.x - errors.y * @excess.x)
+    / @excess.cross(@moment)
+}
+
+// Changes the slopes as little as it takes to explain the errors that the step left.
+fn Slopes.learn(edit self, step: Vec2<F64>, errors: Vec2<F64>) {
+  @excess += step * (errors.x / step.length_squared())
+  @moment += step * (errors.y / step.length_squared())
+}
+
 // One measurement, and how far out of balance it is.
 type Reading {
   position: Position,
@@ -112,6 +201,9 @@ fn read(task: Task, pose: Pose, measure: fn(Position) -> Immersion?) -> Reading 
     trimming_lever: if immersion.volume > 0.0 { position.ahead().dot(offset) } else { 0.0 },
   }
 }
+
+// Returns the excess and the trimming moment, which is closer to linear than its lever is.
+fn Reading.errors(self) -> Vec2<F64> { vec2(@excess, @trimming_lever * (1.0 + @excess)) }
 
 fn Reading.accept(self, task: Task) -> Equilibrium? {
   is_close = @immersion.volume > 0.0

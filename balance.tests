@@ -72,3 +72,48 @@ test "a measurement that makes no sense is a failure" {
   start = Pose { heel: 0.0, trim: 0.0, sinkage: 0.0 }
   expect settle(loaded(1.0, center), start, _ => answer) fails :no_measurement
 }
+
+test "a close guess is corrected in a few measurements, to where the search ends" {
+  task = loaded(3500.0, at(4.0, 0.3, 3.0))
+  searched = settled(task, each(0.0, 35.0, 100.0))
+  pose = searched.pose(task)
+  guess = Pose { ..pose, trim: pose.trim + 0.1, sinkage: pose.sinkage - 0.05 }
+
+  var calls = 0
+  corrected = correct(task, guess, position => {
+    calls += 1
+    barge.measure(position)
+  })
+
+  expect calls <= 7
+  expect corrected.position.trim.is_near(pose.trim, 1e-4)
+  expect corrected.position.depth.is_near(searched.position.depth, 1e-4)
+  expect corrected.lever.is_near(searched.lever, 1e-5)
+}
+
+test "a guess that's far off in trim, or out of the water, isn't corrected" {
+  guess =
+    each(Pose { heel: 0.0, trim: 3.0, sinkage: 2.0 }, Pose { heel: 0.0, trim: 0.0, sinkage: -9.0 })
+  expect correct(
+    loaded(5000.0, at(0.0, 0.0, 3.0)),
+    guess,
+    position => barge.measure(position),
+  ) fails :no_convergence
+}
+
+test "a guess on a knife edge in trim isn't accepted" {
+  sideways = Barge { length: 10.0, beam: 100.0, height: 10.0 }
+  guess = Pose { heel: 0.0, trim: 0.0, sinkage: 0.5 }
+  expect correct(
+    loaded(5000.0, at(0.0, 0.0, 4.5)),
+    guess,
+    position => sideways.measure(position),
+  ) fails :no_convergence
+}
+
+test "very fine tolerances are met" {
+  task =
+    loaded(3500.0, at(9.0, 0.3, 3.0), Settings { weight_tolerance: 1e-3, lever_tolerance: 1e-12 })
+  point = settled(task, each(0.0, 35.0, 100.0))
+  expect point.position.ahead().dot(point.immersion.center - task.total.center).abs() <= 1e-12
+}
