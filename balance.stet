@@ -18,10 +18,14 @@ pub data Equilibrium {
 
 // Says what it takes for a point to be accepted. The solver doesn't use this.
 pub spec fn is_balanced(point: Equilibrium, task: Task) -> Bool {
+  was_measured(point.position, point.immersion) and forces_balance(point, task)
+}
+
+spec fn forces_balance(point: Equilibrium, task: Task) -> Bool {
+  opaque
   buoyancy = point.immersion.volume * task.water_density
   offset = point.immersion.center - task.total.center
-  was_measured(point.position, point.immersion)
-    and (buoyancy / task.total.amount - 1.0).abs() <= task.settings.weight_tolerance
+  (buoyancy / task.total.amount - 1.0).abs() <= task.settings.weight_tolerance
     and point.position.ahead().dot(offset).abs() <= task.settings.lever_tolerance
     and identical(point.lever, -point.position.left().dot(offset))
 }

@@ -3,7 +3,60 @@
 
 must not panic
 
-import ./task { Settings }
+import ./space { Immersion, Position }
+import ./task { Problem, Settings, Ship, Task, Weight, check_heels }
+import ./trail { Point, Trail, are_sound, is_sound }
+
+pub data Curve {
+  // The ship's whole weight, and its center of gravity.
+  total: Weight,
+  // The answer for each requested heel, in the caller's order.
+  points: List<Point>,
+  // Every angle that was solved or given up on, requested or not, from port to starboard.
+  track: List<Point>,
+}
 
 // Returns settings that suit a ship that's measured in meters.
 export fn default_settings() -> Settings { Settings {} }
+
+// Floats the ship at each of `heels`, which are in degrees and may come in any order. `measure`
+// returns what's under water in a position, or none if it can't tell. It's called one call at a
+// time, on the caller's thread, and the hull may be clear of the water or all under it.
+export fn solve(
+  ship: Ship,
+  heels: [F64],
+  settings: Settings,
+  measure: fn(Position) -> Immersion?,
+) -> Curve fails Problem {
+  // Each requested angle has one answer, in its own place.
+  claim if succeeds {
+    result.points.size == heels.size and every i, heel in heels { result.points[i].heel == heel }
+  }
+
+  // Every accepted point balances.
+  claim if succeeds {
+    asked = Task { total: result.total, water_density: ship.water_density, settings }
+    are_sound(result.points, asked) and are_sound(result.track, asked)
+  }
+
+  task = Task.new(ship, settings)
+  check_heels(heels)
+
+  var starboard = Trail.from_upright(task, measure)
+  var to_port = copy starboard
+
+  // Every place is filled in below, as a trail reaches its angle.
+  var points = List.filled(heels.size, starboard.end())
+  outward = List.filled_by(heels.size, i => i).sorted_by(i => heels[i].abs())
+  for done, index in outward {
+    invariant are_sound(starboard.points, task) and are_sound(to_port.points, task)
+    invariant points.size == heels.size and are_sound(points, task)
+    invariant every i in outward[..done] { points[i].heel == heels[i] }
+
+    edit side = if heels[index] < 0.0 { to_port } else { starboard }
+    side.extend_to(heels[index], task, measure)
+    points[index] = side.end()
+  }
+
+  Curve { total: task.total, points, track: to_port.points[1..].reversed() + starboard.points }
+}

@@ -1,0 +1,141 @@
+// Follows the ship outward from upright, starting each angle from the ones before it.
+
+import ./balance { Equilibrium, Pose, correct, is_balanced, settle }
+import ./search { Reason }
+import ./space { Immersion, Position }
+import ./task { Task }
+
+pub type Outcome = solved(Equilibrium) | failed(Reason)
+
+// What was found at one angle of heel.
+pub data Point { heel: F64, outcome: Outcome }
+
+pub fn Point.solution(self) -> Equilibrium? {
+  if @outcome is :solved(found) { found } else { none }
+}
+
+// A point that's marked solved is in balance, at the heel that it's listed under.
+pub spec fn is_sound(point: Point, task: Task) -> Bool {
+  if point.outcome is :solved(found) {
+    is_balanced(found, task) and identical(found.position.heel, point.heel)
+  }
+}
+
+pub spec fn are_sound(points: [Point], task: Task) -> Bool {
+  every point in points { is_sound(point, task) }
+}
+
+// A claim only knows of its own function's measurements, so it can only vouch for the new points.
+pub spec fn adds_sound_points(before: [Point], after: [Point], task: Task) -> Bool {
+  before.size <= after.size
+    and (every i in 0..before.size { identical(after[i], before[i]) })
+    and (every i in before.size..after.size { is_sound(after[i], task) })
+}
+
+// The angles that have been tried on one side, from upright outward.
+pub data Trail {
+  points: List<Point>,
+  // The latest solution, from which a search can start even after a failure.
+  anchor: Pose,
+} where points.size > 0
+
+// In degrees. If a step this short is still trouble, the solution doesn't carry on smoothly.
+const shortest_step = 0.01
+
+// How many shortened steps one full step may take.
+const max_tries = 64
+
+// More steps than it takes to cover the widest range with the finest setting.
+const most_steps = 400_000
+
+pub fn Trail.from_upright(task: Task, measure: fn(Position) -> Immersion?) -> Trail {
+  claim are_sound(result.points, task)
+
+  level = Pose { heel: 0.0, trim: 0.0, sinkage: 0.0 }
+  upright = search_from(level, task, measure)
+  Trail { points: [upright], anchor: upright.solution()?.pose(task) else level }
+}
+
+pub fn Trail.end(self) -> Point { @points[@points.size - 1] }
+
+// Goes on to `heel` in equal steps, none of them longer than the settings allow.
+pub fn Trail.extend_to(edit self, heel: F64, task: Task, measure: fn(Position) -> Immersion?) {
+  claim adds_sound_points(old @points, @points, task)
+  claim heel.is_nan() or @end().heel == heel
+
+  for _ in 0..most_steps {
+    invariant adds_sound_points(old @points, @points, task)
+
+    left = heel - @end().heel
+
+    // Rounding shouldn't turn one step of just the longest length into two.
+    steps = (left.abs() / task.settings.max_step - 1e-6).ceil()
+    if steps <= 1.0 { break }
+    @step_to(@end().heel + left / steps, task, measure)
+  }
+
+  if @end().heel != heel { @step_to(heel, task, measure) }
+}
+
+// Takes one step, in shorter ones if it gives trouble. If those do too, the ship has fallen to
+// another trim or can't be floated, and a full search finds out which.
+fn Trail.step_to(edit self, heel: F64, task: Task, measure: fn(Position) -> Immersion?) {
+  claim adds_sound_points(old @points, @points, task)
+  claim heel.is_nan() or @end().heel == heel
+
+  var step = heel - @end().heel
+  for _ in 0..max_tries {
+    invariant adds_sound_points(old @points, @points, task)
+
+    from = @end().heel
+    next = if (heel - from).abs() <= step.abs() * 1.25 { heel } else { from + step }
+    guess = @predict(next, task) else break
+    found = correct(task, guess, measure) catch _ {
+      step = (next - from) / 2.0
+      if step.abs() < shortest_step { break }
+      continue
+    }
+
+    @add(Point { heel: next, outcome: :solved(found) }, task)
+    if next == heel { return }
+    step *= 2.0
+  }
+
+  @add(search_from(Pose { ..@anchor, heel }, task, measure), task)
+}
+
+fn Trail.add(edit self, point: Point, task: Task) {
+  @points.push(point)
+  if point.solution() is some(found) { @anchor = found.pose(task) }
+}
+
+// Guesses the pose at `heel` from the last two points. Returns none if the last one failed.
+fn Trail.predict(self, heel: F64, task: Task) -> Pose? {
+  last = (try @end().solution()).pose(task)
+  unchanged = Pose { ..last, heel }
+  before = @points.get(@points.size - 2)?.solution()?.pose(task) else return unchanged
+
+  // Two points that are very close give a slope that's mostly rounding.
+  if (heel - last.heel).abs() > 4.0 * (last.heel - before.heel).abs() { return unchanged }
+  on_line(before, last, heel)
+}
+
+// Returns the pose at `heel` on the straight line through two others.
+fn on_line(a: Pose, b: Pose, heel: F64) -> Pose {
+  share = (heel - a.heel) / (b.heel - a.heel)
+  Pose {
+    heel,
+    trim: a.trim + (b.trim - a.trim) * share,
+    sinkage: a.sinkage + (b.sinkage - a.sinkage) * share,
+  }
+}
+
+fn search_from(start: Pose, task: Task, measure: fn(Position) -> Immersion?) -> Point {
+  claim is_sound(result, task) and identical(result.heel, start.heel)
+
+  found = settle(task, start, measure) catch reason {
+    return Point { heel: start.heel, outcome: :failed(reason) }
+  }
+
+  Point { heel: start.heel, outcome: :solved(found) }
+}

@@ -1,0 +1,64 @@
+import ./shapes { at, barge, loaded, measure_ball }
+import ./task { Settings }
+
+fn followed(task: Task, heel: F64, measure: fn(Position) -> Immersion?) -> List<Point> {
+  var trail = Trail.from_upright(task, measure)
+  trail.extend_to(heel, task, measure)
+  trail.points
+}
+
+test "a smooth curve is followed in equal steps, at a few measurements each" {
+  side = each(1.0, -1.0)
+  var calls = 0
+  points = followed(loaded(3500.0, at(4.0, 0.3, 3.0)), 180.0 * side, position => {
+    calls += 1
+    barge.measure(position)
+  })
+
+  expect points.map(point => point.heel) == List.filled_by(91, i => F64(i) * 2.0 * side)
+  expect points.all(point => point.outcome is :solved(_))
+  expect calls <= 91 * 6
+}
+
+test "following gives what a fresh search gives at each angle" {
+  task = loaded(each(800.0, 3500.0, 9000.0), at(each(0.0, 2.0), 0.3, 3.0))
+  for point in followed(task, 360.0, position => barge.measure(position)) {
+    found = point.solution() else panic("every angle floats")
+    start = Pose { heel: point.heel, trim: 0.0, sinkage: 0.0 }
+    fresh = settle(task, start, position => barge.measure(position))
+    expect found.lever.is_near(fresh.lever, 1e-4)
+    expect found.position.trim.is_near(fresh.position.trim, 1e-3)
+  }
+}
+
+test "a step that's too long is shortened" {
+  task = loaded(800.0, at(4.0, 0.0, 12.0), Settings { max_step: 90.0 })
+  points = followed(task, 90.0, position => barge.measure(position))
+  expect points.size > 2 and points.all(point => point.outcome is :solved(_))
+  expect every i in 1..points.size { points[i - 1].heel < points[i].heel }
+  expect points.last()?.heel == 90.0
+}
+
+test "the trail creeps up to where the geometry fails, and carries on beyond it" {
+  points = followed(loaded(3500.0, at(4.0, 0.0, 3.0)), 30.0, position => {
+    if 11.0 < position.heel < 17.0 { none } else { barge.measure(position) }
+  })
+
+  failures = points.filter(point => point.outcome == :failed(:no_measurement))
+  expect failures.map(point => point.heel) == [12.0, 14.0, 16.0]
+  expect points.count(point => point.outcome is :failed(_)) == 3
+  expect points.any(point => 10.97 < point.heel <= 11.0)
+}
+
+test "a failure upright doesn't stop the rest" {
+  points = followed(loaded(3500.0, at(4.0, 0.0, 3.0)), 4.0, position => {
+    if position.heel == 0.0 { none } else { barge.measure(position) }
+  })
+
+  expect points.map(point => point.outcome is :solved(_)) == [false, true, true]
+}
+
+test "a hull with no preferred trim doesn't drift" {
+  points = followed(loaded(1.0, at(0.0, 0.0, 0.0)), 360.0, measure_ball)
+  expect points.all(point => point.solution()?.position.trim == 0.0)
+}
