@@ -1,0 +1,157 @@
+// Calls the built library as a C program would. The checks use C's own arithmetic and geometry.
+#include <math.h>
+#include <stdio.h>
+#include <stdlib.h>
+#include <string.h>
+#include "hull.h"
+#include "mesh.h"
+
+#define COUNT(array) (sizeof(array) / sizeof *(array))
+#define EXPECT(condition) \
+  do { \
+    if (!(condition)) { \
+      printf("%s:%d: failed: %s\n", __FILE__, __LINE__, #condition); \
+      exit(1); \
+    } \
+  } while (0)
+
+static const double DEGREE = M_PI / 180, DENSITY = 1.025;
+
+static hull_Curve solve(hull_Weight load, hull_F64Slice heels, hull_solve_measure measure, void *context) {
+  hull_Ship ship = {.weights = {&load, 1}, .water_density = DENSITY};
+  hull_Settings settings = hull_default_settings();
+  hull_CurveOrProblem result = hull_solve(&ship, heels, &settings, measure, context);
+  EXPECT(result.kind == hull_CurveOrProblem_ok);
+  return result.ok;
+}
+
+// Turns a point of the hull into the world's axes, by heeling it and then trimming it.
+static hull_Vector in_world(hull_Vector p, const hull_Position *position) {
+  double h = position->heel * DEGREE, t = position->trim * DEGREE;
+  double y = p.y * cos(h) - p.z * sin(h), z = p.y * sin(h) + p.z * cos(h);
+  return (hull_Vector){p.x * cos(t) + z * sin(t), y, z * cos(t) - p.x * sin(t) - position->depth};
+}
+
+// Measures the hull again from just the three numbers of a solution, and checks that it balances.
+static void expect_balance(Mesh *mesh, hull_Weight load, const hull_Point *point) {
+  EXPECT(point->outcome.kind == hull_Outcome_solved);
+  hull_Position position = point->outcome.solved.position;
+  EXPECT(position.heel == point->heel);
+  position.up = (hull_Vector){
+    in_world((hull_Vector){1, 0, 0}, &position).z + position.depth,
+    in_world((hull_Vector){0, 1, 0}, &position).z + position.depth,
+    in_world((hull_Vector){0, 0, 1}, &position).z + position.depth,
+  };
+
+  const double rounding = 1e-11;
+  hull_Immersion immersion = mesh_measure(mesh, &position).value;
+  hull_Vector buoyancy = in_world(immersion.center, &position), gravity = in_world(load.center, &position);
+  EXPECT(fabs(immersion.volume * DENSITY / load.amount - 1) <= 1e-6 + rounding);
+  EXPECT(fabs(buoyancy.x - gravity.x) <= 1e-5 + rounding);
+  EXPECT(fabs(gravity.y - buoyancy.y - point->outcome.solved.lever) <= rounding);
+}
+
+static void test_box_matches_the_textbook(void) {
+  Mesh mesh;
+  mesh_build(&mesh, 100, 10, 10, 0);
+  double heels[] = {40, -20, 0, 10};
+  hull_Curve curve =
+    solve((hull_Weight){5000 * DENSITY, {0, 0, 3}}, (hull_F64Slice){heels, COUNT(heels)}, mesh_measure, &mesh);
+
+  EXPECT(curve.points.size == COUNT(heels));
+  for (size_t i = 0; i < COUNT(heels); i++) {
+    double angle = heels[i] * DEGREE, radius = 10.0 * 10 / (12 * 5);
+    double wall_sided = sin(angle) * (2.5 + radius - 3 + radius / 2 * tan(angle) * tan(angle));
+    EXPECT(curve.points.data[i].heel == heels[i]);
+    EXPECT(curve.points.data[i].outcome.kind == hull_Outcome_solved);
+    EXPECT(fabs(curve.points.data[i].outcome.solved.lever - wall_sided) < 1e-5);
+  }
+  hull_drop_Curve(&curve);
+}
+
+static void test_ship_balances_all_the_way_round(void) {
+  Mesh mesh;
+  mesh_build(&mesh, 60, 11, 6, 1);
+  hull_Weight loads[] = {{150, {-2, 0, 5}}, {1700, {2, 0.4, 3.9}}, {2400, {-2.5, -0.1, 2}}};
+  for (size_t i = 0; i < COUNT(loads); i++) {
+    mesh.measurements = 0;
+    hull_Curve curve = solve(loads[i], (hull_F64Slice){(double[]){180, -180}, 2}, mesh_measure, &mesh);
+    EXPECT(mesh.measurements < 1300);
+    for (size_t j = 0; j < curve.track.size; j++) expect_balance(&mesh, loads[i], &curve.track.data[j]);
+    hull_drop_Curve(&curve);
+  }
+}
+
+// Floats the ship at a fixed trim by bisection, and returns how far ahead of the weight it's held up.
+static double trimming_lever(Mesh *mesh, hull_Weight load, double heel, double trim) {
+  double h = heel * DEGREE, t = trim * DEGREE, low = -100, high = 100;
+  hull_Position position = {.heel = heel, .trim = trim, .up = {-sin(t), cos(t) * sin(h), cos(t) * cos(h)}};
+  hull_Immersion immersion;
+  while (high - low > 1e-7) {
+    position.depth = (low + high) / 2;
+    immersion = mesh_measure(mesh, &position).value;
+    *(immersion.volume * DENSITY < load.amount ? &low : &high) = position.depth;
+  }
+  return in_world(immersion.center, &position).x - in_world(load.center, &position).x;
+}
+
+// Deeply loaded and upside down, the ship has its weight on top and too little hull left above water.
+static void test_ship_upends_only_where_no_trim_holds_it(void) {
+  Mesh mesh;
+  mesh_build(&mesh, 60, 11, 6, 1);
+  hull_Weight load = {2700, {-2.5, -0.1, 2}};
+  double heels[] = {100, 122, 180, 240, 260, 360};
+  hull_Curve curve = solve(load, (hull_F64Slice){heels, COUNT(heels)}, mesh_measure, &mesh);
+  for (size_t i = 0; i < COUNT(heels); i++) {
+    bool has_stable_trim = false;
+    double before = trimming_lever(&mesh, load, heels[i], -89);
+    for (int trim = -88; trim <= 89; trim++) {
+      double after = trimming_lever(&mesh, load, heels[i], trim);
+      has_stable_trim |= before < 0 && after >= 0;
+      before = after;
+    }
+
+    const hull_Point *point = &curve.points.data[i];
+    EXPECT(has_stable_trim == (heels[i] < 120 || heels[i] > 250));
+    if (has_stable_trim) expect_balance(&mesh, load, point);
+    else EXPECT(point->outcome.kind == hull_Outcome_failed && point->outcome.failed == hull_Reason_upends);
+  }
+  hull_drop_Curve(&curve);
+}
+
+static hull_ImmersionOrNone refuse_thirty_degrees(void *mesh, const hull_Position *position) {
+  return position->heel == 30 ? (hull_ImmersionOrNone){.is_some = false} : mesh_measure(mesh, position);
+}
+
+static void test_one_failure_spares_the_other_angles(void) {
+  Mesh mesh;
+  mesh_build(&mesh, 60, 11, 6, 1);
+  hull_Weight load = {1700, {-1, 0, 3.9}};
+  hull_Curve curve = solve(load, (hull_F64Slice){(double[]){29, 30, 31}, 3}, refuse_thirty_degrees, &mesh);
+  expect_balance(&mesh, load, &curve.points.data[0]);
+  EXPECT(curve.points.data[1].outcome.kind == hull_Outcome_failed);
+  EXPECT(curve.points.data[1].outcome.failed == hull_Reason_no_measurement);
+  expect_balance(&mesh, load, &curve.points.data[2]);
+  hull_drop_Curve(&curve);
+}
+
+static void test_bad_input_is_explained(void) {
+  hull_Ship ship = {.weights = {(hull_Weight[]){{1, {0, 0, 0}}, {NAN, {0, 0, 0}}}, 2}, .water_density = 1};
+  hull_Settings settings = hull_default_settings();
+  hull_CurveOrProblem result = hull_solve(&ship, (hull_F64Slice){NULL, 0}, &settings, mesh_measure, NULL);
+  EXPECT(result.kind == hull_CurveOrProblem_failed);
+  EXPECT(result.failed.kind == hull_Problem_bad_weight && result.failed.bad_weight == 1);
+
+  const char *expected = "weights[1] has a number that isn't finite";
+  hull_Text message = hull_Problem_message(&result.failed);
+  EXPECT(message.size == strlen(expected) && memcmp(message.data, expected, message.size) == 0);
+  hull_drop_Text(&message);
+}
+
+int main(void) {
+  test_box_matches_the_textbook();
+  test_ship_balances_all_the_way_round();
+  test_ship_upends_only_where_no_trim_holds_it();
+  test_one_failure_spares_the_other_angles();
+  test_bad_input_is_explained();
+}
