@@ -1,7 +1,9 @@
 // Hulls for the tests, and the textbook answers for them.
 
+import ./balance { Equilibrium }
 import ./space { Immersion, Position, Vector }
 import ./task { Settings, Task, Weight }
+import ./trail { Point }
 
 pub fn at(x: F64, y: F64, z: F64) -> Vector { Vector { x, y, z } }
 
@@ -70,4 +72,16 @@ pub fn wall_sided_lever(gravity_height: F64, heel: F64) -> F64 {
   radius = 10.0 * 10.0 / (12.0 * 5.0)
   angle = heel.to_radians()
   angle.sin() * (2.5 + radius - gravity_height + radius / 2.0 * angle.tan().powi(2))
+}
+
+// In place of a lever, this makes a point that failed.
+pub const unsolved = 999.0
+
+// A point of a hull whose origin stays at the surface, with whatever lever a test needs.
+pub fn made_up_point(heel: F64, lever: F64) -> Point {
+  if lever == unsolved { return Point { heel, outcome: :failed(:no_measurement) } }
+  origin = at(0.0, 0.0, 0.0)
+  position = Position.holding(origin, 0.0, heel, 0.0)
+  immersion = Immersion { volume: 1.0, center: origin }
+  Point { heel, outcome: :solved(Equilibrium { position, immersion, lever }) }
 }

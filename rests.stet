@@ -1,0 +1,122 @@
+// Reads the resting angles off a track whose points run from port to starboard.
+
+import ./balance { Equilibrium }
+import ./trail { Point }
+
+pub type Stability =
+  // On both sides, within a degree, the lever pushes back by more than the lever tolerance.
+  | stable
+  // On at least one side, the lever pushes away.
+  | unstable
+  // Nothing pushes away, but on at least one side nothing pushes back within a degree either.
+  | neutral
+  // Nothing was seen to push away, but one side couldn't be solved.
+  | unknown
+
+// An angle at which the righting lever is zero, within the lever tolerance.
+pub data Rest {
+  at: Equilibrium,
+  stability: Stability,
+  // The track's points from `first` to `last` all have no lever. The two just outside them decide
+  // the stability.
+  first: Size,
+  last: Size,
+}
+
+// Says what a resting angle is, and when it's stable. The code doesn't use this.
+pub spec fn is_true_rest(rest: Rest, track: [Point], tolerance: F64) -> Bool {
+  heel = rest.at.position.heel
+  rest.first <= rest.last < track.size
+    and (any i in rest.first..=rest.last { identical(track[i].outcome, :solved(rest.at)) })
+    and (every i in rest.first..=rest.last {
+      track[i].outcome is :solved(found) and found.lever.abs() <= tolerance
+    })
+    and (rest.stability is :stable)
+      == (rest.first > 0
+        and rest.last + 1 < track.size
+        and track[rest.first - 1].outcome is :solved(left)
+        and left.lever < -tolerance
+        and 0.0 < heel - left.position.heel <= 1.0
+        and track[rest.last + 1].outcome is :solved(right)
+        and right.lever > tolerance
+        and 0.0 < right.position.heel - heel <= 1.0)
+}
+
+// What the ship does if it's pushed a little to one side of a resting angle.
+type Response = returns | leaves | stays | unsolved
+
+// In degrees. A lever that only starts further off than this leaves the ship free to wander.
+const near = 1.0
+
+table judge(to_port: Response, to_starboard: Response) -> Stability {
+  :returns  | :returns  => :stable
+  :leaves   | _         => :unstable
+  _         | :leaves   => :unstable
+  :unsolved | _         => :unknown
+  _         | :unsolved => :unknown
+  _         | _         => :neutral
+}
+
+pub fn find_rests(track: [Point], tolerance: F64) -> List<Rest> {
+  claim every rest in result { is_true_rest(rest, track, tolerance) }
+
+  var rests = List<Rest>(), next = 0
+  for first in 0..track.size {
+    invariant every rest in rests { is_true_rest(rest, track, tolerance) }
+
+    if first < next { continue }
+    rest = rest_from(first, track, tolerance) else continue
+    next = rest.last + 1
+    rests.push(rest)
+  }
+
+  rests
+}
+
+// Returns the one resting angle that stands for the points with no lever from `first` on.
+fn rest_from(first: Size, track: [Point], tolerance: F64) -> Rest? {
+  require first < track.size
+  claim if result is some(rest) { is_true_rest(rest, track, tolerance) }
+
+  var at = try without_lever(track[first], tolerance), last = first
+  while last + 1 < track.size {
+    invariant first <= last < track.size
+    invariant any i in first..=last { identical(track[i].outcome, :solved(at)) }
+    invariant every i in first..=last {
+      track[i].outcome is :solved(found) and found.lever.abs() <= tolerance
+    }
+
+    other = without_lever(track[last + 1], tolerance) else break
+    last += 1
+    if rank(other) < rank(at) { at = other }
+  }
+
+  heel = at.position.heel
+  to_port = respond(track.get(first - 1), heel, -1.0, tolerance)
+  to_starboard = respond(track.get(last + 1), heel, 1.0, tolerance)
+  Rest { at, stability: judge(to_port, to_starboard), first, last }
+}
+
+fn without_lever(point: Point, tolerance: F64) -> Equilibrium? {
+  found = try point.solution()
+  if found.lever.abs() <= tolerance { found } else { none }
+}
+
+// Upright comes first, so that rounding can't give a symmetric ship a list.
+fn rank(found: Equilibrium) -> F64 {
+  if found.position.heel == 0.0 { -1.0 } else { found.lever.abs() }
+}
+
+// `side` is 1 for a neighbor to starboard, and -1 for one to port. A track only ends with no lever
+// if it has gone all the way round.
+fn respond(neighbor: Point?, heel: F64, side: F64, tolerance: F64) -> Response {
+  point = neighbor else return :stays
+  found = point.solution() else return :unsolved
+  (pushes_back, distance) = if side > 0.0 {
+    (found.lever > tolerance, found.position.heel - heel)
+  } else {
+    (found.lever < -tolerance, heel - found.position.heel)
+  }
+
+  if not pushes_back { :leaves } else if 0.0 < distance <= near { :returns } else { :stays }
+}

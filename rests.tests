@@ -1,0 +1,41 @@
+import ./shapes { made_up_point, unsolved }
+
+// Returns the rests of a track of (heel, lever) pairs, with a tolerance of 0.1.
+fn rests_of(track: [(F64, F64)]) -> List<(F64, Stability)> {
+  points = track.map(((heel, lever)) => made_up_point(heel, lever))
+  find_rests(points, 0.1).map(rest => (rest.at.position.heel, rest.stability))
+}
+
+fn between(to_port: F64, to_starboard: F64) -> Stability {
+  rests_of([(4.5, to_port), (5.0, 0.0), (5.5, to_starboard)])[0].1
+}
+
+test between {
+  -1.0, 1.0      => :stable
+  1.0, -1.0      => :unstable
+  1.0, 1.0       => :unstable
+  -1.0, -1.0     => :unstable
+  unsolved, 1.0  => :unknown
+  -1.0, unsolved => :unknown
+  unsolved, -1.0 => :unstable
+}
+
+test "a run of points with no lever is one rest, at the smallest lever" {
+  track = [(1.0, -1.0), (1.1, -0.1), (1.2, 0.01), (1.3, 0.1), (1.4, 1.0), (9.0, 0.0), (9.1, -1.0)]
+  expect rests_of(track) == [(1.2, :stable), (9.0, :unstable)]
+}
+
+test "upright stands for a run that includes it" {
+  track = [(-0.2, -1.0), (-0.1, 0.0), (0.0, 0.05), (0.1, 0.0), (0.2, 1.0)]
+  expect rests_of(track) == [(0.0, :stable)]
+}
+
+test "a lever that only pushes back from far away isn't stability" {
+  expect rests_of([(-0.5, -1.0), (0.0, 0.0), (20.0, 0.0), (20.1, 1.0)]) == [(0.0, :neutral)]
+  expect rests_of([(0.0, 0.0), (0.5, 1.0)]) == [(0.0, :neutral)]
+}
+
+test "a change of sign with no zero isn't a rest" {
+  expect rests_of([]).is_empty()
+  expect rests_of([(0.0, -1.0), (1.0, 1.0), (2.0, unsolved), (3.0, -1.0)]).is_empty()
+}
