@@ -3,9 +3,11 @@
 
 must not panic
 
+import ./refine { refine }
+import ./rests { Rest, find_rests, is_true_rest }
 import ./space { Immersion, Position }
 import ./task { Problem, Settings, Ship, Task, Weight, check_heels }
-import ./trail { Point, Trail, are_sound, is_sound }
+import ./trail { Point, Trail, are_sound }
 
 pub data Curve {
   // The ship's whole weight, and its center of gravity.
@@ -14,6 +16,8 @@ pub data Curve {
   points: List<Point>,
   // Every angle that was solved or given up on, requested or not, from port to starboard.
   track: List<Point>,
+  // The resting angles along the track, from port to starboard.
+  rests: List<Rest>,
 }
 
 // Returns settings that suit a ship that's measured in meters.
@@ -39,8 +43,28 @@ export fn solve(
     are_sound(result.points, asked) and are_sound(result.track, asked)
   }
 
+  // A resting angle has no lever, and is stable just when the levers beside it push back.
+  claim if succeeds {
+    every rest in result.rests { is_true_rest(rest, result.track, settings.lever_tolerance) }
+  }
+
   task = Task.new(ship, settings)
   check_heels(heels)
+
+  (points, coarse) = sweep(heels, task, measure)
+  track = (coarse + refine(coarse, task, measure)).sorted_by(point => point.heel)
+  Curve { total: task.total, points, track, rests: find_rests(track, settings.lever_tolerance) }
+}
+
+// Returns the point for each heel, and all the points on the way, from port to starboard.
+fn sweep(
+  heels: [F64],
+  task: Task,
+  measure: fn(Position) -> Immersion?,
+) -> (List<Point>, List<Point>) {
+  claim result.0.size == heels.size
+  claim every i, heel in heels { heel.is_nan() or result.0[i].heel == heel }
+  claim are_sound(result.0, task) and are_sound(result.1, task)
 
   var starboard = Trail.from_upright(task, measure)
   var to_port = copy starboard
@@ -51,12 +75,14 @@ export fn solve(
   for done, index in outward {
     invariant are_sound(starboard.points, task) and are_sound(to_port.points, task)
     invariant points.size == heels.size and are_sound(points, task)
-    invariant every i in outward[..done] { points[i].heel == heels[i] }
+    invariant every i in outward[..done] { heels[i].is_nan() or points[i].heel == heels[i] }
 
     edit side = if heels[index] < 0.0 { to_port } else { starboard }
     side.extend_to(heels[index], task, measure)
     points[index] = side.end()
   }
 
-  Curve { total: task.total, points, track: to_port.points[1..].reversed() + starboard.points }
+  starboard.run_on(1.0, task, measure)
+  to_port.run_on(-1.0, task, measure)
+  (points, to_port.points[1..].reversed() + starboard.points)
 }

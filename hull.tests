@@ -1,4 +1,5 @@
-import ./shapes { Barge, at, barge, wall_sided_lever }
+import ./rests { Stability }
+import ./shapes { Barge, at, barge, measure_ball, wall_sided_lever }
 import ./space { Vector }
 
 fn curve_of(
@@ -43,4 +44,61 @@ test "a refused call measures nothing" {
   ship = Ship { weights: [Weight { amount: 1.0, center: at(0.0, 0.0, 0.0) }], water_density: 1.0 }
   expect solve(ship, [0.0, 400.0], Settings {}, _ => panic("measured")) fails :bad_heel(1)
   expect Problem.bad_heel(1).message() == "heels[1] must be from -360 to 360 degrees"
+}
+
+// The height of the barge's metacenter at a draft of 5.
+const metacenter = 2.5 + 5.0 / 3.0
+
+fn has_rests(curve: Curve, expected: [(F64, Stability)], accuracy: F64 = 1e-3) -> Bool {
+  curve.rests.size == expected.size and every i, rest in curve.rests {
+    rest.at.position.heel.is_near(expected[i].0, accuracy) and rest.stability == expected[i].1
+  }
+}
+
+test "rests at the ends of the requested range are judged from both sides" {
+  curve = curve_of(5000.0, at(0.0, 0.0, 3.0), [0.0, 180.0])
+  expect has_rests(curve, [(0.0, :stable), (180.0, :unstable)])
+}
+
+test "a ship that lolls by less than a step isn't stable upright" {
+  loll = each(1.0, 20.0)
+  height = metacenter + 5.0 / 6.0 * loll.to_radians().tan().powi(2)
+  settings = Settings {
+    weight_tolerance: 1e-10,
+    lever_tolerance: 1e-10,
+    max_step: each(0.7, 2.0, 40.0),
+  }
+
+  curve = curve_of(5000.0, at(0.0, 0.0, height), [0.0, 40.0], barge, settings)
+  expect has_rests(curve, [(-loll, :stable), (0.0, :unstable), (loll, :stable)])
+}
+
+test "a list is found even if it's away from the requested angles" {
+  to_port = wall_sided_lever(3.0, 13.0) / 13.0.to_radians().cos()
+  curve = curve_of(5000.0, at(0.0, to_port, 3.0), each(List<F64>(), [10.0, 30.0]))
+  expect has_rests(curve, [(-13.0, :stable)])
+}
+
+test "a square log has eight rests, and is stable on its corners" {
+  curve = curve_of(5000.0, at(0.0, 0.0, 5.0), [350.0])
+  rests = List.filled_by(
+    9,
+    i => (F64(i - 1) * 45.0, if i % 2 == 0 { Stability.stable } else { :unstable }),
+  )
+  expect has_rests(curve, rests)
+}
+
+test "a ball with its weight in the middle is neutral" {
+  ship = Ship { weights: [Weight { amount: 1.0, center: at(0.0, 0.0, 0.0) }], water_density: 1.0 }
+  expect has_rests(solve(ship, [30.0], Settings {}, measure_ball), [(0.0, :neutral)])
+}
+
+test "upright isn't called stable if the geometry only measures one side" {
+  ship = Ship {
+    weights: [Weight { amount: 5000.0, center: at(0.0, 0.0, 3.0) }],
+    water_density: 1.0,
+  }
+
+  curve = solve(ship, [30.0], Settings {}, p => if p.heel < 0.0 { none } else { barge.measure(p) })
+  expect has_rests(curve, [(0.0, :unknown)])
 }

@@ -3,7 +3,7 @@
 import ./balance { Equilibrium, Pose, correct, is_balanced, settle }
 import ./search { Reason }
 import ./space { Immersion, Position }
-import ./task { Task }
+import ./task { Task, full_turn }
 
 pub type Outcome = solved(Equilibrium) | failed(Reason)
 
@@ -77,6 +77,25 @@ pub fn Trail.extend_to(edit self, heel: F64, task: Task, measure: fn(Position) -
   if @end().heel != heel { @step_to(heel, task, measure) }
 }
 
+// Goes on past the requested angles until a ship that's let go upright would have stopped rolling
+// this way, and until the trail doesn't end on a resting angle, whose far side has to be seen.
+// `side` is 1 for starboard and -1 for port.
+pub fn Trail.run_on(edit self, side: F64, task: Task, measure: fn(Position) -> Immersion?) {
+  claim adds_sound_points(old @points, @points, task)
+
+  tolerance = task.settings.lever_tolerance
+  var is_held =
+    @points.any(point => point.solution() is some(found) and found.lever * side > tolerance)
+  for _ in 0..most_steps {
+    invariant adds_sound_points(old @points, @points, task)
+
+    last = @end().solution() else break
+    if last.lever * side > tolerance { is_held = true }
+    if (is_held and last.lever.abs() > tolerance) or @end().heel.abs() > full_turn { break }
+    @step_to(@end().heel + side * task.settings.max_step, task, measure)
+  }
+}
+
 // Takes one step, in shorter ones if it gives trouble. If those do too, the ship has fallen to
 // another trim or can't be floated, and a full search finds out which.
 fn Trail.step_to(edit self, heel: F64, task: Task, measure: fn(Position) -> Immersion?) {
@@ -118,6 +137,24 @@ fn Trail.predict(self, heel: F64, task: Task) -> Pose? {
   // Two points that are very close give a slope that's mostly rounding.
   if (heel - last.heel).abs() > 4.0 * (last.heel - before.heel).abs() { return unchanged }
   on_line(before, last, heel)
+}
+
+// Solves an angle between two solutions, of which the ship passed through `inner` first.
+pub fn solve_between(
+  inner: Equilibrium,
+  outer: Equilibrium,
+  heel: F64,
+  task: Task,
+  measure: fn(Position) -> Immersion?,
+) -> Point {
+  claim is_sound(result, task)
+
+  start = inner.pose(task)
+  found = correct(task, on_line(start, outer.pose(task), heel), measure) catch _ {
+    return search_from(Pose { ..start, heel }, task, measure)
+  }
+
+  Point { heel, outcome: :solved(found) }
 }
 
 // Returns the pose at `heel` on the straight line through two others.

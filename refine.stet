@@ -1,0 +1,89 @@
+// Solves more angles where a track is too coarse to show what happens.
+
+import ./balance { Equilibrium }
+import ./space { Immersion, Position }
+import ./task { Task }
+import ./trail { Point, are_sound, solve_between }
+
+// Two solutions with no other point between them. `inner` is the one that's closer to upright.
+type Interval { inner: Equilibrium, outer: Equilibrium }
+
+// Every third pass halves each interval, so this is enough to reach the narrowest one.
+const max_passes = 200
+
+// In degrees. If the lever changes sign within this much and is never zero, it has jumped.
+const narrowest = 1e-11
+
+// In degrees. How close to a resting angle the lever on each side is sampled.
+const beside = 0.01
+
+// Returns the points to add to a track, which runs from port to starboard.
+pub fn refine(track: [Point], task: Task, measure: fn(Position) -> Immersion?) -> List<Point> {
+  claim are_sound(result, task)
+
+  var added = List<Point>(), intervals = intervals_of(track)
+  for pass in 0..max_passes {
+    invariant are_sound(added, task)
+
+    var halves = List<Interval>()
+    for interval in intervals {
+      invariant are_sound(added, task)
+
+      share = interval.share_for_lever(task.settings.lever_tolerance) else continue
+      point =
+        solve_between(interval.inner, interval.outer, interval.split(share, pass), task, measure)
+      added.push(point)
+      middle = point.solution() else continue
+      halves.push(Interval { ..interval, outer: middle })
+      halves.push(Interval { ..interval, inner: middle })
+    }
+
+    intervals = halves
+  }
+
+  added
+}
+
+fn intervals_of(track: [Point]) -> List<Interval> {
+  var intervals = List<Interval>()
+  for i in 1..track.size {
+    a = track[i - 1].solution() else continue
+    b = track[i].solution() else continue
+    is_to_port = a.position.heel < 0.0
+    intervals.push(
+      if is_to_port { Interval { inner: b, outer: a } } else { Interval { inner: a, outer: b } }
+    )
+  }
+
+  intervals
+}
+
+fn Interval.width(self) -> F64 { (@outer.position.heel - @inner.position.heel).abs() }
+
+// Returns the heel that's `share` of the way outward. Estimates can keep falling on one side of
+// what they aim at, so every third pass takes the middle.
+fn Interval.split(self, share: F64, pass: Int) -> F64 {
+  (from, to) = (@inner.position.heel, @outer.position.heel)
+  estimate = from + (to - from) * share
+  if pass % 3 != 2 and min(from, to) < estimate < max(from, to) {
+    estimate
+  } else {
+    (from + to) / 2.0
+  }
+}
+
+// Returns how far along to look for a zero of the lever, or for the lever just beside a zero.
+// Without the second, a ship that lolls by less than a step would pass for stable upright.
+fn Interval.share_for_lever(self, tolerance: F64) -> F64? {
+  (inner, outer) = (@inner.lever, @outer.lever)
+  is_inner_zero = inner.abs() <= tolerance
+  is_outer_zero = outer.abs() <= tolerance
+  if is_inner_zero and is_outer_zero { return none }
+  if is_inner_zero or is_outer_zero {
+    if @width() <= 2.0 * beside { return none }
+    return if is_inner_zero { beside / @width() } else { 1.0 - beside / @width() }
+  }
+
+  if (inner > 0.0) == (outer > 0.0) or @width() <= narrowest { return none }
+  inner / (inner - outer)
+}
