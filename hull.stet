@@ -4,7 +4,7 @@
 must not panic
 
 import ./refine { refine }
-import ./rests { Rest, find_rests, is_true_rest }
+import ./rests { Rest, Span, find_floating, find_gaps, find_rests, is_true_rest }
 import ./space { Immersion, Position }
 import ./task { Problem, Settings, Ship, Task, Weight, check_heels }
 import ./trail { Point, Trail, are_sound }
@@ -18,6 +18,10 @@ pub data Curve {
   track: List<Point>,
   // The resting angles along the track, from port to starboard.
   rests: List<Rest>,
+  // The rest that the ship comes to if it's let go upright. It's none if a gap is in the way.
+  floating: Rest?,
+  // Where the curve couldn't be followed, so that `rests` may have left one out.
+  gaps: List<Span>,
 }
 
 // Returns settings that suit a ship that's measured in meters.
@@ -48,12 +52,19 @@ export fn solve(
     every rest in result.rests { is_true_rest(rest, result.track, settings.lever_tolerance) }
   }
 
+  claim if succeeds and result.floating is some(rest) {
+    is_true_rest(rest, result.track, settings.lever_tolerance) and rest.stability is not :unstable
+  }
+
   task = Task.new(ship, settings)
   check_heels(heels)
 
   (points, coarse) = sweep(heels, task, measure)
   track = (coarse + refine(coarse, task, measure)).sorted_by(point => point.heel)
-  Curve { total: task.total, points, track, rests: find_rests(track, settings.lever_tolerance) }
+  rests = find_rests(track, settings.lever_tolerance)
+  floating = find_floating(rests, track, settings.lever_tolerance)
+  gaps = find_gaps(track, settings.lever_tolerance)
+  Curve { total: task.total, points, track, rests, floating, gaps }
 }
 
 // Returns the point for each heel, and all the points on the way, from port to starboard.

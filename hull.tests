@@ -38,6 +38,7 @@ test "sea water floats a ship higher" {
 test "a ship that sinks has every angle marked failed" {
   curve = curve_of(20_000.0, at(0.0, 0.0, 3.0), [0.0, 10.0, -5.0])
   expect curve.points == [0.0, 10.0, -5.0].map(heel => Point { heel, outcome: :failed(:sinks) })
+  expect curve.floating is none and curve.gaps == [Span { from: -5.0, to: 10.0 }]
 }
 
 test "a refused call measures nothing" {
@@ -71,12 +72,14 @@ test "a ship that lolls by less than a step isn't stable upright" {
 
   curve = curve_of(5000.0, at(0.0, 0.0, height), [0.0, 40.0], barge, settings)
   expect has_rests(curve, [(-loll, :stable), (0.0, :unstable), (loll, :stable)])
+  expect curve.floating == curve.rests[2] and curve.gaps.is_empty()
 }
 
 test "a list is found even if it's away from the requested angles" {
   to_port = wall_sided_lever(3.0, 13.0) / 13.0.to_radians().cos()
   curve = curve_of(5000.0, at(0.0, to_port, 3.0), each(List<F64>(), [10.0, 30.0]))
   expect has_rests(curve, [(-13.0, :stable)])
+  expect curve.floating == curve.rests[0]
 }
 
 test "a square log has eight rests, and is stable on its corners" {
@@ -101,4 +104,21 @@ test "upright isn't called stable if the geometry only measures one side" {
 
   curve = solve(ship, [30.0], Settings {}, p => if p.heel < 0.0 { none } else { barge.measure(p) })
   expect has_rests(curve, [(0.0, :unknown)])
+}
+
+test "a top-heavy ship floats upside down" {
+  curve = curve_of(5000.0, at(0.0, 0.0, 8.0), [])
+  expect has_rests(curve, [(-180.0, :stable), (0.0, :unstable), (180.0, :stable)])
+  expect curve.floating == curve.rests[2]
+}
+
+test "a rest that the geometry can't measure leaves a gap" {
+  to_starboard = -wall_sided_lever(3.0, 13.0) / 13.0.to_radians().cos()
+  weight = Weight { amount: 5000.0, center: at(0.0, to_starboard, 3.0) }
+  curve = solve(Ship { weights: [weight], water_density: 1.0 }, [30.0], Settings {}, position => {
+    if 12.5 < position.heel < 13.5 { none } else { barge.measure(position) }
+  })
+
+  expect curve.rests.is_empty() and curve.floating is none
+  expect curve.gaps == [Span { from: 12.0, to: 14.0 }]
 }

@@ -120,3 +120,50 @@ fn respond(neighbor: Point?, heel: F64, side: F64, tolerance: F64) -> Response {
 
   if not pushes_back { :leaves } else if 0.0 < distance <= near { :returns } else { :stays }
 }
+
+// Returns the rest that a ship comes to if it's let go upright, and doesn't overshoot. If it could
+// fall either way, it falls to starboard.
+pub fn find_floating(rests: [Rest], track: [Point], tolerance: F64) -> Rest? {
+  claim if result is some(rest) { rest.stability is not :unstable }
+  claim if result is some(rest) {
+    any other in rests { identical(other, rest) }
+  }
+
+  // The ship can roll as far as the first point on each side that pushes back or wasn't solved.
+  to_port = track.last_where(point => point.heel <= 0.0 and stops(point, -1.0, tolerance))?.heel
+  to_starboard =
+    track.first_where(point => point.heel >= 0.0 and stops(point, 1.0, tolerance))?.heel
+  (low, high) = (to_port else -F64.infinity(), to_starboard else F64.infinity())
+  rests.last_where(rest => rest.stability is not :unstable and low < rest.at.position.heel < high)
+}
+
+fn stops(point: Point, side: F64, tolerance: F64) -> Bool {
+  found = point.solution() else return true
+  found.lever * side > tolerance
+}
+
+// A range of heel, in degrees.
+pub data Span { from: F64, to: F64 }
+
+// Returns the ranges in which a resting angle could have been missed: around points that failed,
+// and where the lever jumps from one sign to the other as the ship falls to another trim.
+pub fn find_gaps(track: [Point], tolerance: F64) -> List<Span> {
+  var gaps = List<Span>()
+  for i, point in track {
+    before = track.get(i - 1) else point
+    if is_unbroken(before, point, tolerance) { continue }
+    if edit gaps.last() is some(gap) and gap.to == before.heel {
+      gap.to = point.heel
+    } else {
+      gaps.push(Span { from: before.heel, to: point.heel })
+    }
+  }
+
+  gaps
+}
+
+fn is_unbroken(a: Point, b: Point, tolerance: F64) -> Bool {
+  first = a.solution()?.lever else return false
+  second = b.solution()?.lever else return false
+  not (min(first, second) < -tolerance and max(first, second) > tolerance)
+}

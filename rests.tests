@@ -1,9 +1,12 @@
 import ./shapes { made_up_point, unsolved }
 
-// Returns the rests of a track of (heel, lever) pairs, with a tolerance of 0.1.
+// A track is written as (heel, lever) pairs, and read with a tolerance of 0.1.
+fn points_of(track: [(F64, F64)]) -> List<Point> {
+  track.map(((heel, lever)) => made_up_point(heel, lever))
+}
+
 fn rests_of(track: [(F64, F64)]) -> List<(F64, Stability)> {
-  points = track.map(((heel, lever)) => made_up_point(heel, lever))
-  find_rests(points, 0.1).map(rest => (rest.at.position.heel, rest.stability))
+  find_rests(points_of(track), 0.1).map(rest => (rest.at.position.heel, rest.stability))
 }
 
 fn between(to_port: F64, to_starboard: F64) -> Stability {
@@ -38,4 +41,37 @@ test "a lever that only pushes back from far away isn't stability" {
 test "a change of sign with no zero isn't a rest" {
   expect rests_of([]).is_empty()
   expect rests_of([(0.0, -1.0), (1.0, 1.0), (2.0, unsolved), (3.0, -1.0)]).is_empty()
+}
+
+// Returns where the ship floats, given levers at each whole degree from -3 on.
+fn floats_at(levers: [F64]) -> F64? {
+  points = List.filled_by(levers.size, i => made_up_point(F64(i - 3), levers[i]))
+  find_floating(find_rests(points, 0.1), points, 0.1)?.at.position.heel
+}
+
+test "a ship floats at the first rest that holds it, in the way that it's pushed" {
+  expect floats_at([1.0, 0.0, -1.0, 0.0, 1.0, 0.0, -1.0, 0.0, 1.0]) == 0.0
+  expect floats_at([-1.0, 0.0, 1.0, 0.0, -1.0, 0.0, 1.0]) == 2.0
+  expect floats_at([-1.0, 0.0, 1.0, 1.0, 0.0, -1.0, 0.0, 1.0]) == -2.0
+  expect floats_at([-1.0, 0.0, 1.0, 0.0, 1.0]) == -2.0
+  expect floats_at([-1.0, -1.0, -1.0, -1.0, 0.0, -1.0, 0.0, 1.0]) == 3.0
+  expect floats_at([-1.0, -1.0, -1.0, -1.0, unsolved, -1.0, 0.0, 1.0]) is none
+  expect floats_at([-1.0, -1.0, -1.0, -1.0, 1.0, 0.0, 1.0]) is none
+}
+
+test "gaps cover failures and jumps across zero" {
+  track = [
+    (0.0, unsolved),
+    (1.0, 1.0),
+    (2.0, 1.0),
+    (3.0, unsolved),
+    (4.0, unsolved),
+    (5.0, 1.0),
+    (6.0, 0.0),
+    (7.0, -1.0),
+    (8.0, 1.0),
+  ]
+
+  gaps = find_gaps(points_of(track), 0.1)
+  expect gaps.map(gap => (gap.from, gap.to)) == [(0.0, 1.0), (2.0, 5.0), (7.0, 8.0)]
 }
