@@ -3,6 +3,7 @@
 
 must not panic
 
+import ./openings { Opening, follow_opening, is_true_opening }
 import ./refine { refine }
 import ./rests { Rest, Span, find_floating, find_gaps, find_rests, is_true_rest }
 import ./space { Immersion, Position }
@@ -22,6 +23,8 @@ pub data Curve {
   floating: Rest?,
   // Where the curve couldn't be followed, so that `rests` may have left one out.
   gaps: List<Span>,
+  // Where each of the ship's openings first goes under, in the caller's order.
+  openings: List<Opening>,
 }
 
 // Returns settings that suit a ship that's measured in meters.
@@ -56,15 +59,23 @@ export fn solve(
     is_true_rest(rest, result.track, settings.lever_tolerance) and rest.stability is not :unstable
   }
 
+  // No opening is called dry through an angle at which it's under, or which failed.
+  claim if succeeds {
+    result.openings.size == ship.openings.size and every i, place in ship.openings {
+      is_true_opening(result.openings[i], place, result.track)
+    }
+  }
+
   task = Task.new(ship, settings)
   check_heels(heels)
 
   (points, coarse) = sweep(heels, task, measure)
-  track = (coarse + refine(coarse, task, measure)).sorted_by(point => point.heel)
+  track = (coarse + refine(coarse, ship.openings, task, measure)).sorted_by(point => point.heel)
   rests = find_rests(track, settings.lever_tolerance)
   floating = find_floating(rests, track, settings.lever_tolerance)
   gaps = find_gaps(track, settings.lever_tolerance)
-  Curve { total: task.total, points, track, rests, floating, gaps }
+  openings = ship.openings.map(place => follow_opening(place, track))
+  Curve { total: task.total, points, track, rests, floating, gaps, openings }
 }
 
 // Returns the point for each heel, and all the points on the way, from port to starboard.

@@ -122,3 +122,18 @@ test "a rest that the geometry can't measure leaves a gap" {
   expect curve.rests.is_empty() and curve.floating is none
   expect curve.gaps == [Span { from: 12.0, to: 14.0 }]
 }
+
+test "openings go under where the barge's waterline reaches them" {
+  // At half draft, the barge's waterline passes through the middle of its section at any heel.
+  openings = [at(20.0, -5.0, 7.0), at(0.0, 4.0, 9.0), at(-30.0, -1.0, 12.0), at(0.0, 0.0, 4.0)]
+  weights = [Weight { amount: 5000.0, center: at(0.0, 0.0, 3.0) }]
+  settings = Settings { weight_tolerance: 1e-9, max_step: each(0.7, 2.0, 90.0) }
+  ship = Ship { weights, water_density: 1.0, openings }
+  found = solve(ship, [60.0, -50.0], settings, position => barge.measure(position)).openings
+
+  expect found[0].to_starboard is :goes_under_at(a) and -1e-6 < a - 0.4.atan().to_degrees() <= 0.001
+  expect found[1].to_port is :goes_under_at(b) and -1e-6 < b - 45.0 <= 0.001
+  expect found[0].to_port == :stays_dry_to(50.0) and found[1].to_starboard == :stays_dry_to(60.0)
+  expect found[2] == Opening { to_starboard: :stays_dry_to(60.0), to_port: :stays_dry_to(50.0) }
+  expect found[3] == Opening { to_starboard: :goes_under_at(0.0), to_port: :goes_under_at(0.0) }
+}

@@ -1,7 +1,8 @@
 // Solves more angles where a track is too coarse to show what happens.
 
 import ./balance { Equilibrium }
-import ./space { Immersion, Position }
+import ./openings { flooding_accuracy }
+import ./space { Immersion, Position, Vector }
 import ./task { Task }
 import ./trail { Point, are_sound, solve_between }
 
@@ -18,7 +19,12 @@ const narrowest = 1e-11
 const beside = 0.01
 
 // Returns the points to add to a track, which runs from port to starboard.
-pub fn refine(track: [Point], task: Task, measure: fn(Position) -> Immersion?) -> List<Point> {
+pub fn refine(
+  track: [Point],
+  openings: [Vector],
+  task: Task,
+  measure: fn(Position) -> Immersion?,
+) -> List<Point> {
   claim are_sound(result, task)
 
   var added = List<Point>(), intervals = intervals_of(track)
@@ -29,7 +35,9 @@ pub fn refine(track: [Point], task: Task, measure: fn(Position) -> Immersion?) -
     for interval in intervals {
       invariant are_sound(added, task)
 
-      share = interval.share_for_lever(task.settings.lever_tolerance) else continue
+      share = interval.share_for_lever(task.settings.lever_tolerance)
+        else interval.share_for_opening(openings)
+        else continue
       point =
         solve_between(interval.inner, interval.outer, interval.split(share, pass), task, measure)
       added.push(point)
@@ -86,4 +94,19 @@ fn Interval.share_for_lever(self, tolerance: F64) -> F64? {
 
   if (inner > 0.0) == (outer > 0.0) or @width() <= narrowest { return none }
   inner / (inner - outer)
+}
+
+// Returns how far along to look for an opening that goes under in this interval.
+fn Interval.share_for_opening(self, openings: [Vector]) -> F64? {
+  if @width() <= flooding_accuracy { return none }
+  for place in openings {
+    (inner, outer) = (@inner.position.height_of(place), @outer.position.height_of(place))
+    if inner <= 0.0 or outer > 0.0 { continue }
+
+    // Once one end is very close, keeping this far from it lands on the other side of the crossing.
+    margin = flooding_accuracy / 2.0 / @width()
+    return (inner / (inner - outer)).clamp(margin, 1.0 - margin)
+  }
+
+  none
 }

@@ -9,6 +9,8 @@ pub data Ship {
   weights: [Weight],
   // The weight of a unit volume of the water, in the same unit as the amounts.
   water_density: F64,
+  // The places where water could get in.
+  openings: [Vector] = [],
 }
 
 pub data Settings {
@@ -27,6 +29,7 @@ pub type Problem =
   | bad_weight(Size)
   | bad_total_weight
   | bad_density
+  | bad_opening(Size)
   | bad_heel(Size)
   | bad_weight_tolerance
   | bad_lever_tolerance
@@ -38,6 +41,7 @@ Problem is Shown {
       :bad_weight(index) => "weights[{index}] has a number that isn't finite"
       :bad_total_weight => "the weights must have a positive, finite total and a finite center"
       :bad_density => "water_density must be positive, and give the ship a finite, nonzero volume"
+      :bad_opening(index) => "openings[{index}] has a number that isn't finite"
       :bad_heel(index) => "heels[{index}] must be from -360 to 360 degrees"
       :bad_weight_tolerance => "weight_tolerance must be between 0 and 1"
       :bad_lever_tolerance => "lever_tolerance must be positive and finite"
@@ -58,6 +62,9 @@ pub fn Task.new(ship: Ship, settings: Settings) -> Task fails Problem {
   if not 0.0 < settings.weight_tolerance < 1.0 { fail :bad_weight_tolerance }
   if not is_positive(settings.lever_tolerance) { fail :bad_lever_tolerance }
   if not 0.001 <= settings.max_step <= 90.0 { fail :bad_max_step }
+  if ship.openings.find_where(place => not place.is_finite()) is some(index) {
+    fail :bad_opening(index)
+  }
 
   task = Task { total: add_up(ship.weights), water_density: ship.water_density, settings }
   if not is_positive(task.volume()) { fail :bad_density }

@@ -36,6 +36,14 @@ test "the water has to weigh something" {
   ) fails :bad_density
 }
 
+test "an opening that isn't finite is named" {
+  openings = [weight(0.0).center, weight(0.0, y: F64.nan()).center]
+  expect Task.new(
+    Ship { weights: [weight(1.0)], water_density: 1.0, openings },
+    Settings {},
+  ) fails :bad_opening(1)
+}
+
 test "each setting is checked" {
   bad = each(0.0, -1.0, F64.nan(), F64.infinity())
   weights = [weight(1.0)]
