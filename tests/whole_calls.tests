@@ -1,0 +1,155 @@
+// Runs whole calls on generated ships, and on geometry that misbehaves.
+
+import random
+import ../hull { Curve, solve }
+import ../shapes { Barge, at, barge }
+import ../space { Immersion, Position, Vector }
+import ../task { Settings, Ship, Weight }
+
+// Checks what has to hold of any curve, with the default tolerances.
+fn expect_sound(curve: Curve, heels: [F64]) {
+  expect curve.points.map(point => point.heel) == heels
+  expect every i in 1..curve.track.size { curve.track[i - 1].heel < curve.track[i].heel }
+  for point in curve.points { expect curve.track.has(point) }
+
+  // No rest is left out: the lever only changes sign at one, or in a gap.
+  for i, point in curve.track {
+    lever = point.solution()?.lever else continue
+    is_rest = curve.rests.any(rest => rest.first <= i <= rest.last)
+    expect is_rest == (lever.abs() <= 1e-5)
+
+    next = curve.track.get(i + 1)?.solution() else continue
+    if not is_rest and next.lever.abs() > 1e-5 and lever * next.lever < 0.0 {
+      expect curve.gaps.any(gap => gap.from <= point.heel < gap.to)
+    }
+  }
+}
+
+fn between(edit rng: random.Rng, low: F64, high: F64) -> F64 { low + rng.float() * (high - low) }
+
+test "any barge with a sensible load is solved all the way round" (seed: u32) {
+  var rng = random.new(seed)
+  hull = Barge {
+    length: 100.0,
+    beam: between(edit rng, 5.0, 25.0),
+    height: between(edit rng, 3.0, 12.0),
+  }
+
+  center = at(
+    between(edit rng, -3.0, 3.0),
+    between(edit rng, -1.0, 1.0),
+    between(edit rng, 0.1, 0.9) * hull.height,
+  )
+  amount = between(edit rng, 0.05, 0.8) * hull.length * hull.beam * hull.height
+  ship = Ship {
+    weights: [Weight { amount, center }],
+    water_density: 1.0,
+    openings: [at(0.0, -hull.beam / 2.0, hull.height)],
+  }
+
+  heels = [between(edit rng, -180.0, 180.0), 180.0, -180.0]
+  curve = solve(ship, heels, Settings { max_step: 10.0 }, position => hull.measure(position))
+
+  expect_sound(curve, heels)
+  expect curve.gaps.is_empty() and curve.openings[0].to_starboard is :goes_under_at(_)
+
+  // A ship is stable where the weight is at its lowest above the buoyancy, which doesn't use
+  // levers.
+  expect curve.floating is not none
+  for rest in curve.rests.filter(rest => rest.stability is :stable) {
+    heel = rest.at.position.heel
+    tight = Settings { weight_tolerance: 1e-12, lever_tolerance: 1e-10, max_step: 90.0 }
+    beside =
+      solve(ship, [heel - 0.05, heel, heel + 0.05], tight, position => hull.measure(position))
+    heights = beside.points
+      .filter_map(point => point.solution())
+      .map(found => found.position.up.dot(center - found.immersion.center))
+    expect heights[0] > heights[1] and heights[1] < heights[2]
+  }
+}
+
+fn any_number(edit rng: random.Rng) -> F64 {
+  odd = [0.0, -1.0, 5000.0, 1e308, -1e308, 5e-324, F64.nan(), F64.infinity()]
+  odd[rng.below(odd.size)]
+}
+
+test "geometry that sometimes fails or lies gets finite questions, and a sound curve" (
+  seed: u32,
+  percent: u8,
+) {
+  var rng = random.new(seed)
+  ship = Ship {
+    weights: [Weight { amount: 5000.0, center: at(1.0, -0.1, 3.0) }],
+    water_density: 1.0,
+    openings: [at(0.0, -5.0, 6.0)],
+  }
+
+  heels = [0.0, 20.0, -5.0]
+  curve = solve(ship, heels, Settings { max_step: 10.0 }, position => {
+    expect position.depth.is_finite() and position.up.is_finite() and position.trim.abs() < 90.0
+    if rng.below(255) >= percent { return barge.measure(position) }
+    if rng.below(2) == 0 { return none }
+    Immersion {
+      volume: any_number(edit rng),
+      center: at(any_number(edit rng), any_number(edit rng), 0.0),
+    }
+  })
+
+  expect_sound(curve, heels)
+}
+
+test "any numbers at all are refused or answered" (
+  weight: Weight,
+  water_density: F64,
+  heel: F64,
+  opening: Vector,
+) {
+  ship = Ship { weights: [weight], water_density, openings: [opening] }
+  curve = solve(ship, [heel], Settings { max_step: 45.0 }, p => barge.measure(p)) catch _ { return }
+  expect_sound(curve, [heel])
+}
+
+fn coarsely(immersion: Immersion, grain: F64) -> Immersion {
+  center = immersion.center / grain
+  Immersion {
+    volume: (immersion.volume / grain / 1000.0).round() * grain * 1000.0,
+    center: at(center.x.round(), center.y.round(), center.z.round()) * grain,
+  }
+}
+
+test "coarse geometry meets loose tolerances, and is marked failed under fine ones" {
+  grain = each(1e-6, 1e-4, 1e-2)
+  ship = Ship {
+    weights: [Weight { amount: 4321.0987654, center: at(2.0123456789, 0.0, 3.0) }],
+    water_density: 1.0,
+  }
+
+  heels = [0.0, 30.0, 60.0]
+  loose = Settings { weight_tolerance: grain, lever_tolerance: grain * 5.0 }
+  curve = solve(ship, heels, loose, p => coarsely(try barge.measure(p), grain))
+  expect curve.gaps.is_empty() and curve.floating?.at.position.heel == 0.0
+
+  fine = Settings { weight_tolerance: 1e-12 }
+  failed = solve(ship, heels, fine, p => coarsely(try barge.measure(p), grain))
+  expect failed.points.all(point => point.outcome == :failed(:no_convergence))
+}
+
+// A made-up hull that can float at two trims, near 10 degrees either way. The one by the stern
+// vanishes at 20 degrees of heel, and the lever has opposite signs at the two.
+fn measure_two_trims(position: Position) -> Immersion? {
+  t = position.trim / 10.0
+  forward = t.powi(3) - t - position.heel / 20.0 * 2.0 / 27.0.sqrt()
+  center = position.ahead() * (forward + 0.2 - position.heel / 100.0) + position.left() * -t
+  Immersion { volume: (position.depth + 1.0).clamp(0.0, 2.0), center }
+}
+
+test "a ship keeps its trim for as long as it can, and the jump to another is a gap" {
+  ship = Ship { weights: [Weight { amount: 1.0, center: at(0.0, 0.0, 0.0) }], water_density: 1.0 }
+  heels = [19.5, 20.5]
+  curve = solve(ship, heels, Settings { max_step: each(2.0, 30.0) }, measure_two_trims)
+  expect_sound(curve, heels)
+  expect curve.points[0].solution() is some(before) and before.position.trim < -5.0
+  expect curve.points[1].solution() is some(after) and after.position.trim > 10.0
+  expect curve.rests.is_empty() and curve.floating is none
+  expect curve.gaps is [gap] and gap.from.is_near(20.0, 0.01) and gap.to.is_near(20.0, 0.01)
+}
