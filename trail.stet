@@ -35,7 +35,7 @@ pub spec fn adds_sound_points(before: [Point], after: [Point], task: Task) -> Bo
 // The angles that have been tried on one side, from upright outward.
 pub data Trail {
   points: List<Point>,
-  // The latest solution, from which a search can start even after a failure.
+  // Where a search starts, even after a failure. It comes from the latest solution.
   anchor: Pose,
 } where points.size > 0
 
@@ -125,7 +125,12 @@ fn Trail.step_to(edit self, heel: F64, task: Task, measure: fn(Position) -> Imme
 
 fn Trail.add(edit self, point: Point, task: Task) {
   @points.push(point)
-  if point.solution() is some(found) { @anchor = found.pose(task) }
+  match point.outcome {
+    :solved(found) => @anchor = found.pose(task)
+    // The last trim was on the brink, and the ship could upend from there at every later angle.
+    :failed(:upends) => @anchor.trim = 0.0
+    :failed(_) => {}
+  }
 }
 
 // Guesses the pose at `heel` from the last two points. Returns none if the last one failed.

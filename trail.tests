@@ -62,3 +62,17 @@ test "a hull with no preferred trim doesn't drift" {
   points = followed(loaded(1.0, at(0.0, 0.0, 0.0)), 360.0, measure_ball)
   expect points.all(point => point.solution()?.position.trim == 0.0)
 }
+
+// A made-up hull that upends if it's more than 15 degrees from the trim that it prefers. That trim
+// grows with the heel up to 41 degrees. There's none from there to 49, and then it's level.
+fn measure_upending(position: Position) -> Immersion? {
+  off = (position.trim - if position.heel < 41.0 { position.heel } else { 0.0 }) / 15.0
+  forward = if 41.0 <= position.heel < 49.0 { -1.0 } else { off - off.powi(3) }
+  Immersion { volume: (position.depth + 1.0).clamp(0.0, 2.0), center: position.ahead() * forward }
+}
+
+test "after upending, the ship is tried level again" {
+  points = followed(loaded(1.0, at(0.0, 0.0, 0.0)), 60.0, measure_upending)
+  failures = points.filter(point => point.outcome is :failed(_))
+  expect failures == [42.0, 44.0, 46.0, 48.0].map(heel => Point { heel, outcome: :failed(:upends) })
+}
