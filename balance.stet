@@ -18,7 +18,9 @@ pub data Equilibrium {
 
 // Says what it takes for a point to be accepted. The solver doesn't use this.
 pub spec fn is_balanced(point: Equilibrium, task: Task) -> Bool {
-  was_measured(point.position, point.immersion) and forces_balance(point, task)
+  was_measured(point.position, point.immersion)
+    and point.immersion.volume > 0.0
+    and forces_balance(point, task)
 }
 
 spec fn forces_balance(point: Equilibrium, task: Task) -> Bool {

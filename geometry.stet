@@ -18,7 +18,9 @@ pub fn immersion_at(position: Position, measure: fn(Position) -> Immersion?) -> 
 }
 
 // A claim can't name a callback's calls, but it can name this function's.
-fn ask(position: Position, measure: fn(Position) -> Immersion?) -> Immersion? { measure(position) }
+pub fn ask(position: Position, measure: fn(Position) -> Immersion?) -> Immersion? {
+  measure(position)
+}
 
 // The caller was asked about exactly this position, and gave exactly this answer.
 pub spec fn was_measured(position: Position, immersion: Immersion) -> Bool {

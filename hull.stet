@@ -2,7 +2,9 @@
 // shape, and is only asked for the volume that's under water and its center.
 
 must not panic
+must terminate
 
+import ./geometry { ask }
 import ./openings { Opening, follow_opening, is_true_opening }
 import ./refine { refine }
 import ./rests { Rest, Span, find_floating, find_gaps, find_rests, is_true_rest }
@@ -63,6 +65,19 @@ export fn solve(
   claim if succeeds {
     result.openings.size == ship.openings.size and every i, place in ship.openings {
       is_true_opening(result.openings[i], place, result.track)
+    }
+  }
+
+  // Trouble at one angle never costs the caller the others.
+  claim fails == (Task.new failed _ or check_heels failed _)
+
+  // The caller's code is never given a surface that isn't finite.
+  claim before ask(position, _) { position.depth.is_finite() and position.up.is_finite() }
+
+  // A ship is never reported afloat with nothing in the water, however loose the tolerances are.
+  claim if succeeds {
+    every point in result.points {
+      if point.outcome is :solved(found) { found.immersion.volume > 0.0 }
     }
   }
 
