@@ -127,10 +127,13 @@ pub fn correct(task: Task, guess: Pose, measure: fn(Position) -> Immersion?) -> 
     fail :no_convergence
   }
 
-  if reading.accept(task) is some(point) { return point }
-
-  var trim = guess.trim, sinkage = guess.sinkage
+  var trim = guess.trim, sinkage = guess.sinkage, best = reading.accept(task)
   for _ in 0..max_corrections {
+    invariant if best is some(point) {
+      is_balanced(point, task) and identical(point.position.heel, guess.heel)
+    }
+
+    if best is not none and reading.has_sharp_lever(task) { break }
     step = slopes.step_to_zero(reading.errors())
     sinkage += step.x * task.scale()
     trim += step.y.to_degrees()
@@ -139,12 +142,18 @@ pub fn correct(task: Task, guess: Pose, measure: fn(Position) -> Immersion?) -> 
       and trim.abs() <= max_trim
 
     if not is_near { break }
-    reading = read(task, Pose { heel: guess.heel, trim, sinkage }, measure)
-    if reading.accept(task) is some(point) { return point }
+    next = read(task, Pose { heel: guess.heel, trim, sinkage }, measure) catch reason {
+      return best else fail reason
+    }
+
+    // Coarse geometry can't do much better than the tolerance that was chosen for it.
+    if best is not none and next.excess.abs() > reading.excess.abs() / 2.0 { break }
+    reading = next
+    if reading.accept(task) is some(point) { best = point }
     slopes.learn(step, reading.errors())
   }
 
-  fail :no_convergence
+  best else fail :no_convergence
 }
 
 // How each error changes with a step, whose x is sinkage in units of the task's scale and whose y
@@ -210,6 +219,12 @@ fn read(task: Task, pose: Pose, measure: fn(Position) -> Immersion?) -> Reading 
 
 // Returns the excess and the trimming moment, which is closer to linear than its lever is.
 fn Reading.errors(self) -> Vec2<F64> { vec2(@excess, @trimming_lever * (1.0 + @excess)) }
+
+// An error in weight moves the center of buoyancy. Even within its own tolerance, it could change
+// the sign of a small righting lever from one angle to the next, and so invent a resting angle.
+fn Reading.has_sharp_lever(self, task: Task) -> Bool {
+  @excess.abs() * task.scale() <= task.settings.lever_tolerance / 4.0
+}
 
 fn Reading.accept(self, task: Task) -> Equilibrium? {
   is_close = @immersion.volume > 0.0

@@ -137,3 +137,12 @@ test "openings go under where the barge's waterline reaches them" {
   expect found[2] == Opening { to_starboard: :stays_dry_to(60.0), to_port: :stays_dry_to(50.0) }
   expect found[3] == Opening { to_starboard: :goes_under_at(0.0), to_port: :goes_under_at(0.0) }
 }
+
+test "a loose weight tolerance doesn't move or invent rests" {
+  (amount, center) = (each(2000.0, 3000.0, 7000.0), at(0.0, 0.2, each(4.0, 4.8)))
+  exact =
+    curve_of(amount, center, [170.0]).rests.map(rest => (rest.at.position.heel, rest.stability))
+  loose =
+    curve_of(amount, center, [170.0], barge, Settings { weight_tolerance: 0.01, max_step: 0.25 })
+  expect has_rests(loose, exact, 0.01) and loose.gaps.is_empty()
+}
