@@ -12,6 +12,9 @@ static const hull_Weight weights[] = {
   {.amount = 25, .center = {8.0, -3.0, 7.5}},   // A crane, on the starboard side
 };
 
+static const hull_Vector openings[] = {{-20, -3.5, 7.2}, {5, -2.5, 7.4}, {-22, 0, 12}};
+static const char *const opening_names[] = {"engine room vent", "hatch corner", "funnel"};
+
 static const double heels[] = {0, 10, 20, 30, 40, 50, 60, 70, 80, 90, 100, 110};
 
 static const char *const reasons[] = {
@@ -19,6 +22,13 @@ static const char *const reasons[] = {
   [hull_Reason_sinks] = "it sinks",
   [hull_Reason_upends] = "it stands on end",
   [hull_Reason_no_convergence] = "the tolerances weren't met",
+};
+
+static const char *const stabilities[] = {
+  [hull_Stability_stable] = "stable",
+  [hull_Stability_unstable] = "unstable",
+  [hull_Stability_neutral] = "neutral",
+  [hull_Stability_unknown] = "of unknown stability",
 };
 
 static void print_points(hull_PointList points) {
@@ -36,11 +46,41 @@ static void print_points(hull_PointList points) {
   }
 }
 
+static void print_rests(const hull_Curve *curve) {
+  if (curve->floating.is_some) {
+    const hull_Position *at = &curve->floating.value.at.position;
+    printf("It floats at a depth of %.3f, with %.2f of heel and %.2f of trim.\n", at->depth, at->heel, at->trim);
+  }
+  for (size_t i = 0; i < curve->rests.size; i++) {
+    const hull_Rest *rest = &curve->rests.data[i];
+    printf("A resting angle at %.2f is %s.\n", rest->at.position.heel, stabilities[rest->stability]);
+  }
+  for (size_t i = 0; i < curve->gaps.size; i++) {
+    printf("The curve is broken from %.2f to %.2f.\n", curve->gaps.data[i].from, curve->gaps.data[i].to);
+  }
+}
+
+static void print_flooding(const char *name, const hull_Flooding *flooding) {
+  printf("To starboard, the %s ", name);
+  switch (flooding->kind) {
+    case hull_Flooding_stays_dry_to: printf("is still dry at %.2f.\n", flooding->stays_dry_to); break;
+    case hull_Flooding_goes_under_at: printf("goes under at %.2f.\n", flooding->goes_under_at); break;
+    case hull_Flooding_goes_under_within:
+      printf("goes under between %.2f and %.2f.\n", flooding->goes_under_within.from, flooding->goes_under_within.to);
+      break;
+    case hull_Flooding_unknown_from: printf("couldn't be followed from %.2f on.\n", flooding->unknown_from); break;
+  }
+}
+
 int main(void) {
   static Mesh mesh;
   mesh_build(&mesh, 60, 11, 6, 1);
 
-  hull_Ship ship = {.weights = {weights, COUNT(weights)}, .water_density = 1.025};
+  hull_Ship ship = {
+    .weights = {weights, COUNT(weights)},
+    .water_density = 1.025,
+    .openings = {openings, COUNT(openings)},
+  };
   hull_Settings settings = hull_default_settings();
   hull_CurveOrProblem result =
     hull_solve(&ship, (hull_F64Slice){heels, COUNT(heels)}, &settings, mesh_measure, &mesh);
@@ -53,6 +93,11 @@ int main(void) {
   }
 
   print_points(result.ok.points);
-  printf("\nThe hull was measured %ld times.\n", mesh.measurements);
+  puts("");
+  print_rests(&result.ok);
+  for (size_t i = 0; i < result.ok.openings.size; i++) {
+    print_flooding(opening_names[i], &result.ok.openings.data[i].to_starboard);
+  }
+  printf("The hull was measured %ld times.\n", mesh.measurements);
   hull_drop_Curve(&result.ok);
 }

@@ -1,5 +1,6 @@
 // Calls the built library as a C program would. The checks use C's own arithmetic and geometry.
 #include <math.h>
+#include <pthread.h>
 #include <stdio.h>
 #include <stdlib.h>
 #include <string.h>
@@ -148,10 +149,82 @@ static void test_bad_input_is_explained(void) {
   hull_drop_Text(&message);
 }
 
+// A round log of radius 1 and length 20, which is exact when level and close to it at a small trim.
+// Its buoyancy acts through its axis, so its curve is known.
+static hull_ImmersionOrNone measure_log(void *context, const hull_Position *position) {
+  (void)context;
+  double depth = fmin(fmax(position->depth, -1), 1), half_width = sqrt(1 - depth * depth);
+  double area = acos(-depth) + depth * half_width, below = 2 * pow(half_width, 3) / 3 / area;
+  double radius = 2 * half_width * 20 * 20 / 12 / area;
+  hull_Vector center = {-radius * position->up.x, -below * position->up.y, -below * position->up.z};
+  return (hull_ImmersionOrNone){true, {20 * area, center}};
+}
+
+// Floats the log half under, with its weight in many parts that make it list by 30 degrees.
+static void *check_log(void *angle_count) {
+  enum { OPENINGS = 20 };
+  size_t count = *(size_t *)angle_count;
+  double *heels = malloc(count * sizeof *heels);
+  hull_Weight *weights = malloc(count * sizeof *weights);
+  EXPECT(heels && weights);
+  for (size_t i = 0; i < count; i++) {
+    heels[i] = i * 7919 % count * 720.0 / count - 360;
+    weights[i] = (hull_Weight){10 * M_PI / count, {0, -0.5 * sin(30 * DEGREE), -0.5 * cos(30 * DEGREE)}};
+  }
+
+  hull_Vector openings[OPENINGS];
+  for (int i = 0; i < OPENINGS; i++) openings[i] = (hull_Vector){0, -cos((i + 1) * DEGREE), sin((i + 1) * DEGREE)};
+
+  hull_Ship ship = {.weights = {weights, count}, .water_density = 1, .openings = {openings, OPENINGS}};
+  hull_Settings settings = hull_default_settings();
+  settings.max_step = 1000.0 / count;
+  hull_CurveOrProblem result = hull_solve(&ship, (hull_F64Slice){heels, count}, &settings, measure_log, NULL);
+  EXPECT(result.kind == hull_CurveOrProblem_ok);
+
+  hull_Curve *curve = &result.ok;
+  EXPECT(curve->points.size == count && curve->gaps.size == 0);
+  for (size_t i = 0; i < count; i++) {
+    const hull_Point *point = &curve->points.data[i];
+    EXPECT(point->heel == heels[i] && point->outcome.kind == hull_Outcome_solved);
+    EXPECT(fabs(point->outcome.solved.lever - 0.5 * sin((heels[i] - 30) * DEGREE)) < 1e-9);
+  }
+
+  EXPECT(curve->rests.size == 4);
+  for (int i = 0; i < 4; i++) {
+    EXPECT(fabs(curve->rests.data[i].at.position.heel - (180 * i - 330)) < 0.002);
+    EXPECT(curve->rests.data[i].stability == (i % 2 ? hull_Stability_unstable : hull_Stability_stable));
+  }
+  EXPECT(curve->floating.is_some && curve->floating.value.first == curve->rests.data[2].first);
+
+  for (int i = 0; i < OPENINGS; i++) {
+    const hull_Opening *opening = &curve->openings.data[i];
+    EXPECT(opening->to_starboard.kind == hull_Flooding_goes_under_at);
+    EXPECT(opening->to_port.kind == hull_Flooding_goes_under_at);
+    EXPECT(fabs(opening->to_starboard.goes_under_at - (i + 1)) < 0.0011);
+    EXPECT(fabs(opening->to_port.goes_under_at - (179 - i)) < 0.0011);
+  }
+
+  hull_drop_Curve(curve);
+  free(heels);
+  free(weights);
+  return NULL;
+}
+
+static void test_threads_call_at_once(void) {
+  size_t counts[] = {37, 20000, 20001, 30000};
+  pthread_t threads[COUNT(counts)];
+  for (size_t i = 0; i < COUNT(counts); i++) EXPECT(pthread_create(&threads[i], NULL, check_log, &counts[i]) == 0);
+  for (size_t i = 0; i < COUNT(counts); i++) EXPECT(pthread_join(threads[i], NULL) == 0);
+}
+
+static void test_a_million_angles_at_the_finest_step(void) { check_log(&(size_t){1000000}); }
+
 int main(void) {
   test_box_matches_the_textbook();
   test_ship_balances_all_the_way_round();
   test_ship_upends_only_where_no_trim_holds_it();
   test_one_failure_spares_the_other_angles();
   test_bad_input_is_explained();
+  test_threads_call_at_once();
+  test_a_million_angles_at_the_finest_step();
 }
