@@ -11,3 +11,13 @@
 3. A resting angle is called stable only if the leverage close by on both sides pushes back toward it.
 4. An opening is never called dry through an angle at which it was found under water, or which couldn't be solved.
 5. Whatever my geometry answers, the call ends, and doesn't crash my program.
+
+## Other rules
+- Heels may be from -360° to 360°, and `max_step` from 0.001° to 90°. Anything else, or any number that isn't finite, refuses the whole call before the geometry is asked.
+- A weight may be negative, for an item that's removed, if the total is positive. Weights don't shift, so there's no free-surface effect, and an opening that goes under doesn't change the curve.
+- The track goes past the requested angles until a ship that's let go upright would have stopped, and past a resting angle at either end. It stops once it's beyond 360°. So the geometry is asked about negative heels even if none is requested, and with no heels at all the call still finds `floating`.
+- A ship that lolls, and could fall either way, is reported floating to starboard.
+- Where a heel has several trims, the ship keeps the one that it came from, on the way out from upright, for as long as that one lasts.
+- A trim that the ship would fall away from isn't accepted, even if it balances. A ship that falls past 89° of trim is marked `upends`, even if another trim that it didn't fall into would hold it. The next angle starts level.
+- A ship is marked `sinks` if it's still too heavy with its center of gravity a million times the cube root of its volume below the surface.
+- A step that gives trouble is halved, down to 0.01°, before a full search decides the angle.
