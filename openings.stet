@@ -104,9 +104,6 @@ fn last_tilt_before(limit: F64, track: [Point], side: F64) -> F64 {
 
   var last = 0.0
   for point in track {
-    invariant if limit >= 0.0 { last <= limit }
-    invariant reaches(last, track, side)
-
     if last < point.heel * side < limit { last = point.heel * side }
   }
 

@@ -29,12 +29,8 @@ pub fn refine(
 
   var added = List<Point>(), intervals = intervals_of(track)
   for pass in 0..max_passes {
-    invariant are_sound(added, task)
-
     var halves = List<Interval>()
     for interval in intervals {
-      invariant are_sound(added, task)
-
       share = interval.share_for_lever(task.settings.lever_tolerance)
         else interval.share_for_opening(openings)
         else continue

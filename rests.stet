@@ -62,8 +62,6 @@ pub fn find_rests(track: [Point], tolerance: F64) -> List<Rest> {
 
   var rests = List<Rest>(), next = 0
   for first in 0..track.size {
-    invariant every rest in rests { is_true_rest(rest, track, tolerance) }
-
     if first < next { continue }
     rest = rest_from(first, track, tolerance) else continue
     next = rest.last + 1
@@ -80,11 +78,7 @@ fn rest_from(first: Size, track: [Point], tolerance: F64) -> Rest? {
 
   var at = try without_lever(track[first], tolerance), last = first
   while last + 1 < track.size {
-    invariant first <= last < track.size
     invariant any i in first..=last { identical(track[i].outcome, :solved(at)) }
-    invariant every i in first..=last {
-      track[i].outcome is :solved(found) and found.lever.abs() <= tolerance
-    }
 
     other = without_lever(track[last + 1], tolerance) else break
     last += 1

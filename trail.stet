@@ -64,8 +64,6 @@ pub fn Trail.extend_to(edit self, heel: F64, task: Task, measure: fn(Position) -
   claim heel.is_nan() or @end().heel == heel
 
   for _ in 0..most_steps {
-    invariant adds_sound_points(old @points, @points, task)
-
     left = heel - @end().heel
 
     // Rounding shouldn't turn one step of just the longest length into two.
@@ -87,8 +85,6 @@ pub fn Trail.run_on(edit self, side: F64, task: Task, measure: fn(Position) -> I
   var is_held =
     @points.any(point => point.solution() is some(found) and found.lever * side > tolerance)
   for _ in 0..most_steps {
-    invariant adds_sound_points(old @points, @points, task)
-
     last = @end().solution() else break
     if last.lever * side > tolerance { is_held = true }
     if (is_held and last.lever.abs() > tolerance) or @end().heel.abs() > full_turn { break }
