@@ -95,12 +95,17 @@ fn float_at(task: Task, edit pose: Pose, trim: F64, measure: fn(Position) -> Imm
   }
 
   heel = pose.heel
-  var lever = 0.0
+  var lever = 0.0, excess = 0.0
   sinkage = find_zero(search, tried => {
     reading = read(task, Pose { heel, trim, sinkage: tried }, measure)
     lever = reading.trimming_lever
-    reading.excess
-  })
+    excess = reading.excess
+    excess
+  }) catch reason {
+    // A hull that's still too buoyant far above the water isn't sinking. It's been measured
+    // wrongly.
+    fail if reason is :sinks and excess > 0.0 { Reason.no_measurement } else { reason }
+  }
 
   pose = Pose { heel, trim, sinkage }
   lever

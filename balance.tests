@@ -39,6 +39,15 @@ test "a ship that's too heavy sinks" {
   expect settled(loaded(10_001.0, at(0.0, 0.0, 3.0))) fails :sinks
 }
 
+test "geometry that never leaves the water is at fault, and the ship isn't said to sink" {
+  center = at(0.0, 0.0, 0.0)
+  start = Pose { heel: 0.0, trim: 0.0, sinkage: 0.0 }
+  expect settle(loaded(1.0, center), start, _ => Immersion {
+    volume: 2.0,
+    center,
+  }) fails :no_measurement
+}
+
 test "a ship with its weight in the bow upends" {
   expect settled(loaded(5000.0, at(45.0, 0.0, 6.0))) fails :upends
 }

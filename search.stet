@@ -2,7 +2,8 @@
 
 // Why there's no floating position at some heel.
 pub type Reason =
-  // The geometry gave no answer, a negative volume or a number that isn't finite.
+  // The geometry gave no answer, or an impossible one: a negative volume, a number that isn't
+  // finite, or buoyancy far above the water.
   | no_measurement
   // The hull can't displace the ship's weight at any depth.
   | sinks
