@@ -67,11 +67,11 @@ It prints `15: 0.104`, `30: 0.200` and `60: 0.346`.
 
 ## What's proved
 
-These hold whatever your geometry answers. The claims are on `solve`, in hull.stet.
+These hold whatever your geometry answers. The claims are on `solve`, in hull.stet. They see your geometry through its one caller, `ask` in geometry.stet.
 
 - Each requested angle comes back once, in its place, solved or marked failed.
 - A solved point holds just what your geometry measured in that position, and that balances the total weight within both tolerances. The solver checks this of each point before it accepts it. Its lever comes from the same measurement.
-- A resting angle has no lever, within the tolerance. It's called stable exactly when the first point with a lever on each side is within a degree, and pushes back, with no failed point between.
+- A resting angle has no lever, within the tolerance. It's called stable only if the first point with a lever on each side is within a degree, and pushes back, with no failed point between.
 - An opening is never called dry through a point of the track at which it's under water, or which failed. It's under at the angle where it's said to go under.
 - Your geometry is never given a depth or an `up` that isn't finite.
 - If your geometry returns, the call ends without a panic, unless memory runs out. It's only refused by the checks on its input.
