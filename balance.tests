@@ -1,4 +1,4 @@
-import ./shapes { Barge, at, barge, loaded, measure_ball, wall_sided_lever }
+import ./shapes { Barge, at, barge, loaded, measure_ball, wall_sided_lever, with_levers }
 import ./task { Settings }
 
 fn settled(task: Task, heel: F64 = 0.0, hull: Barge = barge) -> Equilibrium fails Reason {
@@ -50,6 +50,25 @@ test "geometry that never leaves the water is at fault, and the ship isn't said 
 
 test "a ship with its weight in the bow upends" {
   expect settled(loaded(5000.0, at(45.0, 0.0, 6.0))) fails :upends
+}
+
+test "a ship floats at up to 89 degrees of trim, and upends beyond that" {
+  side = each(1.0, -1.0)
+  task = loaded(1.0, at(0.0, 0.0, 0.0))
+  (within, beyond) = (88.99 * side, 89.01 * side)
+
+  level = Pose { heel: 0.0, trim: 0.0, sinkage: 0.0 }
+  expect settle(task, level, p => with_levers(p, p.trim - within)).position.trim
+    .is_near(within, 1e-5)
+  expect settle(task, level, p => with_levers(p, p.trim - beyond)) fails :upends
+
+  guess = Pose { ..level, trim: 88.5 * side }
+  expect correct(task, guess, p => with_levers(p, p.trim - within)).position.trim
+    .is_near(within, 1e-5)
+  expect correct(task, guess, p => with_levers(p, p.trim - beyond)) fails :no_convergence
+
+  too_far = Pose { ..level, trim: beyond }
+  expect correct(task, too_far, p => with_levers(p, p.trim - beyond)) fails :upends
 }
 
 test "a top-heavy ship that's awash upends at the least push" {

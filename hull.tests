@@ -1,5 +1,5 @@
 import ./rests { Stability }
-import ./shapes { Barge, at, barge, measure_ball, wall_sided_lever }
+import ./shapes { Barge, at, barge, measure_ball, wall_sided_lever, with_levers }
 import ./space { Vector }
 
 fn curve_of(
@@ -145,4 +145,39 @@ test "a loose weight tolerance doesn't move or invent rests" {
   loose =
     curve_of(amount, center, [170.0], barge, Settings { weight_tolerance: 0.01, max_step: 0.25 })
   expect has_rests(loose, exact, 0.01) and loose.gaps.is_empty()
+}
+
+test "an angle that fails beside a rest is on the track, and nothing is vouched for across it" {
+  weights = [Weight { amount: 5000.0, center: at(0.0, 0.0, 3.0) }]
+  ship = Ship { weights, water_density: 1.0, openings: [at(0.0, 0.0, 20.0)] }
+  curve = solve(ship, [30.0], Settings {}, position => {
+    if 0.0 < position.heel < 1.0 { none } else { barge.measure(position) }
+  })
+
+  expect curve.track.has(Point { heel: 0.01, outcome: :failed(:no_measurement) })
+  expect has_rests(curve, [(0.0, :unknown)]) and curve.gaps == [Span { from: 0.0, to: 2.0 }]
+  expect curve.openings[0].to_starboard == :unknown_from(0.0)
+}
+
+// Follows a made-up hull that floats level, and whose lever at each heel is given.
+fn curve_with(heels: [F64], lever_at: fn(F64) -> F64) -> Curve {
+  ship = Ship { weights: [Weight { amount: 1.0, center: at(0.0, 0.0, 0.0) }], water_density: 1.0 }
+  solve(ship, heels, Settings {}, position => {
+    with_levers(position, position.trim, lever_at(position.heel))
+  })
+}
+
+test "a lever that crosses zero very steeply has a rest there, and no gap" {
+  // The lever is only within its tolerance for 2e-11 degrees.
+  zero = each(13.37, -13.37, 359.123)
+  curve = curve_with([], heel => ((heel - zero) * 1e6).clamp(-0.3, 1.0))
+  expect has_rests(curve, [(zero, :stable)], 1e-11) and curve.gaps.is_empty()
+}
+
+test "a lever that jumps across zero leaves a gap of at most 1e-11 degrees" {
+  jump = each(13.37, -13.37, 359.123)
+  curve = curve_with([], heel => if heel < jump { -0.3 } else { 1.0 })
+  expect curve.rests.is_empty() and curve.floating is none
+  expect curve.gaps is [gap] and gap.from < jump <= gap.to and gap.to - gap.from <= 1e-11
+  expect every i in 1..curve.track.size { curve.track[i - 1].heel < curve.track[i].heel }
 }

@@ -67,6 +67,13 @@ pub fn measure_ball(position: Position) -> Immersion? {
   }
 }
 
+// A made-up hull that displaces 1 when its origin is at the surface. With its weight at the origin,
+// it has whatever trimming lever and righting lever a test needs.
+pub fn with_levers(position: Position, trimming: F64, righting: F64 = 0.0) -> Immersion? {
+  center = position.ahead() * trimming - position.left() * righting
+  Immersion { volume: (position.depth + 1.0).clamp(0.0, 2.0), center }
+}
+
 // The wall-sided formula for `barge` at a draft of 5, which is exact up to 45 degrees.
 pub fn wall_sided_lever(gravity_height: F64, heel: F64) -> F64 {
   radius = 10.0 * 10.0 / (12.0 * 5.0)

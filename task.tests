@@ -53,6 +53,12 @@ test "each setting is checked" {
   expect task_of(weights, 1.0, Settings { max_step: bad }) fails :bad_max_step
 }
 
+test "max_step may be from 0.001 to 90" {
+  weights = [weight(1.0)]
+  expect task_of(weights, 1.0, Settings { max_step: each(0.001, 90.0) }) succeeds
+  expect task_of(weights, 1.0, Settings { max_step: each(0.000999, 90.001) }) fails :bad_max_step
+}
+
 test "a heel may be up to a full turn either way" {
   check_heels([-360.0, 0.0, 360.0])
   expect check_heels([0.0, each(360.1, -360.1, F64.nan())]) fails :bad_heel(1)

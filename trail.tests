@@ -1,4 +1,4 @@
-import ./shapes { at, barge, loaded, measure_ball }
+import ./shapes { at, barge, loaded, measure_ball, with_levers }
 import ./task { Settings }
 
 fn followed(task: Task, heel: F64, measure: fn(Position) -> Immersion?) -> List<Point> {
@@ -75,4 +75,23 @@ test "after upending, the ship is tried level again" {
   points = followed(loaded(1.0, at(0.0, 0.0, 0.0)), 60.0, measure_upending)
   failures = points.filter(point => point.outcome is :failed(_))
   expect failures == [42.0, 44.0, 46.0, 48.0].map(heel => Point { heel, outcome: :failed(:upends) })
+}
+
+// A made-up hull that floats at 10 degrees either side of a knife edge in trim. The edge starts at
+// -5 and rises with the heel, so at 40 degrees the ship's trim has gone from 5 to 45, and a search
+// from its upright trim would end at 25.
+fn measure_drifting(position: Position) -> Immersion? {
+  off = (position.trim + 5.0 - position.heel) / 10.0
+  with_levers(position, off.powi(3) - off)
+}
+
+test "beyond an angle that failed, the ship has the trim that it came from" {
+  points = followed(loaded(1.0, at(0.0, 0.0, 0.0)), 50.0, position => {
+    if 39.0 < position.heel < 41.0 { none } else { measure_drifting(position) }
+  })
+
+  expect points.filter(point => point.outcome is :failed(_)).map(point => point.heel) == [40.0]
+  for found in points.filter_map(point => point.solution()) {
+    expect found.position.trim.is_near(found.position.heel + 5.0, 1e-3)
+  }
 }
