@@ -4,6 +4,7 @@
 - **Which trim axis?** The spec doesn't say. The hull heels about its own fore-and-aft axis, and then trims about the horizontal axis across it, freely at each angle.
 - **An angle that's requested twice.** "Exactly once" is taken as once for each request, so the answers line up with the caller's array. Both get the same answer.
 - **Upright is always the start.** An opening can go under before the first requested angle, and a ship can list away from all of them. So the curve is followed outward from upright, and resting angles and openings are reported for all that was followed, which can be more than was requested.
+- **Does a ship float at a rest whose one side couldn't be solved?** I took it that it doesn't, since it might capsize to that side. So `floating` is none, and the rest is still in `rests`, as unknown. Geometry that refuses every negative heel therefore gets no `floating` for an upright ship.
 
 ## Rules that must always hold
 1. Every point that I'm given balances weight and buoyancy within my tolerances, both vertically and fore and aft, by what my own geometry measured at that very position.
@@ -16,7 +17,7 @@
 - Heels may be from -360° to 360°, and `max_step` from 0.001° to 90°. Anything else, or any number that isn't finite, refuses the whole call before the geometry is asked.
 - A weight may be negative, for an item that's removed, if the total is positive. Weights don't shift, so there's no free-surface effect, and an opening that goes under doesn't change the curve.
 - The track goes past the requested angles until a ship that's let go upright would have stopped, and past a resting angle at either end. It stops once it's beyond 360°. So the geometry is asked about negative heels even if none is requested, and with no heels at all the call still finds `floating`.
-- A ship that lolls, and could fall either way, is reported floating to starboard.
+- A ship that lolls, and could fall either way, is reported floating to starboard. If a gap is in the way there, `floating` is none, even if the ship has a rest to port.
 - Where a heel has several trims, the ship keeps the one that it came from, on the way out from upright, for as long as that one lasts.
 - A trim that the ship would fall away from isn't accepted, even if it balances. A ship that falls past 89° of trim is marked `upends`, even if another trim that it didn't fall into would hold it. The next angle starts level.
 - A ship is marked `sinks` if it's still too heavy with its center of gravity a million times the cube root of its volume below the surface.

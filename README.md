@@ -58,7 +58,7 @@ It prints `15: 0.104`, `30: 0.200` and `60: 0.346`.
 | In the curve | What it is |
 |-|-|
 | `points` | One for each requested heel, in your order: solved, or failed with a reason |
-| `floating` | Where the ship comes to rest if it's let go upright |
+| `floating` | Where the ship comes to rest if it's let go upright. It's none if the ship could roll into a gap, even one just beside the rest |
 | `rests` | Each resting angle: stable, unstable, neutral or unknown |
 | `openings` | Where each opening first goes under, to each side |
 | `gaps` | Where the curve couldn't be followed, so that a resting angle may be missing |

@@ -21,7 +21,8 @@ pub data Curve {
   track: List<Point>,
   // The resting angles along the track, from port to starboard.
   rests: List<Rest>,
-  // The rest that the ship comes to if it's let go upright. It's none if a gap is in the way.
+  // The rest that the ship comes to if it's let go upright, which is stable or neutral. It's none
+  // if the ship could roll into a gap, whether that's on its way or just beside the rest.
   floating: Rest?,
   // Where the curve couldn't be followed, so that `rests` may have left one out.
   gaps: List<Span>,
@@ -58,7 +59,8 @@ export fn solve(
   }
 
   claim if succeeds and result.floating is some(rest) {
-    is_true_rest(rest, result.track, settings.lever_tolerance) and rest.stability is not :unstable
+    is_true_rest(rest, result.track, settings.lever_tolerance)
+      and rest.stability is :stable | :neutral
   }
 
   // No opening is called dry through an angle at which it's under, or which failed.

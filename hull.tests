@@ -104,6 +104,22 @@ test "upright isn't called stable if the geometry only measures one side" {
 
   curve = solve(ship, [30.0], Settings {}, p => if p.heel < 0.0 { none } else { barge.measure(p) })
   expect has_rests(curve, [(0.0, :unknown)])
+
+  // For all that's known, the least push to port would capsize it.
+  expect curve.floating is none and curve.gaps == [Span { from: -2.0, to: 0.0 }]
+}
+
+test "a ship that lolls isn't said to float to port because starboard has a gap" {
+  height = metacenter + 5.0 / 6.0 * 20.0.to_radians().tan().powi(2)
+  weights = [Weight { amount: 5000.0, center: at(0.0, 0.0, height) }]
+  side = each(1.0, -1.0)
+  curve = solve(Ship { weights, water_density: 1.0 }, [], Settings {}, position => {
+    if position.heel * side > 9.0 { none } else { barge.measure(position) }
+  })
+
+  // A gap to port isn't in its way, since it falls to starboard.
+  expect curve.rests.any(rest => rest.at.position.heel.is_near(-20.0 * side, 0.01))
+  expect curve.floating == if side > 0.0 { none } else { curve.rests.last() }
 }
 
 test "a top-heavy ship floats upside down" {

@@ -116,19 +116,22 @@ fn respond(neighbor: Point?, heel: F64, side: F64, tolerance: F64) -> Response {
 }
 
 // Returns the rest that a ship comes to if it's let go upright, and doesn't overshoot. If it could
-// fall either way, it falls to starboard.
+// fall either way, it falls to starboard. Returns none if it could roll into a gap.
 pub fn find_floating(rests: [Rest], track: [Point], tolerance: F64) -> Rest? {
-  claim if result is some(rest) { rest.stability is not :unstable }
+  claim if result is some(rest) { rest.stability is :stable | :neutral }
   claim if result is some(rest) {
     any other in rests { identical(other, rest) }
   }
 
-  // The ship can roll as far as the first point on each side that pushes back or wasn't solved.
-  to_port = track.last_where(point => point.heel <= 0.0 and stops(point, -1.0, tolerance))?.heel
-  to_starboard =
-    track.first_where(point => point.heel >= 0.0 and stops(point, 1.0, tolerance))?.heel
-  (low, high) = (to_port else -F64.infinity(), to_starboard else F64.infinity())
-  rests.last_where(rest => rest.stability is not :unstable and low < rest.at.position.heel < high)
+  // The ship rolls to starboard as far as the first point that pushes back or wasn't solved, and
+  // from there it can only come back as far as the first that does the same.
+  high = track.first_where(point => point.heel >= 0.0 and stops(point, 1.0, tolerance))?.heel
+    else F64.infinity()
+  low = track.last_where(point => point.heel <= high and stops(point, -1.0, tolerance))?.heel
+    else -F64.infinity()
+  rests.last_where(
+    rest => rest.stability is :stable | :neutral and low < rest.at.position.heel < high
+  )
 }
 
 fn stops(point: Point, side: F64, tolerance: F64) -> Bool {

@@ -59,6 +59,43 @@ test "a ship floats at the first rest that holds it, in the way that it's pushed
   expect floats_at([-1.0, -1.0, -1.0, -1.0, 1.0, 0.0, 1.0]) is none
 }
 
+// Rolls a ship a point at a time from upright, which is levers[3], and returns the index at which
+// it stops. It tries starboard first, and only goes to port if nothing there moved it.
+fn rolls_to(levers: [F64]) -> Int? {
+  var next = 3, has_moved = false
+  while levers.get(next) is some(lever) and lever != 1.0 {
+    if lever == unsolved { return none }
+    if lever == -1.0 { has_moved = true }
+    next += 1
+  }
+
+  if has_moved {
+    return if levers[next - 1] == 0.0 { next - 1 } else { none }
+  }
+
+  next = 3
+  while levers.get(next) is some(lever) and lever != -1.0 {
+    if lever == unsolved { return none }
+    next -= 1
+  }
+
+  if levers[next + 1] == 0.0 { next + 1 } else { none }
+}
+
+test "on every track of seven points, a ship floats where it rolls to, and never by a gap" {
+  for code in 0..4.pow(7) {
+    levers = List.filled_by(7, i => [-1.0, 0.0, 1.0, unsolved][code / 4.pow(i) % 4])
+    points = List.filled_by(7, i => made_up_point(F64(i - 3), levers[i]))
+    floating = find_floating(find_rests(points, 0.1), points, 0.1)
+    expect (floating is none) == (rolls_to(levers) is none)
+
+    rest = floating else continue
+    expect rolls_to(levers) is some(stop) and rest.first <= stop <= rest.last
+    (from, to) = (F64(min(rest.first - 1 - 3, 0)), F64(max(rest.last + 1 - 3, 0)))
+    expect find_gaps(points, 0.1).all(gap => gap.to <= from or to <= gap.from)
+  }
+}
+
 test "gaps cover failures and jumps across zero" {
   track = [
     (0.0, unsolved),
