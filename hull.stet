@@ -9,7 +9,7 @@ import ./openings { Opening, follow_opening, is_true_opening }
 import ./refine { refine }
 import ./rests { Rest, Span, find_floating, find_gaps, find_rests, is_true_rest }
 import ./space { Immersion, Position }
-import ./task { Problem, Settings, Ship, Task, Weight, check_heels }
+import ./task { Problem, Settings, Ship, Task, Weight, check_heels, is_valid_task, total_of }
 import ./trail { Point, Trail, are_sound }
 
 pub data Curve {
@@ -47,6 +47,9 @@ export fn solve(
     result.points.size == heels.size and every i, heel in heels { result.points[i].heel == heel }
   }
 
+  // The weight that's balanced is the sum of the caller's weights.
+  claim if succeeds { identical(result.total, total_of(ship.weights)) }
+
   // Every accepted point balances.
   claim if succeeds {
     asked = Task { total: result.total, water_density: ship.water_density, settings }
@@ -72,6 +75,11 @@ export fn solve(
 
   // Trouble at one angle never costs the caller the others.
   claim fails == (Task.new failed _ or check_heels failed _)
+
+  // Only bad input is refused, and then the geometry isn't asked anything.
+  claim succeeds
+    == (is_valid_task(ship, settings) and every heel in heels { -360.0 <= heel <= 360.0 })
+  claim if fails { ask never called }
 
   // The caller's code is never given a surface that isn't finite.
   claim before ask(position, _) { position.depth.is_finite() and position.up.is_finite() }

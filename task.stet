@@ -58,7 +58,49 @@ pub const full_turn = 360.0
 // What has to be balanced at each angle, and how closely.
 pub data Task { total: Weight, water_density: F64, settings: Settings }
 
+// Says which ships and settings are accepted. The code doesn't use this or the specs below it.
+pub spec fn is_valid_task(ship: Ship, settings: Settings) -> Bool {
+  0.0 < settings.weight_tolerance < 1.0
+    and 0.0 < settings.lever_tolerance < F64.infinity()
+    and 0.001 <= settings.max_step <= 90.0
+    and (every place in ship.openings { is_place(place) })
+    and are_valid_weights(ship.weights)
+    and 0.0 < total_of(ship.weights).amount / ship.water_density < F64.infinity()
+}
+
+spec fn are_valid_weights(weights: [Weight]) -> Bool {
+  (every weight in weights { weight.amount.is_finite() and is_place(weight.center) })
+    and 0.0 < total_of(weights).amount < F64.infinity()
+    and is_place(total_of(weights).center)
+}
+
+spec fn is_place(place: Vector) -> Bool {
+  place.x.is_finite() and place.y.is_finite() and place.z.is_finite()
+}
+
+// The sum of the weights, at the center where it has the sum of their moments.
+pub spec fn total_of(weights: [Weight]) -> Weight {
+  (amount, x, y, z) = sums_of(weights)
+  Weight { amount, center: Vector { x: x / amount, y: y / amount, z: z / amount } }
+}
+
+// The amounts and their moments along x, y and z, each added up in the caller's order.
+spec fn sums_of(weights: [Weight]) -> (F64, F64, F64, F64) {
+  Weight { amount, center } = weights.last() else return (0.0, 0.0, 0.0, 0.0)
+  (sum, x, y, z) = sums_of(weights[..weights.size - 1])
+  (sum + amount, x + center.x * amount, y + center.y * amount, z + center.z * amount)
+}
+
 pub fn Task.new(ship: Ship, settings: Settings) -> Task fails Problem {
+  claim succeeds == is_valid_task(ship, settings)
+  claim if succeeds {
+    identical(result, Task {
+      total: total_of(ship.weights),
+      water_density: ship.water_density,
+      settings,
+    })
+  }
+
   if not 0.0 < settings.weight_tolerance < 1.0 { fail :bad_weight_tolerance }
   if not is_positive(settings.lever_tolerance) { fail :bad_lever_tolerance }
   if not 0.001 <= settings.max_step <= 90.0 { fail :bad_max_step }
@@ -78,12 +120,19 @@ pub fn Task.volume(self) -> F64 { @total.amount / @water_density }
 pub fn Task.scale(self) -> F64 { @volume().cbrt() }
 
 pub fn check_heels(heels: [F64]) fails Problem {
+  claim succeeds == every heel in heels { -360.0 <= heel <= 360.0 }
+
   if heels.find_where(heel => not heel.abs() <= full_turn) is some(index) { fail :bad_heel(index) }
 }
 
 fn add_up(weights: [Weight]) -> Weight fails Problem {
+  claim succeeds == are_valid_weights(weights)
+  claim if succeeds { identical(result, total_of(weights)) }
+
   var amount = 0.0, moment = Vector { x: 0.0, y: 0.0, z: 0.0 }
   for index, weight in weights {
+    invariant identical((amount, moment.x, moment.y, moment.z), sums_of(weights[..index]))
+
     if not (weight.amount.is_finite() and weight.center.is_finite()) { fail :bad_weight(index) }
     amount += weight.amount
     moment += weight.center * weight.amount
