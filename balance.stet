@@ -3,7 +3,7 @@
 import vectors { Vec2, vec2 }
 import ./geometry { immersion_at, was_measured }
 import ./search { Reason, Search, find_zero }
-import ./space { Immersion, Position }
+import ./space { Immersion, Position, distance_ahead, distance_to_starboard, has_true_up }
 import ./task { Task }
 
 // A position in which weight and buoyancy balance, both vertically and fore and aft.
@@ -26,10 +26,11 @@ pub spec fn is_balanced(point: Equilibrium, task: Task) -> Bool {
 spec fn forces_balance(point: Equilibrium, task: Task) -> Bool {
   opaque
   buoyancy = point.immersion.volume * task.water_density
-  offset = point.immersion.center - task.total.center
-  (buoyancy / task.total.amount - 1.0).abs() <= task.settings.weight_tolerance
-    and point.position.ahead().dot(offset).abs() <= task.settings.lever_tolerance
-    and identical(point.lever, -point.position.left().dot(offset))
+  (gravity, center) = (task.total.center, point.immersion.center)
+  has_true_up(point.position)
+    and (buoyancy / task.total.amount - 1.0).abs() <= task.settings.weight_tolerance
+    and distance_ahead(point.position, gravity, center).abs() <= task.settings.lever_tolerance
+    and identical(point.lever, distance_to_starboard(point.position, gravity, center))
 }
 
 // A position as the solver sees it. `sinkage` is the depth of the center of gravity, so that how
@@ -210,7 +211,23 @@ type Reading {
   trimming_lever: F64,
 }
 
+spec fn is_true_reading(reading: Reading, task: Task) -> Bool {
+  opaque
+  Immersion { volume, center } = reading.immersion
+  has_true_up(reading.position)
+    and identical(reading.excess, volume * task.water_density / task.total.amount - 1.0)
+    and if volume > 0.0 {
+      identical(reading.trimming_lever, distance_ahead(reading.position, task.total.center, center))
+    }
+}
+
 fn read(task: Task, pose: Pose, measure: fn(Position) -> Immersion?) -> Reading fails Reason {
+  claim if succeeds {
+    is_true_reading(result, task) and identical(result.position.heel, pose.heel)
+  }
+
+  claim if succeeds { was_measured(result.position, result.immersion) }
+
   position = Position.holding(task.total.center, pose.sinkage, pose.heel, pose.trim)
   immersion = immersion_at(position, measure)
   offset = immersion.center - task.total.center
@@ -232,6 +249,13 @@ fn Reading.has_sharp_lever(self, task: Task) -> Bool {
 }
 
 fn Reading.accept(self, task: Task) -> Equilibrium? {
+  claim if result is some(point) {
+    identical(point.position, @position)
+      and identical(point.immersion, @immersion)
+      and point.immersion.volume > 0.0
+      and if is_true_reading(self, task) { forces_balance(point, task) }
+  }
+
   is_close = @immersion.volume > 0.0
     and @excess.abs() <= task.settings.weight_tolerance
     and @trimming_lever.abs() <= task.settings.lever_tolerance

@@ -1,11 +1,12 @@
 // The one place where the caller's geometry is asked anything.
 
 import ./search { Reason }
-import ./space { Immersion, Position }
+import ./space { Immersion, Position, has_true_up }
 
 // Returns the caller's measurement, if it's one that can be used.
 pub fn immersion_at(position: Position, measure: fn(Position) -> Immersion?) -> Immersion
     fails Reason {
+  proved require has_true_up(position)
   claim if succeeds { was_measured(position, result) }
 
   // Extreme input can make a search overflow, and the caller shouldn't have to deal with that.
@@ -19,6 +20,9 @@ pub fn immersion_at(position: Position, measure: fn(Position) -> Immersion?) -> 
 
 // A claim can't name a callback's calls, but it can name this function's.
 pub fn ask(position: Position, measure: fn(Position) -> Immersion?) -> Immersion? {
+  // The geometry can go by `up` or by the angles, since they agree.
+  proved require has_true_up(position)
+
   measure(position)
 }
 

@@ -1,7 +1,7 @@
 // Reads off a track where an opening first goes under.
 
 import ./rests { Span }
-import ./space { Vector }
+import ./space { Vector, height_above }
 import ./trail { Point }
 
 // What happens to an opening as the ship heels from upright to one side. The angles are degrees to
@@ -57,7 +57,7 @@ spec fn is_under_at(tilt: F64, place: Vector, track: [Point], side: F64) -> Bool
 }
 
 spec fn is_seen_dry(point: Point, place: Vector) -> Bool {
-  point.outcome is :solved(found) and found.position.height_of(place) > 0.0
+  point.outcome is :solved(found) and height_above(found.position, place) > 0.0
 }
 
 pub fn follow_opening(place: Vector, track: [Point]) -> Opening {

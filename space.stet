@@ -23,8 +23,37 @@ pub data Position {
   up: Vector,
 }
 
+// The specs from here to `height_above` say what the angles mean. The code doesn't use them, and
+// they don't use the code.
+pub spec fn has_true_up(position: Position) -> Bool {
+  opaque
+  (h, t) = (position.heel.to_radians(), position.trim.to_radians())
+  identical(position.up, Vector { x: -t.sin(), y: t.cos() * h.sin(), z: t.cos() * h.cos() })
+}
+
+// How far ahead of `from` the point `to` is, horizontally.
+pub spec fn distance_ahead(position: Position, from: Vector, to: Vector) -> F64 {
+  (h, t) = (position.heel.to_radians(), position.trim.to_radians())
+  t.cos() * (to.x - from.x)
+    + t.sin() * h.sin() * (to.y - from.y)
+    + t.sin() * h.cos() * (to.z - from.z)
+}
+
+// How far to starboard of `from` the point `to` is, horizontally.
+pub spec fn distance_to_starboard(position: Position, from: Vector, to: Vector) -> F64 {
+  h = position.heel.to_radians()
+  to_port = 0.0 * (to.x - from.x) + h.cos() * (to.y - from.y) + -h.sin() * (to.z - from.z)
+  return -to_port
+}
+
+pub spec fn height_above(position: Position, point: Vector) -> F64 {
+  position.up.x * point.x + position.up.y * point.y + position.up.z * point.z - position.depth
+}
+
 // Returns the position at these angles in which `point` is `point_depth` below the surface.
 pub fn Position.holding(point: Vector, point_depth: F64, heel: F64, trim: F64) -> Position {
+  claim has_true_up(result) and identical((result.heel, result.trim), (heel, trim))
+
   h = heel.to_radians()
   t = trim.to_radians()
   up = Vector { x: -t.sin(), y: t.cos() * h.sin(), z: t.cos() * h.cos() }
