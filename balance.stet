@@ -56,6 +56,8 @@ pub fn settle(task: Task, start: Pose, measure: fn(Position) -> Immersion?) -> E
     is_balanced(result, task) and identical(result.position.heel, start.heel)
   }
 
+  claim every correct(_, _, _) returned found { succeeds and identical(result, found) }
+
   tolerance = task.settings.lever_tolerance
   var pose = copy start, first_trim = start.trim
   if float_at(task, edit pose, start.trim, measure).abs() <= tolerance

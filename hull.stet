@@ -4,13 +4,13 @@
 must not panic
 must terminate
 
-import ./geometry { ask }
+import ./geometry { ask, was_measured }
 import ./openings { Opening, follow_opening, is_true_opening }
 import ./refine { refine }
 import ./rests { Rest, Span, find_floating, find_gaps, find_rests, is_true_rest }
 import ./space { Immersion, Position }
 import ./task { Problem, Settings, Ship, Task, Weight, check_heels, is_valid_task, total_of }
-import ./trail { Point, Trail, are_sound }
+import ./trail { Point, Trail, are_sound, holds, holds_every_answer }
 
 pub data Curve {
   // The ship's whole weight, and its center of gravity.
@@ -46,6 +46,18 @@ export fn solve(
   claim if succeeds {
     result.points.size == heels.size and every i, heel in heels { result.points[i].heel == heel }
   }
+
+  // The track has upright, each requested point, and every other angle that was solved or given up
+  // on. So what's claimed of the track is true of them all.
+  claim if succeeds {
+    any point in result.track { point.heel == 0.0 }
+  }
+
+  claim if succeeds {
+    every point in result.points { holds(result.track, point) }
+  }
+
+  claim if succeeds { holds_every_answer(result.track) }
 
   // The weight that's balanced is the sum of the caller's weights.
   claim if succeeds { identical(result.total, total_of(ship.weights)) }
@@ -84,10 +96,13 @@ export fn solve(
   // The caller's code is never given a surface that isn't finite.
   claim before ask(position, _) { position.depth.is_finite() and position.up.is_finite() }
 
-  // A ship is never reported afloat with nothing in the water, however loose the tolerances are.
+  // A ship is never reported afloat where the caller measured nothing in the water, however loose
+  // the tolerances are.
   claim if succeeds {
     every point in result.points {
-      if point.outcome is :solved(found) { found.immersion.volume > 0.0 }
+      if point.outcome is :solved(found) {
+        was_measured(found.position, found.immersion) and found.immersion.volume > 0.0
+      }
     }
   }
 
@@ -112,6 +127,9 @@ fn sweep(
   claim result.0.size == heels.size
   claim every i, heel in heels { heel.is_nan() or result.0[i].heel == heel }
   claim are_sound(result.0, task) and are_sound(result.1, task)
+  claim any point in result.1 { point.heel == 0.0 }
+  claim every point in result.0 { holds(result.1, point) }
+  claim holds_every_answer(result.1)
 
   var starboard = Trail.from_upright(task, measure)
   var to_port = copy starboard
@@ -122,6 +140,9 @@ fn sweep(
   for done, index in outward {
     invariant are_sound(starboard.points, task) and are_sound(to_port.points, task)
     invariant points.size == heels.size and are_sound(points, task)
+    invariant identical(starboard.points[0], to_port.points[0]) and starboard.points[0].heel == 0.0
+    invariant every point in points { holds(to_port.points + starboard.points, point) }
+    invariant holds_every_answer(to_port.points + starboard.points)
     invariant every i in outward[..done] { heels[i].is_nan() or points[i].heel == heels[i] }
 
     edit side = if heels[index] < 0.0 { to_port } else { starboard }

@@ -4,7 +4,7 @@ import ./balance { Equilibrium }
 import ./openings { flooding_accuracy }
 import ./space { Immersion, Position, Vector }
 import ./task { Task }
-import ./trail { Point, are_sound, solve_between }
+import ./trail { Point, are_sound, holds_every_answer, solve_between }
 
 // Two solutions with no other point between them. `inner` is the one that's closer to upright.
 type Interval { inner: Equilibrium, outer: Equilibrium }
@@ -26,11 +26,16 @@ pub fn refine(
   measure: fn(Position) -> Immersion?,
 ) -> List<Point> {
   claim are_sound(result, task)
+  claim holds_every_answer(result)
 
   var added = List<Point>(), intervals = intervals_of(track)
   for pass in 0..max_passes {
+    invariant holds_every_answer(added)
+
     var halves = List<Interval>()
     for interval in intervals {
+      invariant holds_every_answer(added)
+
       share = interval.share_for_lever(task.settings.lever_tolerance)
         else interval.share_for_opening(openings)
         else continue

@@ -32,6 +32,24 @@ pub spec fn adds_sound_points(before: [Point], after: [Point], task: Task) -> Bo
     and (every i in before.size..after.size { is_sound(after[i], task) })
 }
 
+pub spec fn holds(points: [Point], point: Point) -> Bool {
+  any other in points { identical(other, point) }
+}
+
+// Every balance that was found is among the points, and so is every angle that a full search gave
+// up on. A correction that fails only leads to a shorter step, or to a full search.
+pub spec fn holds_every_answer(points: [Point]) -> Bool {
+  (every correct(_, _, _) returned found { holds(points, solved_point(found)) })
+    and (every settle(_, _, _) returned found { holds(points, solved_point(found)) })
+    and (every settle(_, start, _) failed reason {
+      holds(points, Point { heel: start.heel, outcome: :failed(reason) })
+    })
+}
+
+spec fn solved_point(found: Equilibrium) -> Point {
+  Point { heel: found.position.heel, outcome: :solved(found) }
+}
+
 // The angles that have been tried on one side, from upright outward.
 pub data Trail {
   points: List<Point>,
@@ -50,6 +68,8 @@ const most_steps = 400_000
 
 pub fn Trail.from_upright(task: Task, measure: fn(Position) -> Immersion?) -> Trail {
   claim are_sound(result.points, task)
+  claim holds_every_answer(result.points)
+  claim result.points.size == 1 and result.points[0].heel == 0.0
 
   level = Pose { heel: 0.0, trim: 0.0, sinkage: 0.0 }
   upright = search_from(level, task, measure)
@@ -61,9 +81,13 @@ pub fn Trail.end(self) -> Point { @points[@points.size - 1] }
 // Goes on to `heel` in equal steps, none of them longer than the settings allow.
 pub fn Trail.extend_to(edit self, heel: F64, task: Task, measure: fn(Position) -> Immersion?) {
   claim adds_sound_points(old @points, @points, task)
+  claim holds_every_answer(@points)
   claim heel.is_nan() or @end().heel == heel
 
   for _ in 0..most_steps {
+    invariant adds_sound_points(old @points, @points, task)
+    invariant holds_every_answer(@points)
+
     left = heel - @end().heel
 
     // Rounding shouldn't turn one step of just the longest length into two.
@@ -80,11 +104,15 @@ pub fn Trail.extend_to(edit self, heel: F64, task: Task, measure: fn(Position) -
 // `side` is 1 for starboard and -1 for port.
 pub fn Trail.run_on(edit self, side: F64, task: Task, measure: fn(Position) -> Immersion?) {
   claim adds_sound_points(old @points, @points, task)
+  claim holds_every_answer(@points)
 
   tolerance = task.settings.lever_tolerance
   var is_held =
     @points.any(point => point.solution() is some(found) and found.lever * side > tolerance)
   for _ in 0..most_steps {
+    invariant adds_sound_points(old @points, @points, task)
+    invariant holds_every_answer(@points)
+
     last = @end().solution() else break
     if last.lever * side > tolerance { is_held = true }
     if (is_held and last.lever.abs() > tolerance) or @end().heel.abs() > full_turn { break }
@@ -96,11 +124,13 @@ pub fn Trail.run_on(edit self, side: F64, task: Task, measure: fn(Position) -> I
 // another trim or can't be floated, and a full search finds out which.
 fn Trail.step_to(edit self, heel: F64, task: Task, measure: fn(Position) -> Immersion?) {
   claim adds_sound_points(old @points, @points, task)
+  claim holds_every_answer(@points)
   claim heel.is_nan() or @end().heel == heel
 
   var step = heel - @end().heel
   for _ in 0..max_tries {
     invariant adds_sound_points(old @points, @points, task)
+    invariant holds_every_answer(@points)
 
     from = @end().heel
     next = if (heel - from).abs() <= step.abs() * 1.25 { heel } else { from + step }
@@ -148,7 +178,8 @@ pub fn solve_between(
   task: Task,
   measure: fn(Position) -> Immersion?,
 ) -> Point {
-  claim is_sound(result, task)
+  claim is_sound(result, task) and identical(result.heel, heel)
+  claim holds_every_answer([result])
 
   start = inner.pose(task)
   found = correct(task, on_line(start, outer.pose(task), heel), measure) catch _ {
@@ -170,6 +201,7 @@ fn on_line(a: Pose, b: Pose, heel: F64) -> Pose {
 
 fn search_from(start: Pose, task: Task, measure: fn(Position) -> Immersion?) -> Point {
   claim is_sound(result, task) and identical(result.heel, start.heel)
+  claim holds_every_answer([result])
 
   found = settle(task, start, measure) catch reason {
     return Point { heel: start.heel, outcome: :failed(reason) }
