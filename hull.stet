@@ -10,7 +10,7 @@ import ./refine { refine }
 import ./rests { Rest, Span, find_floating, find_gaps, find_rests, is_true_rest }
 import ./space { Immersion, Position }
 import ./task { Problem, Settings, Ship, Task, Weight, check_heels, is_valid_task, total_of }
-import ./trail { Point, Trail, are_sound, holds, holds_every_answer }
+import ./trail { Point, Trail, are_sound, holds, holds_every_answer, is_in_order, runs_outward }
 
 pub data Curve {
   // The ship's whole weight, and its center of gravity.
@@ -124,8 +124,11 @@ fn sweep(
   task: Task,
   measure: fn(Position) -> Immersion?,
 ) -> (List<Point>, List<Point>) {
+  proved require 0.001 <= task.settings.max_step <= 90.0
+  proved require every heel in heels { heel.abs() <= 360.0 }
   claim result.0.size == heels.size
-  claim every i, heel in heels { heel.is_nan() or result.0[i].heel == heel }
+  claim every i, heel in heels { result.0[i].heel == heel }
+  claim is_in_order(result.1)
   claim are_sound(result.0, task) and are_sound(result.1, task)
   claim any point in result.1 { point.heel == 0.0 }
   claim every point in result.0 { holds(result.1, point) }
@@ -143,7 +146,12 @@ fn sweep(
     invariant identical(starboard.points[0], to_port.points[0]) and starboard.points[0].heel == 0.0
     invariant every point in points { holds(to_port.points + starboard.points, point) }
     invariant holds_every_answer(to_port.points + starboard.points)
-    invariant every i in outward[..done] { heels[i].is_nan() or points[i].heel == heels[i] }
+    invariant every i in outward[..done] { points[i].heel == heels[i] }
+    invariant runs_outward(starboard.points) and runs_outward(to_port.points)
+    invariant to_port.end().heel <= 0.0 <= starboard.end().heel
+    invariant every i in outward[done..] {
+      starboard.end().heel <= heels[i].abs() and to_port.end().heel.abs() <= heels[i].abs()
+    }
 
     edit side = if heels[index] < 0.0 { to_port } else { starboard }
     side.extend_to(heels[index], task, measure)

@@ -1,5 +1,7 @@
 // Follows the ship outward from upright, starting each angle from the ones before it.
 
+part proofs/steps
+
 import ./balance { Equilibrium, Pose, correct, is_balanced, settle }
 import ./search { Reason }
 import ./space { Immersion, Position }
@@ -50,6 +52,28 @@ spec fn solved_point(found: Equilibrium) -> Point {
   Point { heel: found.position.heel, outcome: :solved(found) }
 }
 
+// The points run from port to starboard, and no two have the same heel.
+pub spec fn is_in_order(points: [Point]) -> Bool {
+  (every point in points { point.heel.abs() <= 450.0 }) and every j in 0..points.size {
+    every i in 0..j { points[i].heel < points[j].heel }
+  }
+}
+
+// `outer` is further from upright than `inner` is, on the same side.
+pub spec fn is_beyond(outer: F64, inner: F64) -> Bool {
+  0.0 <= inner < outer or outer < inner <= 0.0
+}
+
+pub spec fn is_on_side(heel: F64, side: F64) -> Bool {
+  (side == 1.0 and heel >= 0.0) or (side == -1.0 and heel <= 0.0)
+}
+
+pub spec fn runs_outward(points: [Point]) -> Bool {
+  (every point in points { point.heel.abs() <= 450.0 }) and every j in 0..points.size {
+    every i in 0..j { is_beyond(points[j].heel, points[i].heel) }
+  }
+}
+
 // The angles that have been tried on one side, from upright outward.
 pub data Trail {
   points: List<Point>,
@@ -80,11 +104,14 @@ pub fn Trail.end(self) -> Point { @points[@points.size - 1] }
 
 // Goes on to `heel` in equal steps, none of them longer than the settings allow.
 pub fn Trail.extend_to(edit self, heel: F64, task: Task, measure: fn(Position) -> Immersion?) {
+  proved require 0.001 <= task.settings.max_step <= 90.0 and heel.abs() <= 360.0
+  proved require runs_outward(@points) and (heel == @end().heel or is_beyond(heel, @end().heel))
   claim adds_sound_points(old @points, @points, task)
   claim holds_every_answer(@points)
-  claim heel.is_nan() or @end().heel == heel
+  claim runs_outward(@points) and @end().heel == heel
 
   for _ in 0..most_steps {
+    invariant runs_outward(@points) and (heel == @end().heel or is_beyond(heel, @end().heel))
     invariant adds_sound_points(old @points, @points, task)
     invariant holds_every_answer(@points)
 
@@ -93,6 +120,7 @@ pub fn Trail.extend_to(edit self, heel: F64, task: Task, measure: fn(Position) -
     // Rounding shouldn't turn one step of just the longest length into two.
     steps = (left.abs() / task.settings.max_step - 1e-6).ceil()
     if steps <= 1.0 { break }
+    proof equal_step_falls_short(@end().heel, heel, task.settings.max_step, steps)
     @step_to(@end().heel + left / steps, task, measure)
   }
 
@@ -103,6 +131,9 @@ pub fn Trail.extend_to(edit self, heel: F64, task: Task, measure: fn(Position) -
 // this way, and until the trail doesn't end on a resting angle, whose far side has to be seen.
 // `side` is 1 for starboard and -1 for port.
 pub fn Trail.run_on(edit self, side: F64, task: Task, measure: fn(Position) -> Immersion?) {
+  proved require 0.001 <= task.settings.max_step <= 90.0
+  proved require runs_outward(@points) and is_on_side(@end().heel, side)
+  claim runs_outward(@points) and is_on_side(@end().heel, side)
   claim adds_sound_points(old @points, @points, task)
   claim holds_every_answer(@points)
 
@@ -110,6 +141,7 @@ pub fn Trail.run_on(edit self, side: F64, task: Task, measure: fn(Position) -> I
   var is_held =
     @points.any(point => point.solution() is some(found) and found.lever * side > tolerance)
   for _ in 0..most_steps {
+    invariant runs_outward(@points) and is_on_side(@end().heel, side)
     invariant adds_sound_points(old @points, @points, task)
     invariant holds_every_answer(@points)
 
@@ -123,17 +155,21 @@ pub fn Trail.run_on(edit self, side: F64, task: Task, measure: fn(Position) -> I
 // Takes one step, in shorter ones if it gives trouble. If those do too, the ship has fallen to
 // another trim or can't be floated, and a full search finds out which.
 fn Trail.step_to(edit self, heel: F64, task: Task, measure: fn(Position) -> Immersion?) {
+  proved require runs_outward(@points) and is_beyond(heel, @end().heel) and heel.abs() <= 450.0
   claim adds_sound_points(old @points, @points, task)
   claim holds_every_answer(@points)
-  claim heel.is_nan() or @end().heel == heel
+  claim runs_outward(@points) and @end().heel == heel
 
   var step = heel - @end().heel
   for _ in 0..max_tries {
+    invariant runs_outward(@points) and is_beyond(heel, @end().heel)
+    invariant is_step_toward(step, @end().heel, heel)
     invariant adds_sound_points(old @points, @points, task)
     invariant holds_every_answer(@points)
 
     from = @end().heel
     next = if (heel - from).abs() <= step.abs() * 1.25 { heel } else { from + step }
+    proof short_step_falls_short(from, heel, step, next)
     guess = @predict(next, task) else break
     found = correct(task, guess, measure) catch _ {
       step = (next - from) / 2.0
