@@ -59,6 +59,9 @@ export fn solve(
 
   claim if succeeds { holds_every_answer(result.track) }
 
+  // It runs from port to starboard and has each heel once, so its neighbors are the closest points.
+  claim if succeeds { is_in_order(result.track) }
+
   // The weight that's balanced is the sum of the caller's weights.
   claim if succeeds { identical(result.total, total_of(ship.weights)) }
 

@@ -1,10 +1,15 @@
 // Solves more angles where a track is too coarse to show what happens.
 
+part proofs/intervals
+
 import ./balance { Equilibrium }
 import ./openings { flooding_accuracy }
 import ./space { Immersion, Position, Vector }
 import ./task { Task }
-import ./trail { Point, are_sound, holds_every_answer, solve_between }
+import ./trail {
+  Point, are_listed_truly, are_sound, have_own_heels, holds_every_answer, is_in_order,
+  solve_between,
+}
 
 // Two solutions with no other point between them. `inner` is the one that's closer to upright.
 type Interval { inner: Equilibrium, outer: Equilibrium }
@@ -25,15 +30,25 @@ pub fn refine(
   task: Task,
   measure: fn(Position) -> Immersion?,
 ) -> List<Point> {
+  proved require is_in_order(track) and are_listed_truly(track)
+  claim have_own_heels(track + result)
   claim are_sound(result, task)
   claim holds_every_answer(result)
 
   var added = List<Point>(), intervals = intervals_of(track)
   for pass in 0..max_passes {
+    invariant have_own_heels(track + added) and are_unexplored(intervals, track + added)
     invariant holds_every_answer(added)
 
     var halves = List<Interval>()
-    for interval in intervals {
+    for done, interval in intervals {
+      invariant have_own_heels(track + added)
+      invariant are_unexplored(intervals[done..], track + added)
+        and are_unexplored(halves, track + added)
+      invariant every half in halves {
+        every other in intervals[done..] { are_apart(half, other) }
+      }
+
       invariant holds_every_answer(added)
 
       share = interval.share_for_lever(task.settings.lever_tolerance)
@@ -54,8 +69,17 @@ pub fn refine(
 }
 
 fn intervals_of(track: [Point]) -> List<Interval> {
+  proved require is_in_order(track) and are_listed_truly(track)
+  claim are_unexplored(result, track)
+
   var intervals = List<Interval>()
   for i in 1..track.size {
+    invariant are_unexplored(intervals, track)
+    invariant every interval in intervals {
+      interval.inner.position.heel <= track[i - 1].heel
+        and interval.outer.position.heel <= track[i - 1].heel
+    }
+
     a = track[i - 1].solution() else continue
     b = track[i].solution() else continue
     is_to_port = a.position.heel < 0.0
@@ -72,6 +96,8 @@ fn Interval.width(self) -> F64 { (@outer.position.heel - @inner.position.heel).a
 // Returns the heel that's `share` of the way outward. Estimates can keep falling on one side of
 // what they aim at, so every third pass takes the middle.
 fn Interval.split(self, share: F64, pass: Int) -> F64 {
+  claim if is_in_range(self) and @width() > narrowest { is_inside(result, self) }
+
   (from, to) = (@inner.position.heel, @outer.position.heel)
   estimate = from + (to - from) * share
   if pass % 3 != 2 and min(from, to) < estimate < max(from, to) {
@@ -84,6 +110,8 @@ fn Interval.split(self, share: F64, pass: Int) -> F64 {
 // Returns how far along to look for a zero of the lever, or for the lever just beside a zero.
 // Without the second, a ship that lolls by less than a step would pass for stable upright.
 fn Interval.share_for_lever(self, tolerance: F64) -> F64? {
+  claim if result is not none { not @width() <= narrowest }
+
   (inner, outer) = (@inner.lever, @outer.lever)
   is_inner_zero = inner.abs() <= tolerance
   is_outer_zero = outer.abs() <= tolerance
@@ -99,6 +127,8 @@ fn Interval.share_for_lever(self, tolerance: F64) -> F64? {
 
 // Returns how far along to look for an opening that goes under in this interval.
 fn Interval.share_for_opening(self, openings: [Vector]) -> F64? {
+  claim if result is not none { not @width() <= narrowest }
+
   if @width() <= flooding_accuracy { return none }
   for place in openings {
     (inner, outer) = (@inner.position.height_of(place), @outer.position.height_of(place))

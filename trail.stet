@@ -27,6 +27,13 @@ pub spec fn are_sound(points: [Point], task: Task) -> Bool {
   every point in points { is_sound(point, task) }
 }
 
+// This is the part of being sound that the track's order needs, and it asks about no calls.
+pub spec fn are_listed_truly(points: [Point]) -> Bool {
+  every point in points {
+    if point.outcome is :solved(found) { identical(found.position.heel, point.heel) }
+  }
+}
+
 // A claim only knows of its own function's measurements, so it can only vouch for the new points.
 pub spec fn adds_sound_points(before: [Point], after: [Point], task: Task) -> Bool {
   before.size <= after.size
@@ -56,6 +63,13 @@ spec fn solved_point(found: Equilibrium) -> Point {
 pub spec fn is_in_order(points: [Point]) -> Bool {
   (every point in points { point.heel.abs() <= 450.0 }) and every j in 0..points.size {
     every i in 0..j { points[i].heel < points[j].heel }
+  }
+}
+
+// The same, in any order.
+pub spec fn have_own_heels(points: [Point]) -> Bool {
+  (every point in points { point.heel.abs() <= 450.0 }) and every j in 0..points.size {
+    every i in 0..j { points[i].heel != points[j].heel }
   }
 }
 
@@ -214,7 +228,8 @@ pub fn solve_between(
   task: Task,
   measure: fn(Position) -> Immersion?,
 ) -> Point {
-  claim is_sound(result, task) and identical(result.heel, heel)
+  claim is_sound(result, task)
+  claim identical(result.heel, heel) and are_listed_truly([result])
   claim holds_every_answer([result])
 
   start = inner.pose(task)
