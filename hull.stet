@@ -7,7 +7,9 @@ must terminate
 import ./geometry { ask, was_measured }
 import ./openings { Opening, follow_opening, is_true_opening }
 import ./refine { refine }
-import ./rests { Rest, Span, find_floating, find_gaps, find_rests, is_true_rest }
+import ./rests {
+  Rest, Span, are_all_rests, are_true_gaps, find_floating, find_gaps, find_rests, is_true_rest,
+}
 import ./space { Immersion, Position }
 import ./task { Problem, Settings, Ship, Task, Weight, check_heels, is_valid_task, total_of }
 import ./trail { Point, Trail, are_sound, holds, holds_every_answer, is_in_order, runs_outward }
@@ -74,6 +76,15 @@ export fn solve(
   // A resting angle has no lever, and is stable just when the levers beside it push back.
   claim if succeeds {
     every rest in result.rests { is_true_rest(rest, result.track, settings.lever_tolerance) }
+  }
+
+  // No rest is left out: wherever the lever is zero or changes sign, there's a rest or a gap.
+  claim if succeeds {
+    are_all_rests(result.rests, result.track, settings.lever_tolerance)
+  }
+
+  claim if succeeds {
+    are_true_gaps(result.gaps, result.track, settings.lever_tolerance)
   }
 
   claim if succeeds and result.floating is some(rest) {

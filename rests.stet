@@ -1,7 +1,7 @@
 // Reads the resting angles off a track whose points run from port to starboard.
 
 import ./balance { Equilibrium }
-import ./trail { Point }
+import ./trail { Point, is_in_order }
 
 pub type Stability =
   // On both sides, within a degree, the lever pushes back by more than the lever tolerance.
@@ -42,6 +42,22 @@ pub spec fn is_true_rest(rest: Rest, track: [Point], tolerance: F64) -> Bool {
         and 0.0 < right.position.heel - heel <= 1.0)
 }
 
+// Every point with no lever is in just one rest, and the rests run from port to starboard.
+pub spec fn are_all_rests(rests: [Rest], track: [Point], tolerance: F64) -> Bool {
+  (every i, point in track {
+    if has_no_lever(point, tolerance) {
+      any rest in rests { rest.first <= i <= rest.last }
+    }
+  })
+    and every j in 0..rests.size {
+      every i in 0..j { rests[i].last + 1 < rests[j].first }
+    }
+}
+
+spec fn has_no_lever(point: Point, tolerance: F64) -> Bool {
+  point.outcome is :solved(found) and found.lever.abs() <= tolerance
+}
+
 // What the ship does if it's pushed a little to one side of a resting angle.
 type Response = returns | leaves | stays | unsolved
 
@@ -59,9 +75,22 @@ table judge(to_port: Response, to_starboard: Response) -> Stability {
 
 pub fn find_rests(track: [Point], tolerance: F64) -> List<Rest> {
   claim every rest in result { is_true_rest(rest, track, tolerance) }
+  claim are_all_rests(result, track, tolerance)
 
   var rests = List<Rest>(), next = 0
   for first in 0..track.size {
+    invariant next <= track.size and every rest in rests { rest.last < next }
+    invariant if 0 < next < track.size { not has_no_lever(track[next], tolerance) }
+    invariant every i in 0..max(first, next) {
+      if has_no_lever(track[i], tolerance) {
+        any rest in rests { rest.first <= i <= rest.last }
+      }
+    }
+
+    invariant every j in 0..rests.size {
+      every i in 0..j { rests[i].last + 1 < rests[j].first }
+    }
+
     if first < next { continue }
     rest = rest_from(first, track, tolerance) else continue
     next = rest.last + 1
@@ -74,7 +103,12 @@ pub fn find_rests(track: [Point], tolerance: F64) -> List<Rest> {
 // Returns the one resting angle that stands for the points with no lever from `first` on.
 fn rest_from(first: Size, track: [Point], tolerance: F64) -> Rest? {
   require first < track.size
+  claim (result is not none) == has_no_lever(track[first], tolerance)
   claim if result is some(rest) { is_true_rest(rest, track, tolerance) }
+  claim if result is some(rest) {
+    rest.first == first
+      and (rest.last + 1 == track.size or not has_no_lever(track[rest.last + 1], tolerance))
+  }
 
   var at = try without_lever(track[first], tolerance), last = first
   while last + 1 < track.size {
@@ -142,11 +176,45 @@ fn stops(point: Point, side: F64, tolerance: F64) -> Bool {
 // A range of heel, in degrees.
 pub data Span { from: F64, to: F64 }
 
+// The gaps cover every point that failed. They cover a step just when one end failed, or the lever
+// has opposite signs at its ends.
+pub spec fn are_true_gaps(gaps: [Span], track: [Point], tolerance: F64) -> Bool {
+  (every point in track {
+    if point.outcome is :failed(_) { covers(gaps, point.heel, point.heel) }
+  })
+    and every i in 1..track.size {
+      covers(gaps, track[i - 1].heel, track[i].heel) == is_break(track[i - 1], track[i], tolerance)
+    }
+}
+
+spec fn covers(gaps: [Span], from: F64, to: F64) -> Bool {
+  any gap in gaps { gap.from <= from and to <= gap.to }
+}
+
+spec fn is_break(a: Point, b: Point, tolerance: F64) -> Bool {
+  :solved(first) = a.outcome else return true
+  :solved(second) = b.outcome else return true
+  (first.lever < -tolerance and second.lever > tolerance)
+    or (first.lever > tolerance and second.lever < -tolerance)
+}
+
 // Returns the ranges in which a resting angle could have been missed: around points that failed,
 // and where the lever jumps from one sign to the other as the ship falls to another trim.
 pub fn find_gaps(track: [Point], tolerance: F64) -> List<Span> {
+  proved require is_in_order(track) and tolerance > 0.0
+  claim are_true_gaps(result, track, tolerance)
+
   var gaps = List<Span>()
   for i, point in track {
+    invariant every gap in gaps { i > 0 and gap.from <= gap.to <= track[i - 1].heel }
+    invariant every k in 0..i {
+      if track[k].outcome is :failed(_) { covers(gaps, track[k].heel, track[k].heel) }
+    }
+
+    invariant every k in 1..i {
+      covers(gaps, track[k - 1].heel, track[k].heel) == is_break(track[k - 1], track[k], tolerance)
+    }
+
     before = track.get(i - 1) else point
     if is_unbroken(before, point, tolerance) { continue }
     if edit gaps.last() is some(gap) and gap.to == before.heel {
@@ -160,6 +228,8 @@ pub fn find_gaps(track: [Point], tolerance: F64) -> List<Span> {
 }
 
 fn is_unbroken(a: Point, b: Point, tolerance: F64) -> Bool {
+  claim if tolerance > 0.0 { result == not is_break(a, b, tolerance) }
+
   first = a.solution()?.lever else return false
   second = b.solution()?.lever else return false
   not (min(first, second) < -tolerance and max(first, second) > tolerance)
