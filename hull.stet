@@ -8,7 +8,8 @@ import ./geometry { ask, was_measured }
 import ./openings { Opening, follow_opening, is_true_opening }
 import ./refine { refine }
 import ./rests {
-  Rest, Span, are_all_rests, are_true_gaps, find_floating, find_gaps, find_rests, is_true_rest,
+  Rest, Span, are_all_rests, are_true_gaps, find_floating, find_gaps, find_rests, is_reached,
+  is_true_rest,
 }
 import ./space { Immersion, Position }
 import ./task { Problem, Settings, Ship, Task, Weight, check_heels, is_valid_task, total_of }
@@ -87,9 +88,11 @@ export fn solve(
     are_true_gaps(result.gaps, result.track, settings.lever_tolerance)
   }
 
+  // A ship only floats at a rest that it rolls to, with no gap on the way or beside it.
   claim if succeeds and result.floating is some(rest) {
     is_true_rest(rest, result.track, settings.lever_tolerance)
       and rest.stability is :stable | :neutral
+      and is_reached(rest.at.position.heel, result.track, settings.lever_tolerance)
   }
 
   // No opening is called dry through an angle at which it's under, or which failed.

@@ -40,6 +40,20 @@ pub spec fn is_true_rest(rest: Rest, track: [Point], tolerance: F64) -> Bool {
         and track[rest.last + 1].outcome is :solved(right)
         and right.lever > tolerance
         and 0.0 < right.position.heel - heel <= 1.0)
+    and is_true_warning(
+      rest.stability,
+      track.get(rest.first - 1),
+      track.get(rest.last + 1),
+      tolerance,
+    )
+}
+
+// A rest is unstable if a neighbor doesn't push back, and otherwise unknown if one failed.
+spec fn is_true_warning(stability: Stability, left: Point?, right: Point?, tolerance: F64) -> Bool {
+  can_fall = (left?.outcome is some(:solved(found)) and not found.lever < -tolerance)
+    or (right?.outcome is some(:solved(other)) and not other.lever > tolerance)
+  is_blind = left?.outcome is some(:failed(_)) or right?.outcome is some(:failed(_))
+  (stability is :unstable) == can_fall and (stability is :unknown) == (is_blind and not can_fall)
 }
 
 // Every point with no lever is in just one rest, and the rests run from port to starboard.
@@ -149,10 +163,40 @@ fn respond(neighbor: Point?, heel: F64, side: F64, tolerance: F64) -> Response {
   if not pushes_back { :leaves } else if 0.0 < distance <= near { :returns } else { :stays }
 }
 
+// Says that a ship which is let go upright can roll to `heel`, and not further to starboard.
+pub spec fn is_reached(heel: F64, track: [Point], tolerance: F64) -> Bool {
+  // On the way, every point is solved and none pushes it back.
+  (every point in track {
+    (if 0.0 <= point.heel <= heel { lets_roll_to_starboard(point, tolerance) })
+      and (if heel <= point.heel <= 0.0 { lets_roll_to_port(point, tolerance) })
+  })
+    // Any point further to starboard that failed, or would carry it on, is behind one that holds
+    // it.
+    and every point in track {
+      if point.heel >= 0.0 and point.heel > heel and not lets_roll_to_port(point, tolerance) {
+        any wall in track {
+          0.0 <= wall.heel < point.heel
+            and wall.outcome is :solved(found)
+            and found.lever > tolerance
+        }
+      }
+    }
+}
+
+spec fn lets_roll_to_starboard(point: Point, tolerance: F64) -> Bool {
+  point.outcome is :solved(found) and not found.lever > tolerance
+}
+
+spec fn lets_roll_to_port(point: Point, tolerance: F64) -> Bool {
+  point.outcome is :solved(found) and not found.lever < -tolerance
+}
+
 // Returns the rest that a ship comes to if it's let go upright, and doesn't overshoot. If it could
 // fall either way, it falls to starboard. Returns none if it could roll into a gap.
 pub fn find_floating(rests: [Rest], track: [Point], tolerance: F64) -> Rest? {
+  proved require is_in_order(track)
   claim if result is some(rest) { rest.stability is :stable | :neutral }
+  claim if result is some(rest) { is_reached(rest.at.position.heel, track, tolerance) }
   claim if result is some(rest) {
     any other in rests { identical(other, rest) }
   }
@@ -169,6 +213,9 @@ pub fn find_floating(rests: [Rest], track: [Point], tolerance: F64) -> Rest? {
 }
 
 fn stops(point: Point, side: F64, tolerance: F64) -> Bool {
+  claim if side == 1.0 { result == not lets_roll_to_starboard(point, tolerance) }
+  claim if side == -1.0 { result == not lets_roll_to_port(point, tolerance) }
+
   found = point.solution() else return true
   found.lever * side > tolerance
 }
