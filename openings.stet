@@ -32,11 +32,34 @@ spec fn is_true_flooding(flooding: Flooding, place: Vector, track: [Point], side
     :stays_dry_to(tilt) => reaches(tilt, track, side) and every point in track {
       if point.heel * side >= 0.0 { is_seen_dry(point, place) }
     }
-    :goes_under_at(tilt) =>
-      is_dry_before(tilt, place, track, side) and is_under_at(tilt, place, track, side)
-    :goes_under_within(span) =>
-      is_dry_before(span.from, place, track, side) and is_under_at(span.to, place, track, side)
-    :unknown_from(tilt) => is_dry_before(tilt, place, track, side)
+    :goes_under_at(tilt) => is_dry_before(tilt, place, track, side)
+      and is_under_at(tilt, place, track, side)
+      and has_point_just_before(tilt, track, side)
+    :goes_under_within(span) => is_dry_through(span.from, place, track, side)
+      and is_under_at(span.to, place, track, side)
+      and is_never_under_before(span.to, place, track, side)
+    :unknown_from(tilt) => is_dry_through(tilt, place, track, side)
+      and is_never_under_before(F64.infinity(), place, track, side)
+      and any point in track { point.heel * side >= 0.0 and point.outcome is :failed(_) }
+  }
+}
+
+spec fn has_point_just_before(tilt: F64, track: [Point], side: F64) -> Bool {
+  tilt <= 0.001 or any point in track {
+    0.0 <= point.heel * side < tilt and tilt - point.heel * side <= 0.001
+  }
+}
+
+// A tilt of 0 vouches for nothing, since upright itself may have failed.
+spec fn is_dry_through(tilt: F64, place: Vector, track: [Point], side: F64) -> Bool {
+  tilt == 0.0 or every point in track {
+    if 0.0 <= point.heel * side <= tilt { is_seen_dry(point, place) }
+  }
+}
+
+spec fn is_never_under_before(tilt: F64, place: Vector, track: [Point], side: F64) -> Bool {
+  every point in track {
+    if 0.0 <= point.heel * side < tilt { point.outcome is :failed(_) or is_seen_dry(point, place) }
   }
 }
 
@@ -79,6 +102,16 @@ fn follow_side(place: Vector, track: [Point], side: F64) -> Flooding {
       }
     }
 
+    invariant every seen in track[..i] {
+      if seen.heel * side >= 0.0 and seen.outcome is :solved(_) and not is_seen_dry(seen, place) {
+        under is some(least) and least <= seen.heel * side
+      }
+    }
+
+    invariant if doubt is not none and under is none {
+      any seen in track { seen.heel * side >= 0.0 and seen.outcome is :failed(_) }
+    }
+
     invariant if doubt is some(least) { least >= 0.0 }
     invariant if under is some(least) { is_under_at(least, place, track, side) }
 
@@ -99,7 +132,7 @@ fn follow_side(place: Vector, track: [Point], side: F64) -> Flooding {
 
 // Returns the greatest tilt on the track that's less than `limit`, or 0 for a limit of 0.
 fn last_tilt_before(limit: F64, track: [Point], side: F64) -> F64 {
-  claim if limit >= 0.0 { result <= limit }
+  claim result == 0.0 or 0.0 < result < limit
   claim reaches(result, track, side)
 
   var last = 0.0
