@@ -131,9 +131,8 @@ pub fn correct(task: Task, guess: Pose, measure: fn(Position) -> Immersion?) -> 
   if not guess.trim.abs() <= max_trim { fail :upends }
   var reading = read(task, guess, measure)
   var slopes = measure_slopes(task, guess, reading, measure)
-  if not slopes.trim_stiffness() * trim_nudge >= -task.settings.lever_tolerance {
-    fail :no_convergence
-  }
+  spare = slopes.spare_stiffness(task)
+  if not spare >= 0.0 { fail :no_convergence }
 
   var trim = guess.trim, sinkage = guess.sinkage, best = reading.accept(task)
   for _ in 0..max_corrections {
@@ -151,7 +150,8 @@ pub fn correct(task: Task, guess: Pose, measure: fn(Position) -> Immersion?) -> 
 
     if not is_near { break }
     next = read(task, Pose { heel: guess.heel, trim, sinkage }, measure) catch reason {
-      return best else fail reason
+      if best is none { fail reason }
+      break
     }
 
     // Coarse geometry can't do much better than the tolerance that was chosen for it.
@@ -161,7 +161,27 @@ pub fn correct(task: Task, guess: Pose, measure: fn(Position) -> Immersion?) -> 
     slopes.learn(step, reading.errors())
   }
 
-  best else fail :no_convergence
+  found = best else fail :no_convergence
+  if spare < stiffness_at_risk(task, guess, found.pose(task)) {
+    check_steady(task, found.pose(task), measure)
+  }
+
+  found
+}
+
+// The stiffness in trim is measured at the guess, and a short hull can lose all of it on the way
+// to the equilibrium. This is a generous estimate of the loss, per degree. A long hull with a close
+// guess has far more to spare, and so needn't be measured again.
+fn stiffness_at_risk(task: Task, guess: Pose, found: Pose) -> F64 {
+  distance = (found.sinkage - guess.sinkage).abs()
+    + (found.trim - guess.trim).abs().to_radians() * task.scale()
+  (100.0 * distance).to_radians()
+}
+
+// Fails if the ship would fall away from this trim.
+fn check_steady(task: Task, pose: Pose, measure: fn(Position) -> Immersion?) fails Reason {
+  slopes = measure_slopes(task, pose, read(task, pose, measure), measure)
+  if not slopes.spare_stiffness(task) >= 0.0 { fail :no_convergence }
 }
 
 // How each error changes with a step, whose x is sinkage in units of the task's scale and whose y
@@ -189,6 +209,11 @@ fn Slopes.trim_stiffness(self) -> F64 {
   // A hull that's all under water doesn't change its depth as it trims.
   per_radian = if @excess.x > 0.0 { @excess.cross(@moment) / @excess.x } else { @moment.y }
   per_radian.to_radians()
+}
+
+// Returns how much of that the ship could lose before a nudge would upset it.
+fn Slopes.spare_stiffness(self, task: Task) -> F64 {
+  @trim_stiffness() + task.settings.lever_tolerance / trim_nudge
 }
 
 // Returns the step that would cancel both errors. It isn't finite if there's no such step.

@@ -68,6 +68,56 @@ test "any barge with a sensible load is solved all the way round" (seed: u32) {
   }
 }
 
+// Floats the hull at a fixed heel and trim by bisection, and returns how far ahead of the weight
+// it's held up.
+fn trimming_lever(hull: Barge, load: Weight, heel: F64, trim: F64) -> F64 {
+  var low = -100.0, high = 100.0, lever = 0.0
+  for _ in 0..40 {
+    depth = (low + high) / 2.0
+    position = Position.holding(load.center, depth, heel, trim)
+    immersion = hull.measure(position) else panic("a barge can always be measured")
+    if immersion.volume < load.amount { low = depth } else { high = depth }
+    lever = position.ahead().dot(immersion.center - load.center)
+  }
+
+  lever
+}
+
+// Checks that no solved point is one that the ship would fall away from, by the bow and the stern.
+fn expect_no_knife_edge(hull: Barge, load: Weight, max_step: F64) {
+  ship = Ship { weights: [load], water_density: 1.0 }
+  curve = solve(ship, [180.0], Settings { max_step }, position => hull.measure(position))
+  expect_sound(curve, [180.0])
+  for found in curve.track.filter_map(point => point.solution()) {
+    Position { heel, trim, .. } = found.position
+    expect trimming_lever(hull, load, heel, trim + 0.1) > -2e-5
+      or trimming_lever(hull, load, heel, trim - 0.1) < 2e-5
+  }
+}
+
+test "a long step doesn't leave a short barge on a knife edge in trim" {
+  (hull, amount, center, max_step) = each(
+    (Barge { length: 18.55, beam: 22.0, height: 8.14 }, 676.51, at(0.0, 0.01, 4.35), 45.0),
+    (Barge { length: 16.5, beam: 21.23, height: 5.38 }, 232.68, at(0.0, -0.23, 1.47), 10.0),
+  )
+
+  expect_no_knife_edge(hull, Weight { amount, center }, max_step)
+}
+
+test "no short barge is left on a knife edge in trim" (seed: u32) {
+  var rng = random.new(seed)
+  hull = Barge {
+    length: between(edit rng, 5.0, 25.0),
+    beam: between(edit rng, 5.0, 25.0),
+    height: between(edit rng, 3.0, 12.0),
+  }
+
+  // With its weight amidships, a barge always balances level, whether or not it would stay so.
+  center = at(0.0, between(edit rng, -1.0, 1.0), between(edit rng, 0.1, 1.0) * hull.height)
+  amount = between(edit rng, 0.05, 0.95) * hull.length * hull.beam * hull.height
+  expect_no_knife_edge(hull, Weight { amount, center }, 45.0)
+}
+
 fn any_number(edit rng: random.Rng) -> F64 {
   odd = [0.0, -1.0, 5000.0, 1e308, -1e308, 5e-324, F64.nan(), F64.infinity()]
   odd[rng.below(odd.size)]
