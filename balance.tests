@@ -39,6 +39,18 @@ test "a ship that's too heavy sinks" {
   expect settled(loaded(10_001.0, at(0.0, 0.0, 3.0))) fails :sinks
 }
 
+test "a ship only sinks once it's a million lengths down" {
+  task = loaded(8.0, at(0.0, 0.0, 0.0))
+  start = Pose { heel: 0.0, trim: 0.0, sinkage: 0.0 }
+  expect settle(task, start, p => floating_from(1.99e6, p)).position.depth
+    .is_near(1.99e6 + 8.0, 1e-3)
+  expect settle(task, start, p => floating_from(2.01e6, p)) fails :sinks
+}
+
+fn floating_from(depth: F64, position: Position) -> Immersion? {
+  Immersion { volume: max(position.depth - depth, 0.0), center: at(0.0, 0.0, 0.0) }
+}
+
 test "geometry that never leaves the water is at fault, and the ship isn't said to sink" {
   center = at(0.0, 0.0, 0.0)
   start = Pose { heel: 0.0, trim: 0.0, sinkage: 0.0 }
@@ -80,6 +92,26 @@ test "a ship doesn't stay on a knife edge in trim" {
   sideways = Barge { length: 10.0, beam: 100.0, height: 10.0 }
   point = settled(loaded(5000.0, at(0.0, 0.0, 2.5 + 5.0 / 3.0 + 0.1)), 0.0, sideways)
   expect point.position.trim.is_near(0.12.sqrt().atan().to_degrees(), 0.01)
+}
+
+test "a ship falls off a knife edge even if that's only by half a degree" {
+  start = Pose { heel: 0.0, trim: 0.0, sinkage: 0.0 }
+  point = settle(
+    loaded(1.0, at(0.0, 0.0, 0.0)),
+    start,
+    p => with_levers(p, p.trim.powi(3) - p.trim / 4.0),
+  )
+  expect point.position.trim.is_near(0.5, 1e-4)
+}
+
+test "a falling ship is caught by a range of trim that's only 5 degrees wide" {
+  from = F64(each(20..40))
+  start = Pose { heel: 0.0, trim: 0.0, sinkage: 0.0 }
+  point = settle(loaded(1.0, at(0.0, 0.0, 0.0)), start, position => {
+    with_levers(position, 2.5 - (position.trim - from - 2.5).abs())
+  })
+
+  expect point.position.trim.is_near(from, 1e-4)
 }
 
 test "a hull that's content at any trim keeps the one that it has" {
@@ -137,6 +169,15 @@ test "a guess on a knife edge in trim isn't accepted" {
     guess,
     position => sideways.measure(position),
   ) fails :no_convergence
+}
+
+test "a trim that's only steady while the depth is held isn't accepted" {
+  // This hull rises as its bow goes down, which moves its buoyancy aft by more than the trim gains.
+  guess = Pose { heel: 0.0, trim: 0.0, sinkage: 0.0 }
+  expect correct(loaded(1.0, at(0.0, 0.0, 0.0)), guess, position => Immersion {
+    volume: 1.0 + position.depth + position.trim / 10.0,
+    center: position.ahead() * (position.trim / 100.0 + position.depth),
+  }) fails :no_convergence
 }
 
 test "very fine tolerances are met" {

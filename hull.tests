@@ -197,3 +197,26 @@ test "a lever that jumps across zero leaves a gap of at most 1e-11 degrees" {
   expect curve.gaps is [gap] and gap.from < jump <= gap.to and gap.to - gap.from <= 1e-11
   expect every i in 1..curve.track.size { curve.track[i - 1].heel < curve.track[i].heel }
 }
+
+test "a ship that nothing holds is followed one step beyond a full turn each way" {
+  curve = curve_with([], _ => 0.0)
+  expect curve.track.map(point => point.heel) == List.filled_by(363, i => F64(i - 181) * 2.0)
+}
+
+test "the default settings are the README's" {
+  expect default_settings()
+    == Settings { weight_tolerance: 1e-6, lever_tolerance: 1e-5, max_step: 2.0 }
+}
+
+test "half a turn with its rests and an opening takes under 500 measurements" {
+  side = each(1.0, -1.0)
+  weights = [Weight { amount: 3500.0, center: at(4.0, 0.3 * side, 3.0) }]
+  ship = Ship { weights, water_density: 1.0, openings: [at(0.0, -5.0 * side, 8.0)] }
+  var calls = 0
+  curve = solve(ship, [180.0 * side], Settings {}, position => {
+    calls += 1
+    barge.measure(position)
+  })
+
+  expect curve.gaps.is_empty() and calls < 500
+}

@@ -50,6 +50,17 @@ test "the trail creeps up to where the geometry fails, and carries on beyond it"
   expect points.any(point => 10.97 < point.heel <= 11.0)
 }
 
+test "on either side, a step is halved down to 0.01 degrees and no further" {
+  (side, edge) = (each(1.0, -1.0), each(11.3, 11.97))
+  points = followed(loaded(1.0, at(0.0, 0.0, 0.0)), 12.0 * side, position => {
+    if position.heel * side > edge { none } else { with_levers(position, position.trim) }
+  })
+
+  expect points.last() == Point { heel: 12.0 * side, outcome: :failed(:no_measurement) }
+  expect edge - 0.02 < points[points.size - 2].heel * side <= edge
+  expect every i in 1..points.size { (points[i].heel - points[i - 1].heel) * side >= 0.01 }
+}
+
 test "a failure upright doesn't stop the rest" {
   points = followed(loaded(3500.0, at(4.0, 0.0, 3.0)), 4.0, position => {
     if position.heel == 0.0 { none } else { barge.measure(position) }

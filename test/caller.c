@@ -219,6 +219,20 @@ static void test_threads_call_at_once(void) {
 
 static void test_a_million_angles_at_the_finest_step(void) { check_log(&(size_t){1000000}); }
 
+// With no requested angles on the way, a full turn takes the most steps that any call can.
+static void test_a_full_turn_keeps_to_the_finest_step(void) {
+  hull_Ship ship = {.weights = {&(hull_Weight){10 * M_PI, {0, 0, -0.5}}, 1}, .water_density = 1};
+  hull_Settings settings = hull_default_settings();
+  settings.max_step = 0.001;
+  hull_CurveOrProblem result = hull_solve(&ship, (hull_F64Slice){&(double){360}, 1}, &settings, measure_log, NULL);
+  EXPECT(result.kind == hull_CurveOrProblem_ok);
+
+  const hull_Point *track = result.ok.track.data;
+  EXPECT(result.ok.track.size > 360000 && result.ok.gaps.size == 0);
+  for (size_t i = 1; i < result.ok.track.size; i++) EXPECT(track[i].heel - track[i - 1].heel <= 0.001 * 1.000001);
+  hull_drop_Curve(&result.ok);
+}
+
 int main(void) {
   test_box_matches_the_textbook();
   test_ship_balances_all_the_way_round();
@@ -227,4 +241,5 @@ int main(void) {
   test_bad_input_is_explained();
   test_threads_call_at_once();
   test_a_million_angles_at_the_finest_step();
+  test_a_full_turn_keeps_to_the_finest_step();
 }

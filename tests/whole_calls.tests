@@ -7,10 +7,18 @@ import ../space { Immersion, Position, Vector }
 import ../task { Settings, Ship, Weight }
 
 // Checks what has to hold of any curve, with the default tolerances.
-fn expect_sound(curve: Curve, heels: [F64]) {
+fn expect_sound(curve: Curve, heels: [F64], max_step: F64) {
   expect curve.points.map(point => point.heel) == heels
   expect every i in 1..curve.track.size { curve.track[i - 1].heel < curve.track[i].heel }
   for point in curve.points { expect curve.track.has(point) }
+
+  // No step is too long, and a rest's stability is read from within 0.02 degrees of its points.
+  for i in 1..curve.track.size {
+    (a, b) = (curve.track[i - 1], curve.track[i])
+    is_beside_rest = curve.rests.any(rest => rest.first == i or rest.last == i - 1)
+    is_solved = a.outcome is :solved(_) and b.outcome is :solved(_)
+    expect b.heel - a.heel <= if is_beside_rest and is_solved { 0.02 } else { max_step * 1.000001 }
+  }
 
   // No rest is left out: the lever only changes sign at one, or in a gap.
   for i, point in curve.track {
@@ -50,7 +58,7 @@ test "any barge with a sensible load is solved all the way round" (seed: u32) {
   heels = [between(edit rng, -180.0, 180.0), 180.0, -180.0]
   curve = solve(ship, heels, Settings { max_step: 10.0 }, position => hull.measure(position))
 
-  expect_sound(curve, heels)
+  expect_sound(curve, heels, 10.0)
   expect curve.gaps.is_empty() and curve.openings[0].to_starboard is :goes_under_at(_)
 
   // A ship is stable where the weight is at its lowest above the buoyancy, which doesn't use
@@ -87,7 +95,7 @@ fn trimming_lever(hull: Barge, load: Weight, heel: F64, trim: F64) -> F64 {
 fn expect_no_knife_edge(hull: Barge, load: Weight, max_step: F64) {
   ship = Ship { weights: [load], water_density: 1.0 }
   curve = solve(ship, [180.0], Settings { max_step }, position => hull.measure(position))
-  expect_sound(curve, [180.0])
+  expect_sound(curve, [180.0], max_step)
   for found in curve.track.filter_map(point => point.solution()) {
     Position { heel, trim, .. } = found.position
     expect trimming_lever(hull, load, heel, trim + 0.1) > -2e-5
@@ -145,7 +153,7 @@ test "geometry that sometimes fails or lies gets finite questions, and a sound c
     }
   })
 
-  expect_sound(curve, heels)
+  expect_sound(curve, heels, 10.0)
 }
 
 test "any numbers at all are refused or answered" (
@@ -156,7 +164,7 @@ test "any numbers at all are refused or answered" (
 ) {
   ship = Ship { weights: [weight], water_density, openings: [opening] }
   curve = solve(ship, [heel], Settings { max_step: 45.0 }, p => barge.measure(p)) catch _ { return }
-  expect_sound(curve, [heel])
+  expect_sound(curve, [heel], 45.0)
 }
 
 fn coarsely(immersion: Immersion, grain: F64) -> Immersion {
@@ -196,8 +204,9 @@ fn measure_two_trims(position: Position) -> Immersion? {
 test "a ship keeps its trim for as long as it can, and the jump to another is a gap" {
   ship = Ship { weights: [Weight { amount: 1.0, center: at(0.0, 0.0, 0.0) }], water_density: 1.0 }
   heels = [19.5, 20.5]
-  curve = solve(ship, heels, Settings { max_step: each(2.0, 30.0) }, measure_two_trims)
-  expect_sound(curve, heels)
+  max_step = each(2.0, 30.0)
+  curve = solve(ship, heels, Settings { max_step }, measure_two_trims)
+  expect_sound(curve, heels, max_step)
   expect curve.points[0].solution() is some(before) and before.position.trim < -5.0
   expect curve.points[1].solution() is some(after) and after.position.trim > 10.0
   expect curve.rests.is_empty() and curve.floating is none
