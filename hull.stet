@@ -62,7 +62,7 @@ export fn solve(
 
   claim if succeeds { holds_every_answer(result.track) }
 
-  // It runs from port to starboard and has each heel once, so its neighbors are the closest points.
+  // The track runs from port to starboard with each heel once, so neighbors on it are the closest.
   claim if succeeds { is_in_order(result.track) }
 
   // The weight that's balanced is the sum of the caller's weights.

@@ -23,7 +23,8 @@ const narrowest = 1e-11
 // In degrees. How close to a resting angle the lever on each side is sampled.
 const beside = 0.01
 
-// Returns the points to add to a track, which runs from port to starboard.
+// Returns the points to add to a track, which runs from port to starboard. A point that failed is
+// among them, so that no rest or opening is vouched for across it.
 pub fn refine(
   track: [Point],
   openings: [Vector],
@@ -74,7 +75,6 @@ fn intervals_of(track: [Point]) -> List<Interval> {
 
   var intervals = List<Interval>()
   for i in 1..track.size {
-    invariant are_unexplored(intervals, track)
     invariant every interval in intervals {
       interval.inner.position.heel <= track[i - 1].heel
         and interval.outer.position.heel <= track[i - 1].heel

@@ -101,10 +101,6 @@ pub fn find_rests(track: [Point], tolerance: F64) -> List<Rest> {
       }
     }
 
-    invariant every j in 0..rests.size {
-      every i in 0..j { rests[i].last + 1 < rests[j].first }
-    }
-
     if first < next { continue }
     rest = rest_from(first, track, tolerance) else continue
     next = rest.last + 1

@@ -59,7 +59,8 @@ spec fn solved_point(found: Equilibrium) -> Point {
   Point { heel: found.position.heel, outcome: :solved(found) }
 }
 
-// The points run from port to starboard, and no two have the same heel.
+// The points run from port to starboard, and no two have the same heel. A track ends at most one
+// step of 90 degrees beyond a full turn.
 pub spec fn is_in_order(points: [Point]) -> Bool {
   (every point in points { point.heel.abs() <= 450.0 }) and every j in 0..points.size {
     every i in 0..j { points[i].heel < points[j].heel }
@@ -126,8 +127,6 @@ pub fn Trail.extend_to(edit self, heel: F64, task: Task, measure: fn(Position) -
 
   for _ in 0..most_steps {
     invariant runs_outward(@points) and (heel == @end().heel or is_beyond(heel, @end().heel))
-    invariant adds_sound_points(old @points, @points, task)
-    invariant holds_every_answer(@points)
 
     left = heel - @end().heel
 

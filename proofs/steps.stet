@@ -7,17 +7,7 @@ proof fn equal_step_falls_short(from: F64, to: F64, max_step: F64, steps: F64) {
   require identical(steps, ((to - from).abs() / max_step - 1e-6).ceil()), not steps <= 1.0
   claim is_beyond(from + (to - from) / steps, from) and is_beyond(to, from + (to - from) / steps)
 
-  prove steps <= 1e6
-  prove steps >= 2.0
-  prove (to - from).abs() >= 0.0009
-
-  if to > 0.0 {
-    prove to - from >= 0.0009
-    part_way(from, to, steps)
-  } else {
-    prove to - from <= -0.0009
-    part_way(from, to, steps)
-  }
+  part_way(from, to, steps)
 }
 
 proof fn part_way(from: F64, to: F64, steps: F64) {
@@ -41,23 +31,9 @@ proof fn short_step_falls_short(from: F64, to: F64, step: F64, next: F64) {
   claim (((next - from) / 2.0).abs() < shortest_step)
     or is_step_toward((next - from) / 2.0, from, to)
 
-  prove from.abs() <= 450.0
-  prove (to - from).abs() <= 1000.0
-
   if identical(step, to - from) {
-    prove (to - from).abs() <= step.abs() * 1.25 by { more_is_more(step.abs()) }
-  } else if not (to - from).abs() <= step.abs() * 1.25 {
-    if to > 0.0 {
-      prove 0.01 <= step <= 1000.0
-      prove from < from + step < to and step * 2.0 <= 1000.0
-    } else {
-      prove -1000.0 <= step <= -0.01
-      prove to < from + step < from and step * 2.0 >= -1000.0
-    }
+    prove (to - from).abs() <= step.abs() * 1.25
+  } else if to < 0.0 and not (to - from).abs() <= step.abs() * 1.25 {
+    prove to < from + step < from and step * 2.0 >= -1000.0
   }
-}
-
-proof fn more_is_more(length: F64) {
-  require 0.0 <= length <= 1000.0
-  claim length <= length * 1.25
 }
