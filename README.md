@@ -69,17 +69,25 @@ It prints `15: 0.104`, `30: 0.200` and `60: 0.346`.
 
 These hold whatever your geometry answers. The claims are on `solve`, in hull.stet. They see your geometry through its one caller, `ask` in geometry.stet.
 
-- Each requested angle comes back once, in its place, solved or marked failed.
-- A solved point holds just what your geometry measured in that position, and that balances the total weight within both tolerances. The solver checks this of each point before it accepts it. Its lever comes from the same measurement.
-- A resting angle has no lever, within the tolerance. It's called stable only if the first point with a lever on each side is within a degree, and pushes back, with no failed point between.
-- An opening is never called dry through a point of the track at which it's under water, or which failed. It's under at the angle where it's said to go under.
-- Your geometry is never given a depth or an `up` that isn't finite.
-- If your geometry returns, the call ends without a panic, unless memory runs out. It's only refused by the checks on its input.
+- **Input.** A call is refused just when its input is bad: a number that isn't finite, a heel or a setting out of its range, or a total weight or volume that isn't positive and finite. Your geometry is then never asked.
+- **Answers.** Each requested angle comes back once, in its place, solved or marked failed.
+- **Weight.** `total` is the sum of your weights, at their common center. The sums are in doubles, in your order, and their rounding isn't counted in the tolerances.
+- **Balance.** A solved point holds just what your geometry measured in that position, and that balances `total` within both tolerances. The solver checks this of each point before it accepts it. Its lever comes from the same measurement, and its `up` from its heel and trim.
+- **The track** runs from port to starboard, and has each heel once. It holds upright, each requested point, each other point that was solved, and each angle that a full search gave up on.
+- **Rests.** A resting angle has no lever, within the tolerance, and each point of the track with no lever is in just one rest. A rest is called stable just when the first point with a lever on each side is within a degree, and pushes back, with no failed point between.
+- **Gaps** cover each point that failed and the steps on both sides of it, and each step across which the lever changes sign. They cover no other step.
+- **Floating.** If there's a floating position, it's a stable or neutral rest with no failed point beside it. From upright to there, no point failed or pushes the ship back. A ship that could roll further to starboard, or into a gap there, isn't said to float short of that.
+- **Openings.** An opening is never called dry through a point of the track at which it's under water, or which failed. It's under at the angle where it's said to go under, and that's within 0.001° of upright or of a point where it's dry. It's only called unknown if a point on that side failed.
+- **Your geometry** is never given a depth or an `up` that isn't finite, or an `up` that doesn't follow from the heel and trim. If it returns, the call ends without a panic, unless memory runs out.
+
+The claims on rests, gaps and openings say nothing of what happens between two points of the track. That includes an angle at which a quick try failed, if a shorter step then got past it. The claims have their own formulas for the axes, and share only `sin`, `cos` and the conversion to radians with the code.
 
 ## What's only tested
 
 - That the solver finds a balance where there is one, and gives the right reason where it doesn't. A library that marked every angle failed would satisfy the proofs.
-- Adding up the weights, which input is refused, and the trigonometry of the axes, which the proofs share with the code.
-- That no resting angle on the track is left out, the track's order, `gaps`, which rest is `floating`, and that an opening's angle is within 0.001°.
+- That the formulas for the axes mean what this page says, and that a refusal names the right input.
+- Which trim is found: the one that the ship came from, up to 89°, and not a knife edge. Knife edges are told by a slope, measured at the solution or at a guess close to it.
+- That no step is longer than `max_step`, that the track runs far enough, and that points are added to close in on each rest and opening.
+- That there's a floating position wherever no gap is in the way.
 
-The tests use the wall-sided formula, a square log, generated barges, and geometry that's coarse, lies or has two trims. test/caller.c measures the answers again in C, and runs a million angles, which takes about 2 seconds and 440 MB. test/hosts.sh builds and runs it.
+The tests use the wall-sided formula, a square log, generated barges, and geometry that's coarse, lies or has two trims. `floating` is compared with a plain model on every track of seven points. test/caller.c measures the answers again in C, calls from several threads at once, and runs a million angles, which takes about 2 seconds and 440 MB. test/hosts.sh builds and runs it.
