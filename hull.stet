@@ -12,7 +12,9 @@ import ./rests {
   is_true_rest,
 }
 import ./space { Immersion, Position }
-import ./task { Problem, Settings, Ship, Task, Weight, check_heels, is_valid_task, total_of }
+import ./task {
+  Problem, Settings, Ship, Task, Weight, check_heels, has_finite_parts, is_valid_task, total_of,
+}
 import ./trail { Point, Trail, are_sound, holds, holds_every_answer, is_in_order, runs_outward }
 
 pub data Curve {
@@ -111,7 +113,7 @@ export fn solve(
   claim if fails { ask never called }
 
   // The caller's code is never given a surface that isn't finite.
-  claim before ask(position, _) { position.depth.is_finite() and position.up.is_finite() }
+  claim before ask(position, _) { position.depth.is_finite() and has_finite_parts(position.up) }
 
   // A ship is never reported afloat where the caller measured nothing in the water, however loose
   // the tolerances are.

@@ -63,18 +63,20 @@ pub spec fn is_valid_task(ship: Ship, settings: Settings) -> Bool {
   0.0 < settings.weight_tolerance < 1.0
     and 0.0 < settings.lever_tolerance < F64.infinity()
     and 0.001 <= settings.max_step <= 90.0
-    and (every place in ship.openings { is_place(place) })
+    and (every place in ship.openings { has_finite_parts(place) })
     and are_valid_weights(ship.weights)
     and 0.0 < total_of(ship.weights).amount / ship.water_density < F64.infinity()
 }
 
 spec fn are_valid_weights(weights: [Weight]) -> Bool {
-  (every weight in weights { weight.amount.is_finite() and is_place(weight.center) })
+  (every weight in weights {
+    weight.amount.is_finite() and has_finite_parts(weight.center)
+  })
     and 0.0 < total_of(weights).amount < F64.infinity()
-    and is_place(total_of(weights).center)
+    and has_finite_parts(total_of(weights).center)
 }
 
-spec fn is_place(place: Vector) -> Bool {
+pub spec fn has_finite_parts(place: Vector) -> Bool {
   place.x.is_finite() and place.y.is_finite() and place.z.is_finite()
 }
 
