@@ -52,10 +52,8 @@ const trim_nudge = 0.1
 // the ship at each trim that it tries, so it's sure but takes many measurements.
 pub fn settle(task: Task, start: Pose, measure: fn(Position) -> Immersion?) -> Equilibrium
     fails Reason {
-  claim if succeeds {
-    is_balanced(result, task) and identical(result.position.heel, start.heel)
-  }
-
+  claim if succeeds { is_balanced(result, task) }
+  claim if succeeds { identical(result.position.heel, start.heel) }
   claim every correct(_, _, _) returned found { succeeds and identical(result, found) }
 
   tolerance = task.settings.lever_tolerance
@@ -124,9 +122,8 @@ const max_trim_correction = 2.0
 // fails at the first sign of trouble, so that its caller can try a better guess.
 pub fn correct(task: Task, guess: Pose, measure: fn(Position) -> Immersion?) -> Equilibrium
     fails Reason {
-  claim if succeeds {
-    is_balanced(result, task) and identical(result.position.heel, guess.heel)
-  }
+  claim if succeeds { is_balanced(result, task) }
+  claim if succeeds { identical(result.position.heel, guess.heel) }
 
   if not guess.trim.abs() <= max_trim { fail :upends }
   var reading = read(task, guess, measure)
@@ -136,9 +133,8 @@ pub fn correct(task: Task, guess: Pose, measure: fn(Position) -> Immersion?) -> 
 
   var trim = guess.trim, sinkage = guess.sinkage, best = reading.accept(task)
   for _ in 0..max_corrections {
-    invariant if best is some(point) {
-      is_balanced(point, task) and identical(point.position.heel, guess.heel)
-    }
+    invariant if best is some(point) { is_balanced(point, task) }
+    invariant if best is some(point) { identical(point.position.heel, guess.heel) }
 
     if best is not none and reading.has_sharp_lever(task) { break }
     step = slopes.step_to_zero(reading.errors())

@@ -15,7 +15,9 @@ import ./space { Immersion, Position }
 import ./task {
   Problem, Settings, Ship, Task, Weight, check_heels, has_finite_parts, is_valid_task, total_of,
 }
-import ./trail { Point, Trail, are_sound, holds, holds_every_answer, is_in_order, runs_outward }
+import ./trail {
+  Point, Trail, are_listed_truly, are_sound, holds, holds_every_answer, is_in_order, runs_outward,
+}
 
 pub data Curve {
   // The ship's whole weight, and its center of gravity.
@@ -147,7 +149,7 @@ fn sweep(
   proved require every heel in heels { heel.abs() <= 360.0 }
   claim result.0.size == heels.size
   claim every i, heel in heels { result.0[i].heel == heel }
-  claim is_in_order(result.1)
+  claim is_in_order(result.1) and are_listed_truly(result.1)
   claim are_sound(result.0, task) and are_sound(result.1, task)
   claim any point in result.1 { point.heel == 0.0 }
   claim every point in result.0 { holds(result.1, point) }

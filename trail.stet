@@ -84,9 +84,11 @@ pub spec fn is_on_side(heel: F64, side: F64) -> Bool {
 }
 
 pub spec fn runs_outward(points: [Point]) -> Bool {
-  (every point in points { point.heel.abs() <= 450.0 }) and every j in 0..points.size {
-    every i in 0..j { is_beyond(points[j].heel, points[i].heel) }
-  }
+  are_listed_truly(points)
+    and (every point in points { point.heel.abs() <= 450.0 })
+    and every j in 0..points.size {
+      every i in 0..j { is_beyond(points[j].heel, points[i].heel) }
+    }
 }
 
 // The angles that have been tried on one side, from upright outward.
@@ -108,7 +110,7 @@ const most_steps = 400_000
 pub fn Trail.from_upright(task: Task, measure: fn(Position) -> Immersion?) -> Trail {
   claim are_sound(result.points, task)
   claim holds_every_answer(result.points)
-  claim result.points.size == 1 and result.points[0].heel == 0.0
+  claim result.points.size == 1 and result.points[0].heel == 0.0 and runs_outward(result.points)
 
   level = Pose { heel: 0.0, trim: 0.0, sinkage: 0.0 }
   upright = search_from(level, task, measure)
@@ -250,7 +252,8 @@ fn on_line(a: Pose, b: Pose, heel: F64) -> Pose {
 }
 
 fn search_from(start: Pose, task: Task, measure: fn(Position) -> Immersion?) -> Point {
-  claim is_sound(result, task) and identical(result.heel, start.heel)
+  claim is_sound(result, task)
+  claim identical(result.heel, start.heel) and are_listed_truly([result])
   claim holds_every_answer([result])
 
   found = settle(task, start, measure) catch reason {
