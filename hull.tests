@@ -91,6 +91,19 @@ test "a square log has eight rests, and is stable on its corners" {
   expect has_rests(curve, rests)
 }
 
+test "a square log isn't said to float upright because every step lands on a rest" {
+  settings = Settings { max_step: each(45.0, 90.0) }
+  curve = curve_of(5000.0, at(0.0, 0.0, 5.0), [], barge, settings)
+  expect curve.floating is some(rest) and rest.at.position.heel.is_near(45.0, 0.01)
+}
+
+test "a ship that lolls to a requested angle isn't stable upright" {
+  height = metacenter + 5.0 / 6.0 * 0.5.to_radians().tan().powi(2)
+  settings = Settings { weight_tolerance: 1e-10, lever_tolerance: 1e-10 }
+  curve = curve_of(5000.0, at(0.0, 0.0, height), [-0.5, 0.0, 0.5], barge, settings)
+  expect has_rests(curve, [(-0.5, :stable), (0.0, :unstable), (0.5, :stable)])
+}
+
 test "a ball with its weight in the middle is neutral" {
   ship = Ship { weights: [Weight { amount: 1.0, center: at(0.0, 0.0, 0.0) }], water_density: 1.0 }
   expect has_rests(solve(ship, [30.0], Settings {}, measure_ball), [(0.0, :neutral)])
@@ -181,6 +194,11 @@ fn curve_with(heels: [F64], lever_at: fn(F64) -> F64) -> Curve {
   solve(ship, heels, Settings {}, position => {
     with_levers(position, position.trim, lever_at(position.heel))
   })
+}
+
+test "a ship whose stability ends just one step from upright doesn't capsize" {
+  curve = curve_with([], heel => 0.01 * heel * (2.0 - heel.abs()))
+  expect curve.floating?.at.position.heel == 0.0
 }
 
 test "a lever that crosses zero very steeply has a rest there, and no gap" {
