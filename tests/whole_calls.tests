@@ -2,7 +2,7 @@
 
 import random
 import ../hull { Curve, solve }
-import ../shapes { Barge, at, barge }
+import ../shapes { Barge, at, barge, with_levers }
 import ../space { Immersion, Position, Vector }
 import ../task { Settings, Ship, Weight }
 
@@ -73,6 +73,43 @@ test "any barge with a sensible load is solved all the way round" (seed: u32) {
       .filter_map(point => point.solution())
       .map(found => found.position.up.dot(center - found.immersion.center))
     expect heights[0] > heights[1] and heights[1] < heights[2]
+  }
+}
+
+// Follows a hull that's made up by `with_levers`.
+fn made_up_curve(heels: [F64], settings: Settings, measure: fn(Position) -> Immersion?) -> Curve {
+  ship = Ship { weights: [Weight { amount: 1.0, center: at(0.0, 0.0, 0.0) }], water_density: 1.0 }
+  solve(ship, heels, settings, measure)
+}
+
+// A lever that rises through the first of `zeros`, falls through the second, and so on.
+fn zigzag(zeros: [F64], heel: F64) -> F64 {
+  distance = zeros.map(zero => (heel - zero).abs()).min() else panic("there are zeros")
+  if zeros.count(zero => zero < heel) % 2 == 1 { distance } else { -distance }
+}
+
+test "each rest that's requested or has a step to itself is found, and judged rightly" (seed: u32) {
+  var rng = random.new(seed)
+  max_step = between(edit rng, 0.5, 30.0)
+
+  // Two rests are only closer than a step if both are requested.
+  var zeros: List<F64> = [between(edit rng, -30.0, 0.0)], heels = copy zeros
+  for i in 1..9 {
+    is_requested = i == 8 or rng.below(3) > 0
+    least = if is_requested and heels.has(zeros[i - 1]) { 0.1 } else { max_step + 0.1 }
+    zeros.push(zeros[i - 1] + least + between(edit rng, 0.0, max_step / 4.0))
+    if is_requested { heels.push(zeros[i]) }
+  }
+
+  slope = 10.0.pow(between(edit rng, -3.0, 0.0))
+  curve = made_up_curve(heels, Settings { max_step }, position => {
+    with_levers(position, position.trim, slope * zigzag(zeros, position.heel))
+  })
+
+  expect curve.rests.size == zeros.size
+  for i, rest in curve.rests {
+    expect rest.at.position.heel.is_near(zeros[i], 0.01)
+    expect rest.stability == if i % 2 == 0 { :stable } else { :unstable }
   }
 }
 
