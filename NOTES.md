@@ -22,4 +22,5 @@
 - A trim that the ship would fall away from isn't accepted, even if it balances. A ship that falls past 89° of trim is marked `upends`, even if another trim that it didn't fall into would hold it. The next angle starts level.
 - A ship is marked `sinks` if it's still too heavy with its center of gravity a million times the cube root of its volume below the surface.
 - A step that gives trouble is halved, down to 0.01°, before a full search decides the angle.
+- Two neighboring points with no lever are one resting angle only if there's none at a point between them either, or if they're within 0.02°.
 - A lever that changes sign within 1e-11° and is never zero has jumped. That's a gap, and not a resting angle.

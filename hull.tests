@@ -218,7 +218,11 @@ test "a lever that jumps across zero leaves a gap of at most 1e-11 degrees" {
 
 test "a ship that nothing holds is followed one step beyond a full turn each way" {
   curve = curve_with([], _ => 0.0)
-  expect curve.track.map(point => point.heel) == List.filled_by(363, i => F64(i - 181) * 2.0)
+  steps = curve.track.map(point => point.heel).filter(heel => heel == heel.round())
+  expect steps == List.filled_by(363, i => F64(i - 181) * 2.0)
+
+  // One look inside each step is enough to show that there's no lever there either.
+  expect curve.track.size == 363 + 362
 }
 
 test "the default settings are the README's" {

@@ -12,7 +12,12 @@ import ./trail {
 }
 
 // Two solutions with no other point between them. `inner` is the one that's closer to upright.
-type Interval { inner: Equilibrium, outer: Equilibrium }
+type Interval {
+  inner: Equilibrium,
+  outer: Equilibrium,
+  // It was cut from an interval with no lever at either end.
+  is_from_flat: Bool = false,
+}
 
 // Every third pass halves each interval, so this is enough to reach the narrowest one.
 const max_passes = 200
@@ -22,6 +27,10 @@ const narrowest = 1e-11
 
 // In degrees. How close to a resting angle the lever on each side is sampled.
 const beside = 0.01
+
+// How far along to look between two zeros of the lever. It's no simple fraction, since a regular
+// shape has its resting angles evenly spaced, and the middle could be another of them.
+const golden_section = 0.381966
 
 // Returns the points to add to a track, which runs from port to starboard. A point that failed is
 // among them, so that no rest or opening is vouched for across it.
@@ -59,8 +68,9 @@ pub fn refine(
         solve_between(interval.inner, interval.outer, interval.split(share, pass), task, measure)
       added.push(point)
       middle = point.solution() else continue
-      halves.push(Interval { ..interval, outer: middle })
-      halves.push(Interval { ..interval, inner: middle })
+      is_from_flat = interval.is_flat(task.settings.lever_tolerance)
+      halves.push(Interval { inner: interval.inner, outer: middle, is_from_flat })
+      halves.push(Interval { inner: middle, outer: interval.outer, is_from_flat })
     }
 
     intervals = halves
@@ -93,6 +103,10 @@ fn intervals_of(track: [Point]) -> List<Interval> {
 
 fn Interval.width(self) -> F64 { (@outer.position.heel - @inner.position.heel).abs() }
 
+fn Interval.is_flat(self, tolerance: F64) -> Bool {
+  @inner.lever.abs() <= tolerance and @outer.lever.abs() <= tolerance
+}
+
 // Returns the heel that's `share` of the way outward. Estimates can keep falling on one side of
 // what they aim at, so every third pass takes the middle.
 fn Interval.split(self, share: F64, pass: Int) -> F64 {
@@ -115,9 +129,14 @@ fn Interval.share_for_lever(self, tolerance: F64) -> F64? {
   (inner, outer) = (@inner.lever, @outer.lever)
   is_inner_zero = inner.abs() <= tolerance
   is_outer_zero = outer.abs() <= tolerance
-  if is_inner_zero and is_outer_zero { return none }
   if is_inner_zero or is_outer_zero {
     if @width() <= 2.0 * beside { return none }
+
+    // Two zeros may be different rests. They're one if there's no lever between them either.
+    if @is_flat(tolerance) {
+      return if @is_from_flat { none } else { golden_section }
+    }
+
     return if is_inner_zero { beside / @width() } else { 1.0 - beside / @width() }
   }
 
