@@ -94,6 +94,26 @@ test "a ship doesn't stay on a knife edge in trim" {
   expect point.position.trim.is_near(0.12.sqrt().atan().to_degrees(), 0.01)
 }
 
+test "a tolerance of a millimeter doesn't leave a ship level that would fall to 31 degrees" {
+  sideways = Barge { length: 10.0, beam: 100.0, height: 10.0 }
+  task = loaded(5000.0, at(0.0, 0.0, 2.5 + 5.0 / 3.0 + 0.3), Settings { lever_tolerance: 1e-3 })
+  expect settled(task, 0.0, sideways).position.trim.is_near(0.6.atan().to_degrees(), 0.1)
+
+  level = Pose { heel: 0.0, trim: 0.0, sinkage: 0.5 - 1.0 / 30.0 }
+  expect correct(task, level, position => sideways.measure(position)) fails :no_convergence
+}
+
+test "a search that happens to land on a knife edge doesn't stop there" {
+  // Steps that double from 0.1 degrees come to 3.1, and the ship is held at 2.
+  side = each(1.0, -1.0)
+  start = Pose { heel: 0.0, trim: 0.0, sinkage: 0.0 }
+  point = settle(loaded(1.0, at(0.0, 0.0, 0.0)), start, position => {
+    with_levers(position, side * max(0.55 - (position.trim * side - 2.55).abs(), -0.1))
+  })
+
+  expect point.position.trim.is_near(2.0 * side, 1e-4)
+}
+
 test "a ship falls off a knife edge even if that's only by half a degree" {
   start = Pose { heel: 0.0, trim: 0.0, sinkage: 0.0 }
   point = settle(
