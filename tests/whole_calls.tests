@@ -6,8 +6,8 @@ import ../shapes { Barge, at, barge, with_levers }
 import ../space { Immersion, Position, Vector }
 import ../task { Settings, Ship, Weight }
 
-// Checks what has to hold of any curve, with the default tolerances.
-fn expect_sound(curve: Curve, heels: [F64], max_step: F64) {
+// Checks what has to hold of any curve.
+fn expect_sound(curve: Curve, heels: [F64], max_step: F64, lever_tolerance: F64 = 1e-5) {
   expect curve.points.map(point => point.heel) == heels
   expect every i in 1..curve.track.size { curve.track[i - 1].heel < curve.track[i].heel }
   for point in curve.points { expect curve.track.has(point) }
@@ -24,10 +24,10 @@ fn expect_sound(curve: Curve, heels: [F64], max_step: F64) {
   for i, point in curve.track {
     lever = point.solution()?.lever else continue
     is_rest = curve.rests.any(rest => rest.first <= i <= rest.last)
-    expect is_rest == (lever.abs() <= 1e-5)
+    expect is_rest == (lever.abs() <= lever_tolerance)
 
     next = curve.track.get(i + 1)?.solution() else continue
-    if not is_rest and next.lever.abs() > 1e-5 and lever * next.lever < 0.0 {
+    if not is_rest and next.lever.abs() > lever_tolerance and lever * next.lever < 0.0 {
       expect curve.gaps.any(gap => gap.from <= point.heel < gap.to)
     }
   }
@@ -128,15 +128,24 @@ fn trimming_lever(hull: Barge, load: Weight, heel: F64, trim: F64) -> F64 {
   lever
 }
 
+// Tips the ship further and further by the bow (1) or the stern (-1), until it has a clear lever.
+fn falls_away(hull: Barge, load: Weight, from: Position, side: F64, tolerance: F64) -> Bool {
+  for push in [0.1, 0.3, 1.0, 2.0, 5.0] {
+    lever = trimming_lever(hull, load, from.heel, from.trim + push * side)
+    if lever.abs() > 2.0 * tolerance { return lever * side < 0.0 }
+  }
+
+  false
+}
+
 // Checks that no solved point is one that the ship would fall away from, by the bow and the stern.
-fn expect_no_knife_edge(hull: Barge, load: Weight, max_step: F64) {
+fn expect_no_knife_edge(hull: Barge, load: Weight, settings: Settings) {
   ship = Ship { weights: [load], water_density: 1.0 }
-  curve = solve(ship, [180.0], Settings { max_step }, position => hull.measure(position))
-  expect_sound(curve, [180.0], max_step)
+  curve = solve(ship, [180.0], settings, position => hull.measure(position))
+  tolerance = settings.lever_tolerance
+  expect_sound(curve, [180.0], settings.max_step, tolerance)
   for found in curve.track.filter_map(point => point.solution()) {
-    Position { heel, trim, .. } = found.position
-    expect trimming_lever(hull, load, heel, trim + 0.1) > -2e-5
-      or trimming_lever(hull, load, heel, trim - 0.1) < 2e-5
+    expect not [1.0, -1.0].all(side => falls_away(hull, load, found.position, side, tolerance))
   }
 }
 
@@ -146,10 +155,10 @@ test "a long step doesn't leave a short barge on a knife edge in trim" {
     (Barge { length: 16.5, beam: 21.23, height: 5.38 }, 232.68, at(0.0, -0.23, 1.47), 10.0),
   )
 
-  expect_no_knife_edge(hull, Weight { amount, center }, max_step)
+  expect_no_knife_edge(hull, Weight { amount, center }, Settings { max_step })
 }
 
-test "no short barge is left on a knife edge in trim" (seed: u32) {
+test "no short barge is left on a knife edge in trim, at any tolerance" (seed: u32) {
   var rng = random.new(seed)
   hull = Barge {
     length: between(edit rng, 5.0, 25.0),
@@ -160,7 +169,12 @@ test "no short barge is left on a knife edge in trim" (seed: u32) {
   // With its weight amidships, a barge always balances level, whether or not it would stay so.
   center = at(0.0, between(edit rng, -1.0, 1.0), between(edit rng, 0.1, 1.0) * hull.height)
   amount = between(edit rng, 0.05, 0.95) * hull.length * hull.beam * hull.height
-  expect_no_knife_edge(hull, Weight { amount, center }, 45.0)
+  lever_tolerance = [1e-5, 1e-3, 1e-2][rng.below(3)]
+  expect_no_knife_edge(
+    hull,
+    Weight { amount, center },
+    Settings { lever_tolerance, max_step: 45.0 },
+  )
 }
 
 fn any_number(edit rng: random.Rng) -> F64 {
