@@ -45,9 +45,6 @@ pub fn Equilibrium.pose(self, task: Task) -> Pose {
 // In degrees. At 90 the ship stands on end, and heeling it only turns it on the spot.
 const max_trim = 89.0
 
-// A balance in trim that a push of this many degrees would upset isn't one that a ship stays in.
-const trim_nudge = 0.1
-
 // Finds the equilibrium that the ship falls into from `start`, however far away that is. It floats
 // the ship at each trim that it tries, so it's sure but takes many measurements.
 pub fn settle(task: Task, start: Pose, measure: fn(Position) -> Immersion?) -> Equilibrium
@@ -56,28 +53,72 @@ pub fn settle(task: Task, start: Pose, measure: fn(Position) -> Immersion?) -> E
   claim if succeeds { identical(result.position.heel, start.heel) }
   claim every correct(_, _, _) returned found { succeeds and identical(result, found) }
 
-  tolerance = task.settings.lever_tolerance
-  var pose = copy start, first_trim = start.trim
-  if float_at(task, edit pose, start.trim, measure).abs() <= tolerance
-      and float_at(task, edit pose, start.trim + trim_nudge, measure) < -tolerance {
-    first_trim += trim_nudge
-  }
-
-  search = Search {
-    start: first_trim,
-    first_step: trim_nudge,
-    longest_step: 4.0,
-    limit: max_trim,
-    beyond_limit: :upends,
-    tolerance,
-  }
-
-  trim = find_zero(search, tried => float_at(task, edit pose, tried, measure))
-  found = Pose { heel: start.heel, trim, sinkage: pose.sinkage }
+  found = fall_until_held(task, start, measure)
   if read(task, found, measure).accept(task) is some(point) { return point }
 
   // Depth and trim were each found by themselves, and very fine tolerances can need them together.
   correct(task, found, measure)
+}
+
+// How many times over a ship can come to a balance that doesn't hold it.
+const max_falls = 20
+
+// Lets the ship fall in trim, and go on from any balance that a push would upset.
+fn fall_until_held(task: Task, start: Pose, measure: fn(Position) -> Immersion?) -> Pose
+    fails Reason {
+  var pose = fall(task, start, measure)
+
+  // A search that ends on a knife edge has passed a trim that holds, so that side is tried first.
+  first_side = if pose.trim > start.trim { -1.0 } else { 1.0 }
+  var tipped = upset(task, pose, first_side, measure) else upset(task, pose, -first_side, measure)
+  for _ in 0..max_falls {
+    falling = tipped else return pose
+    side = (falling.trim - pose.trim).sign()
+    pose = fall(task, falling, measure)
+    tipped = upset(task, pose, side, measure)
+  }
+
+  fail :no_convergence
+}
+
+// In degrees. The first push in trim, and the first step of a fall.
+const trim_nudge = 0.1
+
+// Follows the trimming lever from `start` to a pose that has none.
+fn fall(task: Task, start: Pose, measure: fn(Position) -> Immersion?) -> Pose fails Reason {
+  search = Search {
+    start: start.trim,
+    first_step: trim_nudge,
+    longest_step: 4.0,
+    limit: max_trim,
+    beyond_limit: :upends,
+    tolerance: task.settings.lever_tolerance,
+  }
+
+  var pose = copy start
+  _ = find_zero(search, tried => float_at(task, edit pose, tried, measure))
+  pose
+}
+
+// Each push is twice the last, so the longest is about a radian.
+const max_pushes = 10
+
+// Tips a balanced ship by the bow (1) or the stern (-1) until it has a trimming lever, which takes
+// further the looser the tolerance is. Returns that pose if the lever tips it further still.
+fn upset(task: Task, balanced: Pose, side: F64, measure: fn(Position) -> Immersion?) -> Pose?
+    fails Reason {
+  var pose = copy balanced, push = trim_nudge
+  for _ in 0..max_pushes {
+    trim = balanced.trim + push * side
+    if trim.abs() > max_trim { break }
+
+    restoring = float_at(task, edit pose, trim, measure) * side
+    if restoring > task.settings.lever_tolerance { break }
+    if restoring < -task.settings.lever_tolerance { return pose }
+    push *= 2.0
+  }
+
+  none
 }
 
 // Moves the pose to this trim and to the depth at which it floats. Returns the trimming lever.
@@ -207,9 +248,10 @@ fn Slopes.trim_stiffness(self) -> F64 {
   per_radian.to_radians()
 }
 
-// Returns how much of that the ship could lose before a nudge would upset it.
+// Returns how much of that the ship could lose and not fall away. A hull that's content at any trim
+// has none but for rounding, so it may lose what would take a radian of trim to give a lever.
 fn Slopes.spare_stiffness(self, task: Task) -> F64 {
-  @trim_stiffness() + task.settings.lever_tolerance / trim_nudge
+  @trim_stiffness() + task.settings.lever_tolerance.to_radians()
 }
 
 // Returns the step that would cancel both errors. It isn't finite if there's no such step.

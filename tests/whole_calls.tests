@@ -145,7 +145,12 @@ fn expect_no_knife_edge(hull: Barge, load: Weight, settings: Settings) {
   tolerance = settings.lever_tolerance
   expect_sound(curve, [180.0], settings.max_step, tolerance)
   for found in curve.track.filter_map(point => point.solution()) {
-    expect not [1.0, -1.0].all(side => falls_away(hull, load, found.position, side, tolerance))
+    Position { heel, trim, .. } = found.position
+    change =
+      trimming_lever(hull, load, heel, trim + 0.01) - trimming_lever(hull, load, heel, trim - 0.01)
+    metacentric_height = change / 0.02.to_radians()
+    expect metacentric_height > -2.0 * tolerance
+      or not [1.0, -1.0].all(side => falls_away(hull, load, found.position, side, tolerance))
   }
 }
 
