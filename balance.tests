@@ -134,6 +134,13 @@ test "a falling ship is caught by a range of trim that's only 5 degrees wide" {
   expect point.position.trim.is_near(from, 1e-4)
 }
 
+test "a deeply loaded barge doesn't upend if it's held with little trim to spare" {
+  hull = Barge { length: 91.834, beam: 21.4108, height: 5.77 }
+  side = each(1.0, -1.0)
+  point = settled(loaded(10_999.5081, at(0.9814 * side, 0.0, 6.7363)), 0.0, hull)
+  expect point.position.trim.is_near(1.71 * side, 0.01)
+}
+
 test "a hull that's content at any trim keeps the one that it has" {
   start = Pose { heel: 30.0, trim: 7.0, sinkage: 0.0 }
   expect settle(loaded(1.0, at(0.0, 0.0, 0.0)), start, measure_ball).position.trim == 7.0
