@@ -182,6 +182,34 @@ test "no short barge is left on a knife edge in trim, at any tolerance" (seed: u
   )
 }
 
+test "a deeply loaded barge floats at the trim that its weight was placed for" (seed: u32) {
+  var rng = random.new(seed)
+  length = between(edit rng, 40.0, 200.0)
+  hull = Barge { length, beam: length / 5.0, height: length / between(edit rng, 10.0, 25.0) }
+  amount = between(edit rng, 0.85, 0.98) * hull.length * hull.beam * hull.height
+  height = between(edit rng, 0.7, 1.2) * hull.height
+  amidships = Weight { amount, center: at(0.0, 0.0, height) }
+
+  // Each trim balances one place of the weight. The trim holds if that place is still moving ahead
+  // half a degree further on, and the ship falls to it if the place has done so all the way.
+  side = if rng.below(2) == 0 { 1.0 } else { -1.0 }
+  var places = List<F64>()
+  for i in 0..80 {
+    trim = F64(i) * 0.25
+    place = trimming_lever(hull, amidships, 0.0, trim) / trim.to_radians().cos()
+    if place < (places.last() else -1.0) + 1e-3 { break }
+    places.push(place)
+  }
+
+  if places.size < 4 { return }
+  index = max(places.size - 3 - rng.below(4), 1)
+  weights = [Weight { amount, center: at(places[index] * side, 0.0, height) }]
+  ship = Ship { weights, water_density: 1.0 }
+  curve = solve(ship, [0.0], Settings { max_step: 90.0 }, position => hull.measure(position))
+  expect curve.points[0].solution() is some(found)
+    and found.position.trim.is_near(F64(index) * 0.25 * side, 0.01)
+}
+
 fn any_number(edit rng: random.Rng) -> F64 {
   odd = [0.0, -1.0, 5000.0, 1e308, -1e308, 5e-324, F64.nan(), F64.infinity()]
   odd[rng.below(odd.size)]
