@@ -20,6 +20,7 @@
 - A ship that lolls, and could fall either way, is reported floating to starboard. If a gap is in the way there, `floating` is none, even if the ship has a rest to port.
 - Where a heel has several trims, the ship keeps the one that it came from, on the way out from upright, for as long as that one lasts.
 - A trim that the ship would fall away from isn't accepted, even if it balances. It may be kept if its lengthwise metacentric height is negative by less than the lever tolerance, or if the first lever beyond that tolerance pushes it back from both sides. A ship that falls past 89° of trim is marked `upends`, even if another trim that it didn't fall into would hold it. The next angle starts level.
+- A falling ship is followed in steps of 0.1° to 4° of trim, which shorten as its trimming lever does. It can fall through a range of trim that holds it only if that's narrower than the step.
 - A ship is marked `sinks` if it's still too heavy with its center of gravity a million times the cube root of its volume below the surface.
 - A step that gives trouble is halved, down to 0.01°, before a full search decides the angle.
 - Two neighboring points with no lever are one resting angle only if there's none at a point between them either, or if they're within 0.02°.

@@ -49,8 +49,16 @@ pub fn find_zero(search: Search, error_at: fn(F64) -> F64 fails Reason) -> F64 f
 
     if error.abs() <= search.tolerance { return at }
     if error * direction > 0.0 { return close_in(search, near, Probe { at, error }, error_at) }
-    near = Probe { at, error }
     step = min(step * 2.0, search.longest_step)
+
+    // An error that's shrinking may only just get past zero before it turns back. So the next step
+    // goes no further than where it's heading.
+    if error.abs() < near.error.abs() {
+      to_zero = ((at - near.at) * error / (near.error - error)).abs()
+      step = min(step, max(to_zero, search.first_step))
+    }
+
+    near = Probe { at, error }
   }
 
   fail :no_convergence

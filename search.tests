@@ -16,10 +16,14 @@ test "the zero that's found is a rising one, and not just the nearest" {
   expect find_zero(Search { ..from_zero, start: 3.3 }, x => x.sin()).is_near(6.283185307, 1e-8)
 }
 
-test "short steps find a zero that long ones pass over" {
+test "a zero that the error is heading for isn't passed over" {
+  expect find_zero(from_zero, x => 2.0 - (x - 22.0).abs()).is_near(20.0, 1e-9)
+}
+
+test "short steps find a zero that comes without warning, which long ones pass over" {
   search = Search { ..from_zero, longest_step: 2.0 }
-  expect find_zero(search, x => 2.0 - (x - 22.0).abs()).is_near(20.0, 1e-9)
-  expect find_zero(from_zero, x => 2.0 - (x - 22.0).abs()) fails :upends
+  expect find_zero(search, x => max(2.0 - (x - 22.0).abs(), -1.0)).is_near(20.0, 1e-9)
+  expect find_zero(from_zero, x => max(2.0 - (x - 22.0).abs(), -1.0)) fails :upends
 }
 
 test "the search stops at its limit" {
