@@ -74,6 +74,14 @@ pub fn with_levers(position: Position, trimming: F64, righting: F64 = 0.0) -> Im
   Immersion { volume: (position.depth + 1.0).clamp(0.0, 2.0), center }
 }
 
+// A made-up hull that can float at each multiple of `spacing` degrees of trim. From `brink` degrees
+// of heel on it can't float level, and falls to the first of them by the bow.
+pub fn with_many_trims(position: Position, spacing: F64, brink: F64) -> Immersion? {
+  turns = position.trim / spacing
+  is_falling = position.heel.abs() >= brink and turns < 0.75
+  with_levers(position, if is_falling { -1.0 } else { (turns * 360.0).to_radians().sin() })
+}
+
 // The wall-sided formula for `barge` at a draft of 5, which is exact up to 45 degrees.
 pub fn wall_sided_lever(gravity_height: F64, heel: F64) -> F64 {
   radius = 10.0 * 10.0 / (12.0 * 5.0)

@@ -1,4 +1,4 @@
-import ./shapes { at, barge, loaded, measure_ball, with_levers }
+import ./shapes { at, barge, loaded, measure_ball, with_levers, with_many_trims }
 import ./task { Settings }
 
 fn followed(task: Task, heel: F64, measure: fn(Position) -> Immersion?) -> List<Point> {
@@ -104,5 +104,13 @@ test "beyond an angle that failed, the ship has the trim that it came from" {
   expect points.filter(point => point.outcome is :failed(_)).map(point => point.heel) == [40.0]
   for found in points.filter_map(point => point.solution()) {
     expect found.position.trim.is_near(found.position.heel + 5.0, 1e-3)
+  }
+}
+
+test "a ship that has fallen to another trim stays there, and isn't carried on to a third" {
+  points = followed(loaded(1.0, at(0.0, 0.0, 0.0)), 20.0, p => with_many_trims(p, 10.0, 11.0))
+  for point in points {
+    expected = if point.heel < 11.0 { 0.0 } else { 10.0 }
+    expect point.solution() is some(found) and found.position.trim.is_near(expected, 1e-3)
   }
 }
