@@ -2,7 +2,7 @@
 
 import random
 import ../hull { Curve, solve }
-import ../shapes { Barge, at, barge, with_levers }
+import ../shapes { Barge, at, barge, with_levers, with_many_trims }
 import ../space { Immersion, Position, Vector }
 import ../task { Settings, Ship, Weight }
 
@@ -295,4 +295,19 @@ test "a ship keeps its trim for as long as it can, and the jump to another is a 
   expect curve.points[1].solution() is some(after) and after.position.trim > 10.0
   expect curve.rests.is_empty() and curve.floating is none
   expect curve.gaps is [gap] and gap.from.is_near(20.0, 0.01) and gap.to.is_near(20.0, 0.01)
+}
+
+test "of many trims, a ship only has the one that it started with or fell to" (seed: u32) {
+  var rng = random.new(seed)
+  (spacing, brink) = (between(edit rng, 8.0, 20.0), between(edit rng, 1.0, 40.0))
+  max_step = between(edit rng, 0.01, 4.0).powi(2) + 0.05
+  heels = [60.0, -60.0, brink + between(edit rng, 0.0, 0.1), between(edit rng, -60.0, 60.0)]
+  curve = made_up_curve(heels, Settings { max_step }, position => {
+    with_many_trims(position, spacing, brink)
+  })
+
+  for point in curve.track {
+    expected = if point.heel.abs() < brink { 0.0 } else { spacing }
+    expect point.solution() is some(found) and found.position.trim.is_near(expected, 1e-3)
+  }
 }
