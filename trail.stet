@@ -96,6 +96,9 @@ pub data Trail {
   points: List<Point>,
   // Where a search starts, even after a failure. It comes from the latest solution.
   anchor: Pose,
+  // The pose from which one smooth step led to the last point. There's none after a full search,
+  // since the ship may have fallen to another trim, and won't go on falling.
+  previous: Pose? = none,
 } where points.size > 0
 
 // In degrees. If a step this short is still trouble, the solution doesn't carry on smoothly.
@@ -192,16 +195,17 @@ fn Trail.step_to(edit self, heel: F64, task: Task, measure: fn(Position) -> Imme
       continue
     }
 
-    @add(Point { heel: next, outcome: :solved(found) }, task)
+    @add(Point { heel: next, outcome: :solved(found) }, some(@anchor), task)
     if next == heel { return }
     step *= 2.0
   }
 
-  @add(search_from(Pose { ..@anchor, heel }, task, measure), task)
+  @add(search_from(Pose { ..@anchor, heel }, task, measure), none, task)
 }
 
-fn Trail.add(edit self, point: Point, task: Task) {
+fn Trail.add(edit self, point: Point, previous: Pose?, task: Task) {
   @points.push(point)
+  @previous = previous
   match point.outcome {
     :solved(found) => @anchor = found.pose(task)
     // The last trim was on the brink, and the ship could upend from there at every later angle.
@@ -214,7 +218,7 @@ fn Trail.add(edit self, point: Point, task: Task) {
 fn Trail.predict(self, heel: F64, task: Task) -> Pose? {
   last = (try @end().solution()).pose(task)
   unchanged = Pose { ..last, heel }
-  before = @points.get(@points.size - 2)?.solution()?.pose(task) else return unchanged
+  before = @previous else return unchanged
 
   // Two points that are very close give a slope that's mostly rounding.
   if (heel - last.heel).abs() > 4.0 * (last.heel - before.heel).abs() { return unchanged }
