@@ -152,6 +152,15 @@ test "a rest that the geometry can't measure leaves a gap" {
   expect curve.gaps == [Span { from: 12.0, to: 14.0 }]
 }
 
+test "a step that's stopped by the ship upending leaves a gap, even if its far end floats" {
+  // With steps of 1 degree, this pontoon upends from 71 to 75 degrees.
+  hull = Barge { length: 22.0531, beam: 22.0638, height: 7.2601 }
+  settings = Settings { max_step: each(1.0, 10.0) }
+  curve = curve_of(1216.098, at(-0.9788, 0.0, 4.9196), [80.0], hull, settings)
+  expect curve.points[0].outcome is :solved(_)
+  expect curve.gaps.any(gap => gap.from < 71.0 and 75.0 < gap.to)
+}
+
 test "openings go under where the barge's waterline reaches them" {
   // At half draft, the barge's waterline passes through the middle of its section at any heel.
   openings = [at(20.0, -5.0, 7.0), at(0.0, 4.0, 9.0), at(-30.0, -1.0, 12.0), at(0.0, 0.0, 4.0)]
