@@ -311,3 +311,33 @@ test "of many trims, a ship only has the one that it started with or fell to" (s
     expect point.solution() is some(found) and found.position.trim.is_near(expected, 1e-3)
   }
 }
+
+test "a ship isn't followed to another trim through angles where it can't float" (seed: u32) {
+  var rng = random.new(seed)
+  side = if rng.below(2) == 0 { 1.0 } else { -1.0 }
+  from = between(edit rng, 1.0, 40.0)
+  to = from + between(edit rng, 0.2, 3.0).powi(2)
+  is_measured = rng.below(2) == 0
+  ship = Ship {
+    weights: [Weight { amount: 1.0, center: at(0.0, 0.0, 0.0) }],
+    water_density: 1.0,
+    openings: [at(0.0, 0.0, 1.0)],
+  }
+
+  // It floats level up to `from`, and at 10 degrees from `to` on. Between them, it upends or can't
+  // be measured.
+  settings = Settings { max_step: between(edit rng, 0.5, 60.0) }
+  curve = solve(ship, [60.0 * side], settings, position => {
+    (tilt, righting) = (position.heel * side, position.heel / 100.0)
+    if tilt <= from { return with_levers(position, position.trim, righting) }
+    if tilt >= to { return with_levers(position, position.trim - 10.0, righting) }
+    if is_measured { with_levers(position, -1.0, righting) } else { none }
+  })
+
+  expect_sound(curve, [60.0 * side], settings.max_step)
+  expect curve.points[0].outcome is :solved(_)
+  expect curve.gaps is [gap] and [from, to].all(tilt => gap.from <= tilt * side <= gap.to)
+
+  flooding = if side > 0.0 { curve.openings[0].to_starboard } else { curve.openings[0].to_port }
+  expect flooding is :unknown_from(tilt) and from - 0.03 < tilt <= from
+}
