@@ -171,17 +171,18 @@ pub fn Trail.run_on(edit self, side: F64, task: Task, measure: fn(Position) -> I
 }
 
 // Takes one step, in shorter ones if it gives trouble. If those do too, the ship has fallen to
-// another trim or can't be floated, and a full search finds out which.
+// another trim or can't be floated, and a full search finds out which. That search is made where
+// the trouble is, since the ship may float again by the end of the step.
 fn Trail.step_to(edit self, heel: F64, task: Task, measure: fn(Position) -> Immersion?) {
   proved require runs_outward(@points) and is_beyond(heel, @end().heel) and heel.abs() <= 450.0
   claim adds_sound_points(old @points, @points, task)
   claim holds_every_answer(@points)
   claim runs_outward(@points) and @end().heel == heel
 
-  var step = heel - @end().heel
+  var step = heel - @end().heel, shortest = shortest_step
   for _ in 0..max_tries {
     invariant runs_outward(@points) and is_beyond(heel, @end().heel)
-    invariant is_step_toward(step, @end().heel, heel)
+    invariant is_step_toward(step, @end().heel, heel) and shortest >= shortest_step
     invariant adds_sound_points(old @points, @points, task)
     invariant holds_every_answer(@points)
 
@@ -189,15 +190,22 @@ fn Trail.step_to(edit self, heel: F64, task: Task, measure: fn(Position) -> Imme
     next = if (heel - from).abs() <= step.abs() * 1.25 { heel } else { from + step }
     proof short_step_falls_short(from, heel, step, next)
     guess = @predict(next, task) else break
-    found = correct(task, guess, measure) catch _ {
-      step = (next - from) / 2.0
-      if step.abs() < shortest_step { break }
+    corrected: Equilibrium? = correct(task, guess, measure) catch _ { none }
+    half = (next - from) / 2.0
+    if corrected is some(found) {
+      @add(Point { heel: next, outcome: :solved(found) }, some(@anchor), task)
+    } else if half.abs() >= shortest {
+      step = half
       continue
+    } else {
+      @add(search_from(Pose { ..@anchor, heel: next }, task, measure), none, task)
+
+      // Where every correction fails, this keeps the searches to a few for each full step.
+      shortest *= 4.0
     }
 
-    @add(Point { heel: next, outcome: :solved(found) }, some(@anchor), task)
     if next == heel { return }
-    step *= 2.0
+    step *= if corrected is none { 4.0 } else { 2.0 }
   }
 
   @add(search_from(Pose { ..@anchor, heel }, task, measure), none, task)

@@ -45,8 +45,8 @@ test "the trail creeps up to where the geometry fails, and carries on beyond it"
   })
 
   failures = points.filter(point => point.outcome == :failed(:no_measurement))
-  expect failures.map(point => point.heel) == [12.0, 14.0, 16.0]
-  expect points.count(point => point.outcome is :failed(_)) == 3
+  expect failures.map(point => point.heel) == [11.015625, 12.0, 14.0, 16.0]
+  expect points.count(point => point.outcome is :failed(_)) == 4
   expect points.any(point => 10.97 < point.heel <= 11.0)
 }
 
@@ -57,7 +57,10 @@ test "on either side, a step is halved down to 0.01 degrees and no further" {
   })
 
   expect points.last() == Point { heel: 12.0 * side, outcome: :failed(:no_measurement) }
-  expect edge - 0.02 < points[points.size - 2].heel * side <= edge
+  expect points.last_where(point => point.outcome is :solved(_)) is some(last)
+    and edge - 0.02 < last.heel * side <= edge
+  expect points.first_where(point => point.outcome is :failed(_)) is some(first)
+    and edge < first.heel * side < edge + 0.02
   expect every i in 1..points.size { (points[i].heel - points[i - 1].heel) * side >= 0.01 }
 }
 
@@ -85,7 +88,8 @@ fn measure_upending(position: Position) -> Immersion? {
 test "after upending, the ship is tried level again" {
   points = followed(loaded(1.0, at(0.0, 0.0, 0.0)), 60.0, measure_upending)
   failures = points.filter(point => point.outcome is :failed(_))
-  expect failures == [42.0, 44.0, 46.0, 48.0].map(heel => Point { heel, outcome: :failed(:upends) })
+  expect failures
+    == [41.0, 42.0, 44.0, 46.0, 48.0].map(heel => Point { heel, outcome: :failed(:upends) })
 }
 
 // A made-up hull that floats at 10 degrees either side of a knife edge in trim. The edge starts at
@@ -101,7 +105,8 @@ test "beyond an angle that failed, the ship has the trim that it came from" {
     if 39.0 < position.heel < 41.0 { none } else { measure_drifting(position) }
   })
 
-  expect points.filter(point => point.outcome is :failed(_)).map(point => point.heel) == [40.0]
+  expect points.filter(point => point.outcome is :failed(_)).map(point => point.heel)
+    == [39.015625, 40.0]
   for found in points.filter_map(point => point.solution()) {
     expect found.position.trim.is_near(found.position.heel + 5.0, 1e-3)
   }
@@ -113,4 +118,13 @@ test "a ship that has fallen to another trim stays there, and isn't carried on t
     expected = if point.heel < 11.0 { 0.0 } else { 10.0 }
     expect point.solution() is some(found) and found.position.trim.is_near(expected, 1e-3)
   }
+}
+
+test "where no correction works, a step takes only a few full searches" {
+  // The lever pushes away from level, but never by as much as the tolerance.
+  points = followed(loaded(1.0, at(0.0, 0.0, 0.0)), 2.0, position => {
+    with_levers(position, (-position.trim).clamp(-5e-6, 5e-6))
+  })
+
+  expect points.all(point => point.solution()?.position.trim == 0.0) and points.size <= 6
 }

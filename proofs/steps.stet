@@ -19,8 +19,8 @@ proof fn part_way(from: F64, to: F64, steps: F64) {
 // A step either goes all the way, or is long enough to get somewhere.
 spec fn is_step_toward(step: F64, from: F64, to: F64) -> Bool {
   identical(step, to - from)
-    or (to > 0.0 and shortest_step <= step <= 1000.0)
-    or (to < 0.0 and -1000.0 <= step <= -shortest_step)
+    or (to > 0.0 and shortest_step <= step <= 2000.0)
+    or (to < 0.0 and -2000.0 <= step <= -shortest_step)
 }
 
 proof fn short_step_falls_short(from: F64, to: F64, step: F64, next: F64) {
@@ -28,12 +28,13 @@ proof fn short_step_falls_short(from: F64, to: F64, step: F64, next: F64) {
   require identical(next, if (to - from).abs() <= step.abs() * 1.25 { to } else { from + step })
   claim is_beyond(next, from)
   claim next == to or (is_beyond(to, next) and is_step_toward(step * 2.0, next, to))
+  claim next == to or is_step_toward(step * 4.0, next, to)
   claim (((next - from) / 2.0).abs() < shortest_step)
     or is_step_toward((next - from) / 2.0, from, to)
 
   if identical(step, to - from) {
     prove (to - from).abs() <= step.abs() * 1.25
   } else if to < 0.0 and not (to - from).abs() <= step.abs() * 1.25 {
-    prove to < from + step < from and step * 2.0 >= -1000.0
+    prove to < from + step < from and step * 4.0 >= -2000.0
   }
 }
