@@ -210,6 +210,18 @@ test "a ship whose stability ends just one step from upright doesn't capsize" {
   expect curve.floating?.at.position.heel == 0.0
 }
 
+test "noise on a lever that's about to pass the tolerance doesn't add a rest" {
+  // The lever is 0.9 of the tolerance from 2 to 4 degrees, and noise takes it over between them.
+  side = each(1.0, -1.0)
+  curve = curve_with([], heel => {
+    tilt = heel * side
+    size = if 2.0 < tilt < 4.0 { 1.1 } else if 2.0 <= tilt <= 4.0 { 0.9 } else { tilt * 0.45 }
+    size * side * 1e-5
+  })
+
+  expect has_rests(curve, [(0.0, :neutral)])
+}
+
 test "a lever that crosses zero very steeply has a rest there, and no gap" {
   // The lever is only within its tolerance for 2e-11 degrees.
   zero = each(13.37, -13.37, 359.123)

@@ -132,9 +132,13 @@ fn Interval.share_for_lever(self, tolerance: F64) -> F64? {
   if is_inner_zero or is_outer_zero {
     if @width() <= 2.0 * beside { return none }
 
-    // Two zeros may be different rests. They're one if there's no lever between them either.
     if @is_flat(tolerance) {
-      return if @is_from_flat { none } else { golden_section }
+      // A lever that's running along the tolerance isn't at two rests, but another point could
+      // look as if it were, by the least noise.
+      is_marginal = min(inner, outer) > tolerance / 2.0 or max(inner, outer) < -tolerance / 2.0
+
+      // Two zeros may be different rests. They're one if there's no lever between them either.
+      return if @is_from_flat or is_marginal { none } else { golden_section }
     }
 
     return if is_inner_zero { beside / @width() } else { 1.0 - beside / @width() }
