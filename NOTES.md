@@ -5,6 +5,9 @@
 - **An angle that's requested twice.** "Exactly once" is taken as once for each request, so the answers line up with the caller's array. Both get the same answer.
 - **Upright is always the start.** An opening can go under before the first requested angle, and a ship can list away from all of them. So the curve is followed outward from upright, and resting angles and openings are reported for all that was followed, which can be more than was requested.
 - **Does a ship float at a rest whose one side couldn't be solved?** I took it that it doesn't, since it might capsize to that side. So `floating` is none, and the rest is still in `rests`, as unknown. Geometry that refuses every negative heel therefore gets no `floating` for an upright ship.
+- **Should the library look for what comes and goes within one step?** It doesn't, and `max_step` is the only remedy. So an opening that dips and comes up again can be called dry. Of 30,000 random openings, 2 were missed at the default step, at most 0.8 mm under, and 15 at 10°, up to 56 mm under. A pair of resting angles can be missed in the same way. Searching each low point of the curve would cost more measurements.
+- **Must the geometry measure a hull that's all under water, or clear of it?** I took "in any position" to say so. The first position has the center of gravity at the surface, and if that's refused, the angle fails. So geometry that stops at the deck solves no angle for a barge whose weight is above its deck.
+- **Is a lever that only touches the tolerance a resting angle?** It is, and it's called unstable. So noisy geometry can show a false one just beside a true rest: about one in 25, when the noise is a fifth of the tolerance. A caller shouldn't then take the first unstable rest for the end of stability. Leaving such rests out would also hide a true one that's marginal.
 
 ## Rules that must always hold
 1. Every point that I'm given balances weight and buoyancy within my tolerances, both vertically and fore and aft, by what my own geometry measured at that very position.
@@ -16,7 +19,8 @@
 ## Other rules
 - Heels may be from -360° to 360°, and `max_step` from 0.001° to 90°. Anything else, or any number that isn't finite, refuses the whole call before the geometry is asked.
 - A weight may be negative, for an item that's removed, if the total is positive. Weights don't shift, so there's no free-surface effect, and an opening that goes under doesn't change the curve.
-- The track goes past the requested angles until a ship that's let go upright would have stopped, and past a resting angle at either end. It stops once it's beyond 360°. So the geometry is asked about negative heels even if none is requested, and with no heels at all the call still finds `floating`.
+- The track goes past the requested angles until a ship that's let go upright would have stopped, and past a resting angle at either end. It stops once it's beyond 360°, and a rest at that very end isn't called stable. So the geometry is asked about negative heels even if none is requested, and with no heels at all the call still finds `floating`.
+- `floating` is for a ship that rolls slowly, and doesn't overshoot.
 - A ship that lolls, and could fall either way, is reported floating to starboard. If a gap is in the way there, `floating` is none, even if the ship has a rest to port.
 - Where a heel has several trims, the ship keeps the one that it came from, on the way out from upright, for as long as that one lasts.
 - A trim that the ship would fall away from isn't accepted, even if it balances. It may be kept if its lengthwise metacentric height is negative by less than the lever tolerance, or if the first lever beyond that tolerance pushes it back from both sides. A ship that falls past 89° of trim is marked `upends`, even if another trim that it didn't fall into would hold it. The next angle starts level.

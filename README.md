@@ -80,14 +80,16 @@ These hold whatever your geometry answers. The claims are on `solve`, in hull.st
 - **Openings.** An opening is never called dry through a point of the track at which it's under water, or which failed. It's under at the angle where it's said to go under, and that's within 0.001° of upright or of a point where it's dry. It's only called unknown if a point on that side failed.
 - **Your geometry** is never given a depth or an `up` that isn't finite, or an `up` that doesn't follow from the heel and trim. If it returns, the call ends without a panic, unless memory runs out.
 
-The claims on rests, gaps and openings say nothing of what happens between two points of the track. That includes an angle at which a quick try failed, if a shorter step then got past it. The claims have their own formulas for the axes, and share only `sin`, `cos` and the conversion to radians with the code.
+The claims on rests, gaps and openings say nothing of what happens between two points of the track. That includes an angle at which a quick try failed, if a shorter step then got past it. Their angles are those of the track's points, which are only as exact as your tolerances: at 1e-3, an opening's angle can be out by some hundredths of a degree. The claims have their own formulas for the axes, and share only `sin`, `cos` and the conversion to radians with the code.
 
 ## What's only tested
 
 - That the solver finds a balance where there is one, and gives the right reason where it doesn't. A library that marked every angle failed would satisfy the proofs.
 - That the formulas for the axes mean what this page says, and that a refusal names the right input.
-- Which trim is found: the one that the ship came from, up to 89°, and not a knife edge. Knife edges are told by a slope, measured at the solution or at a guess close to it.
+- Which trim is found: the one that the ship came from, up to 89°, and not a knife edge. Knife edges are told by a slope, measured at the solution or at a guess close to it, or by tipping the ship until it has a lever.
 - That no step is longer than `max_step`, that the track runs far enough, and that points are added to close in on each rest and opening.
+- That two rests at neighboring points are told apart, and that an angle which short steps can't get past leaves a gap if the ship doesn't float there.
+- That a report on an opening says all that the track shows. The claims would allow a wider span, or a smaller angle for staying dry.
 - That there's a floating position wherever no gap is in the way.
 
-The tests use the wall-sided formula, a square log, generated barges, and geometry that's coarse, lies or has two trims. `floating` is compared with a plain model on every track of seven points. test/caller.c measures the answers again in C, calls from several threads at once, and runs a million angles, which takes about 2 seconds and 440 MB. test/hosts.sh builds and runs it.
+The tests use the wall-sided formula, a square log, generated barges, and geometry that's coarse, lies or has several trims. `floating` is compared with a plain model on every track of seven points. test/caller.c measures the answers again in C, calls from several threads at once, and runs a million angles, which takes about 2 seconds and 440 MB. test/hosts.sh builds and runs it.
