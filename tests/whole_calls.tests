@@ -130,9 +130,10 @@ fn trimming_lever(hull: Barge, load: Weight, heel: F64, trim: F64) -> F64 {
 
 // Tips the ship further and further by the bow (1) or the stern (-1), until it has a clear lever.
 fn falls_away(hull: Barge, load: Weight, from: Position, side: F64, tolerance: F64) -> Bool {
-  for push in [0.1, 0.3, 1.0, 2.0, 5.0] {
-    lever = trimming_lever(hull, load, from.heel, from.trim + push * side)
-    if lever.abs() > 2.0 * tolerance { return lever * side < 0.0 }
+  for tenths in 1..=50 {
+    restoring = trimming_lever(hull, load, from.heel, from.trim + F64(tenths) / 10.0 * side) * side
+    if restoring > tolerance { return false }
+    if restoring < -2.0 * tolerance { return true }
   }
 
   false
