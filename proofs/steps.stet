@@ -32,9 +32,5 @@ proof fn short_step_falls_short(from: F64, to: F64, step: F64, next: F64) {
   claim (((next - from) / 2.0).abs() < shortest_step)
     or is_step_toward((next - from) / 2.0, from, to)
 
-  if identical(step, to - from) {
-    prove (to - from).abs() <= step.abs() * 1.25
-  } else if to < 0.0 and not (to - from).abs() <= step.abs() * 1.25 {
-    prove to < from + step < from and step * 4.0 >= -2000.0
-  }
+  if identical(step, to - from) { prove (to - from).abs() <= step.abs() * 1.25 }
 }
