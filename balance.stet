@@ -66,6 +66,8 @@ const max_falls = 20
 // Lets the ship fall in trim, and go on from any balance that a push would upset.
 fn fall_until_held(task: Task, start: Pose, measure: fn(Position) -> Immersion?) -> Pose
     fails Reason {
+  claim if succeeds { identical(result.heel, start.heel) }
+
   var pose = fall(task, start, measure)
 
   // A search that ends on a knife edge has passed a trim that holds, so that side is tried first.
@@ -86,6 +88,8 @@ const trim_nudge = 0.1
 
 // Follows the trimming lever from `start` to a pose that has none.
 fn fall(task: Task, start: Pose, measure: fn(Position) -> Immersion?) -> Pose fails Reason {
+  claim if succeeds { identical(result.heel, start.heel) }
+
   search = Search {
     start: start.trim,
     first_step: trim_nudge,
@@ -96,8 +100,8 @@ fn fall(task: Task, start: Pose, measure: fn(Position) -> Immersion?) -> Pose fa
   }
 
   var pose = copy start
-  _ = find_zero(search, tried => float_at(task, edit pose, tried, measure))
-  pose
+  trim = find_zero(search, tried => float_at(task, edit pose, tried, measure))
+  Pose { heel: start.heel, trim, sinkage: pose.sinkage }
 }
 
 // Each push is twice the last, so the longest is about a radian.
@@ -107,6 +111,8 @@ const max_pushes = 10
 // further the looser the tolerance is. Returns that pose if the lever tips it further still.
 fn upset(task: Task, balanced: Pose, side: F64, measure: fn(Position) -> Immersion?) -> Pose?
     fails Reason {
+  claim if succeeds and result is some(tipped) { identical(tipped.heel, balanced.heel) }
+
   var pose = copy balanced, push = trim_nudge
   for _ in 0..max_pushes {
     trim = balanced.trim + push * side
@@ -124,6 +130,8 @@ fn upset(task: Task, balanced: Pose, side: F64, measure: fn(Position) -> Immersi
 // Moves the pose to this trim and to the depth at which it floats. Returns the trimming lever.
 fn float_at(task: Task, edit pose: Pose, trim: F64, measure: fn(Position) -> Immersion?) -> F64
     fails Reason {
+  claim identical(pose.heel, old pose.heel)
+
   // A hull's size isn't known, so one that's still too light a million lengths down is all under.
   limit = task.scale() * 1e6
   search = Search {
