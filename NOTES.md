@@ -1,24 +1,27 @@
 # Notes
 
 ## Open questions about the spec
-- **Which trim axis?** The spec doesn't say. The hull heels about its own fore-and-aft axis, and then trims about the horizontal axis across it, freely at each angle.
-- **An angle that's requested twice.** "Exactly once" is taken as once for each request, so the answers line up with the caller's array. Both get the same answer.
-- **Upright is always the start.** An opening can go under before the first requested angle, and a ship can list away from all of them. So the curve is followed outward from upright, and resting angles and openings are reported for all that was followed, which can be more than was requested.
-- **Does a ship float at a rest whose one side couldn't be solved?** I took it that it doesn't, since it might capsize to that side. So `floating` is none, and the rest is still in `rests`, as unknown. Geometry that refuses every negative heel therefore gets no `floating` for an upright ship.
-- **Should the library look for what comes and goes within one step?** It doesn't, and `max_step` is the only remedy. So an opening that dips and comes up again can be called dry. Of 30,000 random openings, 2 were missed at the default step, at most 0.8 mm under, and 15 at 10°, up to 56 mm under. A pair of resting angles can be missed in the same way. Searching each low point of the curve would cost more measurements.
-- **Must the geometry measure a hull that's all under water, or clear of it?** I took "in any position" to say so. The first position has the center of gravity at the surface, and if that's refused, the angle fails. So geometry that stops at the deck solves no angle for a barge whose weight is above its deck.
-- **Is a lever that only touches the tolerance a resting angle?** It is, and it's called unstable. So noisy geometry can show a false one just beside a true rest: about one in 25, when the noise is a fifth of the tolerance. A caller shouldn't then take the first unstable rest for the end of stability. Leaving such rests out would also hide a true one that's marginal.
+None.
 
 ## Rules that must always hold
 1. Every point that I'm given balances weight and buoyancy within my tolerances, both vertically and fore and aft, by what my own geometry measured at that very position.
 2. Each angle that I ask for comes back exactly once, in my order, either solved or marked failed.
 3. A resting angle is called stable only if the leverage close by on both sides pushes back toward it.
 4. An opening is never called dry through an angle at which it was found under water, or which couldn't be solved.
-5. Whatever my geometry answers, the call ends, and doesn't crash my program.
+5. Whatever my geometry answers, for the hull or a tank, the call ends, and doesn't crash my program.
+6. At every solved point, no liquid is gained or lost: what I measured in each tank, at that very heel and trim and the reported level, weighs what I listed, within the weight tolerance as a fraction of that amount.
+7. Every solved point balances the fixed weights plus each liquid's listed weight at its measured center, and its lever is taken from that same center of gravity.
 
 ## Other rules
+- The hull heels about its own fore-and-aft axis, and then trims about the horizontal axis across it, freely at each angle.
+- An angle that's requested twice comes back once for each request, so the answers line up with the caller's array. Both get the same answer.
+- The curve is always followed outward from upright. Resting angles and openings are reported for all that was followed, which can be more than was requested.
+- A ship doesn't float at a rest whose one side couldn't be solved, since it might capsize to that side. `floating` is none, and the rest is still in `rests`, as unknown. So geometry that refuses every negative heel gets no `floating` for an upright ship.
+- A lever that only touches the tolerance is a resting angle, and is called unstable. So noisy geometry can show a false one just beside a true rest: about one in 25, when the noise is a fifth of the tolerance. A caller shouldn't then take the first unstable rest for the end of stability.
+- The geometry has to measure a hull that's all under water, or clear of it. The first position has the center of gravity at the surface, and if that's refused, the angle fails. So geometry that stops at the deck solves no angle for a barge whose weight is above its deck.
+- The library doesn't look for what comes and goes within one step, and `max_step` is the only remedy. So an opening that dips and comes up again can be called dry. Of 30,000 random openings, 2 were missed at the default step, at most 0.8 mm under, and 15 at 10°, up to 56 mm under. A pair of resting angles can be missed in the same way.
 - Heels may be from -360° to 360°, and `max_step` from 0.001° to 90°. Anything else, or any number that isn't finite, refuses the whole call before the geometry is asked.
-- A weight may be negative, for an item that's removed, if the total is positive. Weights don't shift, so there's no free-surface effect, and an opening that goes under doesn't change the curve.
+- A fixed weight may be negative, for an item that's removed, if the fixed weights' total is positive. An opening that goes under doesn't change the curve.
 - The track goes past the requested angles until a ship that's let go upright would have stopped, and past a resting angle at either end. It stops once it's beyond 360°, and a rest at that very end isn't called stable. So the geometry is asked about negative heels even if none is requested, and with no heels at all the call still finds `floating`.
 - `floating` is for a ship that rolls slowly, and doesn't overshoot.
 - A ship that lolls, and could fall either way, is reported floating to starboard. If a gap is in the way there, `floating` is none, even if the ship has a rest to port.
@@ -29,3 +32,9 @@
 - A step that gives trouble is halved, down to 0.01°, and a full search then decides the angle that it couldn't reach. Each such search makes that limit four times as long, for the rest of the step.
 - Two neighboring points with no lever may be different resting angles, so a point between them is solved. That's skipped if they're within 0.02°, or if both levers have the same sign and are over half the tolerance.
 - A lever that changes sign within 1e-11° and is never zero has jumped. That's a gap, and not a resting angle.
+- In every position, each tank's liquid lies level and keeps its amount. It runs fore and aft as well as sideways, and a trim that it would tip the ship away from isn't accepted. Spaces that are joined as one tank share one level.
+- An empty tank weighs nothing, is never measured, and is reported with no volume.
+- A tank that's full, within the weight tolerance, acts as a fixed weight at its center.
+- An angle fails if a tank can't hold its liquid, can't be measured, or can't be leveled within the tolerance. The reason names one tank that's at fault. Nonsense from a tank counts as no measurement. The liquid is never frozen or left out instead.
+- A tank with a negative amount, a density that isn't positive, a number that isn't finite or a volume that overflows refuses the whole call, even if it's empty, and the first such tank is named. A whole weight or displaced volume that overflows refuses it too.
+- An ordinary curve measures each tank no more than about thirty times for each point of the track.
