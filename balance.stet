@@ -1,7 +1,7 @@
 // Finds the depth and trim at which the ship floats, at one angle of heel.
 
 import vectors { Vec2, vec2 }
-import ./geometry { immersion_at, was_measured }
+import ./geometry { Geometry, immersion_at, was_measured }
 import ./search { Reason, Search, find_zero }
 import ./space { Immersion, Position, distance_ahead, distance_to_starboard, has_true_up }
 import ./task { Task }
@@ -18,7 +18,7 @@ pub data Equilibrium {
 
 // Says what it takes for a point to be accepted. The solver doesn't use this.
 pub spec fn is_balanced(point: Equilibrium, task: Task) -> Bool {
-  was_measured(point.position, point.immersion)
+  was_measured(:hull, point.position, point.immersion)
     and point.immersion.volume > 0.0
     and forces_balance(point, task)
 }
@@ -47,8 +47,7 @@ const max_trim = 89.0
 
 // Finds the equilibrium that the ship falls into from `start`, however far away that is. It floats
 // the ship at each trim that it tries, so it's sure but takes many measurements.
-pub fn settle(task: Task, start: Pose, measure: fn(Position) -> Immersion?) -> Equilibrium
-    fails Reason {
+pub fn settle(task: Task, start: Pose, measure: Geometry) -> Equilibrium fails Reason {
   claim if succeeds { is_balanced(result, task) }
   claim if succeeds { identical(result.position.heel, start.heel) }
   claim every correct(_, _, _) returned found { succeeds and identical(result, found) }
@@ -64,8 +63,7 @@ pub fn settle(task: Task, start: Pose, measure: fn(Position) -> Immersion?) -> E
 const max_falls = 20
 
 // Lets the ship fall in trim, and go on from any balance that a push would upset.
-fn fall_until_held(task: Task, start: Pose, measure: fn(Position) -> Immersion?) -> Pose
-    fails Reason {
+fn fall_until_held(task: Task, start: Pose, measure: Geometry) -> Pose fails Reason {
   claim if succeeds { identical(result.heel, start.heel) }
 
   var pose = fall(task, start, measure)
@@ -87,7 +85,7 @@ fn fall_until_held(task: Task, start: Pose, measure: fn(Position) -> Immersion?)
 const trim_nudge = 0.1
 
 // Follows the trimming lever from `start` to a pose that has none.
-fn fall(task: Task, start: Pose, measure: fn(Position) -> Immersion?) -> Pose fails Reason {
+fn fall(task: Task, start: Pose, measure: Geometry) -> Pose fails Reason {
   claim if succeeds { identical(result.heel, start.heel) }
 
   search = Search {
@@ -109,8 +107,7 @@ const max_pushes = 10
 
 // Tips a balanced ship by the bow (1) or the stern (-1) until it has a trimming lever, which takes
 // further the looser the tolerance is. Returns that pose if the lever tips it further still.
-fn upset(task: Task, balanced: Pose, side: F64, measure: fn(Position) -> Immersion?) -> Pose?
-    fails Reason {
+fn upset(task: Task, balanced: Pose, side: F64, measure: Geometry) -> Pose? fails Reason {
   claim if succeeds and result is some(tipped) { identical(tipped.heel, balanced.heel) }
 
   var pose = copy balanced, push = trim_nudge
@@ -128,8 +125,7 @@ fn upset(task: Task, balanced: Pose, side: F64, measure: fn(Position) -> Immersi
 }
 
 // Moves the pose to this trim and to the depth at which it floats. Returns the trimming lever.
-fn float_at(task: Task, edit pose: Pose, trim: F64, measure: fn(Position) -> Immersion?) -> F64
-    fails Reason {
+fn float_at(task: Task, edit pose: Pose, trim: F64, measure: Geometry) -> F64 fails Reason {
   claim identical(pose.heel, old pose.heel)
 
   // A hull's size isn't known, so one that's still too light a million lengths down is all under.
@@ -169,8 +165,7 @@ const max_trim_correction = 2.0
 
 // Finds the equilibrium that's close to `guess` in a few measurements, by Broyden's method. It
 // fails at the first sign of trouble, so that its caller can try a better guess.
-pub fn correct(task: Task, guess: Pose, measure: fn(Position) -> Immersion?) -> Equilibrium
-    fails Reason {
+pub fn correct(task: Task, guess: Pose, measure: Geometry) -> Equilibrium fails Reason {
   claim if succeeds { is_balanced(result, task) }
   claim if succeeds { identical(result.position.heel, guess.heel) }
 
@@ -224,7 +219,7 @@ fn stiffness_at_risk(task: Task, guess: Pose, found: Pose) -> F64 {
 }
 
 // Fails if the ship would fall away from this trim.
-fn check_steady(task: Task, pose: Pose, measure: fn(Position) -> Immersion?) fails Reason {
+fn check_steady(task: Task, pose: Pose, measure: Geometry) fails Reason {
   slopes = measure_slopes(task, pose, read(task, pose, measure), measure)
   if not slopes.spare_stiffness(task) >= 0.0 { fail :no_convergence }
 }
@@ -236,12 +231,7 @@ type Slopes { excess: Vec2<F64>, moment: Vec2<F64> }
 // The step by which slopes are measured. It's long enough for geometry in single precision.
 const slope_step = 1e-4
 
-fn measure_slopes(
-  task: Task,
-  pose: Pose,
-  here: Reading,
-  measure: fn(Position) -> Immersion?,
-) -> Slopes fails Reason {
+fn measure_slopes(task: Task, pose: Pose, here: Reading, measure: Geometry) -> Slopes fails Reason {
   deeper = Pose { ..pose, sinkage: pose.sinkage + slope_step * task.scale() }
   tipped = Pose { ..pose, trim: pose.trim + slope_step.to_degrees() }
   by_sinkage = (read(task, deeper, measure).errors() - here.errors()) / slope_step
@@ -294,15 +284,15 @@ spec fn is_true_reading(reading: Reading, task: Task) -> Bool {
     }
 }
 
-fn read(task: Task, pose: Pose, measure: fn(Position) -> Immersion?) -> Reading fails Reason {
+fn read(task: Task, pose: Pose, measure: Geometry) -> Reading fails Reason {
   claim if succeeds {
     is_true_reading(result, task) and identical(result.position.heel, pose.heel)
   }
 
-  claim if succeeds { was_measured(result.position, result.immersion) }
+  claim if succeeds { was_measured(:hull, result.position, result.immersion) }
 
   position = Position.holding(task.total.center, pose.sinkage, pose.heel, pose.trim)
-  immersion = immersion_at(position, measure)
+  immersion = immersion_at(:hull, position, measure)
   offset = immersion.center - task.total.center
   Reading {
     position,

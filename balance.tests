@@ -2,7 +2,7 @@ import ./shapes { Barge, at, barge, loaded, measure_ball, wall_sided_lever, with
 import ./task { Settings }
 
 fn settled(task: Task, heel: F64 = 0.0, hull: Barge = barge) -> Equilibrium fails Reason {
-  settle(task, Pose { heel, trim: 0.0, sinkage: 0.0 }, position => hull.measure(position))
+  settle(task, Pose { heel, trim: 0.0, sinkage: 0.0 }, (_, position) => hull.measure(position))
 }
 
 test "a barge floats level at the draft that its weight calls for" {
@@ -42,9 +42,9 @@ test "a ship that's too heavy sinks" {
 test "a ship only sinks once it's a million lengths down" {
   task = loaded(8.0, at(0.0, 0.0, 0.0))
   start = Pose { heel: 0.0, trim: 0.0, sinkage: 0.0 }
-  expect settle(task, start, p => floating_from(1.99e6, p)).position.depth
+  expect settle(task, start, (_, p) => floating_from(1.99e6, p)).position.depth
     .is_near(1.99e6 + 8.0, 1e-3)
-  expect settle(task, start, p => floating_from(2.01e6, p)) fails :sinks
+  expect settle(task, start, (_, p) => floating_from(2.01e6, p)) fails :sinks
 }
 
 fn floating_from(depth: F64, position: Position) -> Immersion? {
@@ -54,7 +54,7 @@ fn floating_from(depth: F64, position: Position) -> Immersion? {
 test "geometry that never leaves the water is at fault, and the ship isn't said to sink" {
   center = at(0.0, 0.0, 0.0)
   start = Pose { heel: 0.0, trim: 0.0, sinkage: 0.0 }
-  expect settle(loaded(1.0, center), start, _ => Immersion {
+  expect settle(loaded(1.0, center), start, (_, _) => Immersion {
     volume: 2.0,
     center,
   }) fails :no_measurement
@@ -70,17 +70,17 @@ test "a ship floats at up to 89 degrees of trim, and upends beyond that" {
   (within, beyond) = (88.99 * side, 89.01 * side)
 
   level = Pose { heel: 0.0, trim: 0.0, sinkage: 0.0 }
-  expect settle(task, level, p => with_levers(p, p.trim - within)).position.trim
+  expect settle(task, level, (_, p) => with_levers(p, p.trim - within)).position.trim
     .is_near(within, 1e-5)
-  expect settle(task, level, p => with_levers(p, p.trim - beyond)) fails :upends
+  expect settle(task, level, (_, p) => with_levers(p, p.trim - beyond)) fails :upends
 
   guess = Pose { ..level, trim: 88.5 * side }
-  expect correct(task, guess, p => with_levers(p, p.trim - within)).position.trim
+  expect correct(task, guess, (_, p) => with_levers(p, p.trim - within)).position.trim
     .is_near(within, 1e-5)
-  expect correct(task, guess, p => with_levers(p, p.trim - beyond)) fails :no_convergence
+  expect correct(task, guess, (_, p) => with_levers(p, p.trim - beyond)) fails :no_convergence
 
   too_far = Pose { ..level, trim: beyond }
-  expect correct(task, too_far, p => with_levers(p, p.trim - beyond)) fails :upends
+  expect correct(task, too_far, (_, p) => with_levers(p, p.trim - beyond)) fails :upends
 }
 
 test "a top-heavy ship that's awash upends at the least push" {
@@ -100,14 +100,14 @@ test "a tolerance of a millimeter doesn't leave a ship level that would fall to 
   expect settled(task, 0.0, sideways).position.trim.is_near(0.6.atan().to_degrees(), 0.1)
 
   level = Pose { heel: 0.0, trim: 0.0, sinkage: 0.5 - 1.0 / 30.0 }
-  expect correct(task, level, position => sideways.measure(position)) fails :no_convergence
+  expect correct(task, level, (_, position) => sideways.measure(position)) fails :no_convergence
 }
 
 test "a search that happens to land on a knife edge doesn't stop there" {
   // Steps that double from 0.1 degrees come to 3.1, and the ship is held at 2.
   side = each(1.0, -1.0)
   start = Pose { heel: 0.0, trim: 0.0, sinkage: 0.0 }
-  point = settle(loaded(1.0, at(0.0, 0.0, 0.0)), start, position => {
+  point = settle(loaded(1.0, at(0.0, 0.0, 0.0)), start, (_, position) => {
     with_levers(position, side * max(0.55 - (position.trim * side - 2.55).abs(), -0.1))
   })
 
@@ -119,7 +119,7 @@ test "a ship falls off a knife edge even if that's only by half a degree" {
   point = settle(
     loaded(1.0, at(0.0, 0.0, 0.0)),
     start,
-    p => with_levers(p, p.trim.powi(3) - p.trim / 4.0),
+    (_, p) => with_levers(p, p.trim.powi(3) - p.trim / 4.0),
   )
   expect point.position.trim.is_near(0.5, 1e-4)
 }
@@ -127,7 +127,7 @@ test "a ship falls off a knife edge even if that's only by half a degree" {
 test "a falling ship is caught by a range of trim that's only 5 degrees wide" {
   from = F64(each(20..40))
   start = Pose { heel: 0.0, trim: 0.0, sinkage: 0.0 }
-  point = settle(loaded(1.0, at(0.0, 0.0, 0.0)), start, position => {
+  point = settle(loaded(1.0, at(0.0, 0.0, 0.0)), start, (_, position) => {
     with_levers(position, 2.5 - (position.trim - from - 2.5).abs())
   })
 
@@ -143,7 +143,8 @@ test "a deeply loaded barge doesn't upend if it's held with little trim to spare
 
 test "a hull that's content at any trim keeps the one that it has" {
   start = Pose { heel: 30.0, trim: 7.0, sinkage: 0.0 }
-  expect settle(loaded(1.0, at(0.0, 0.0, 0.0)), start, measure_ball).position.trim == 7.0
+  expect settle(loaded(1.0, at(0.0, 0.0, 0.0)), start, (_, p) => measure_ball(p)).position.trim
+    == 7.0
 }
 
 test "a measurement that makes no sense is a failure" {
@@ -157,7 +158,7 @@ test "a measurement that makes no sense is a failure" {
   )
 
   start = Pose { heel: 0.0, trim: 0.0, sinkage: 0.0 }
-  expect settle(loaded(1.0, center), start, _ => answer) fails :no_measurement
+  expect settle(loaded(1.0, center), start, (_, _) => answer) fails :no_measurement
 }
 
 test "a close guess is corrected in a few measurements, to where the search ends" {
@@ -167,7 +168,7 @@ test "a close guess is corrected in a few measurements, to where the search ends
   guess = Pose { ..pose, trim: pose.trim + 0.1, sinkage: pose.sinkage - 0.05 }
 
   var calls = 0
-  corrected = correct(task, guess, position => {
+  corrected = correct(task, guess, (_, position) => {
     calls += 1
     barge.measure(position)
   })
@@ -184,7 +185,7 @@ test "a guess that's far off in trim, or out of the water, isn't corrected" {
   expect correct(
     loaded(5000.0, at(0.0, 0.0, 3.0)),
     guess,
-    position => barge.measure(position),
+    (_, position) => barge.measure(position),
   ) fails :no_convergence
 }
 
@@ -194,14 +195,14 @@ test "a guess on a knife edge in trim isn't accepted" {
   expect correct(
     loaded(5000.0, at(0.0, 0.0, 4.5)),
     guess,
-    position => sideways.measure(position),
+    (_, position) => sideways.measure(position),
   ) fails :no_convergence
 }
 
 test "a trim that's only steady while the depth is held isn't accepted" {
   // This hull rises as its bow goes down, which moves its buoyancy aft by more than the trim gains.
   guess = Pose { heel: 0.0, trim: 0.0, sinkage: 0.0 }
-  expect correct(loaded(1.0, at(0.0, 0.0, 0.0)), guess, position => Immersion {
+  expect correct(loaded(1.0, at(0.0, 0.0, 0.0)), guess, (_, position) => Immersion {
     volume: 1.0 + position.depth + position.trim / 10.0,
     center: position.ahead() * (position.trim / 100.0 + position.depth),
   }) fails :no_convergence

@@ -3,32 +3,37 @@
 import ./search { Reason }
 import ./space { Immersion, Position, has_true_up }
 
+// A shape that the caller can measure. A number is an index into the ship's tanks.
+pub type Shape = hull | tank(Size)
+
+// Measures what's below a position's surface, which for a tank is that of its liquid.
+pub type Geometry = fn(Shape, Position) -> Immersion?
+
 // Returns the caller's measurement, if it's one that can be used.
-pub fn immersion_at(position: Position, measure: fn(Position) -> Immersion?) -> Immersion
-    fails Reason {
+pub fn immersion_at(shape: Shape, position: Position, measure: Geometry) -> Immersion fails Reason {
   proved require has_true_up(position)
-  claim if succeeds { was_measured(position, result) }
+  claim if succeeds { was_measured(shape, position, result) }
 
   // Extreme input can make a search overflow, and the caller shouldn't have to deal with that.
   if not (position.depth.is_finite() and position.up.is_finite()) { fail :no_convergence }
 
-  immersion = ask(position, measure) else fail :no_measurement
+  immersion = ask(shape, position, measure) else fail :no_measurement
   if not (immersion.volume >= 0.0 and immersion.volume.is_finite()) { fail :no_measurement }
   if immersion.volume > 0.0 and not immersion.center.is_finite() { fail :no_measurement }
   immersion
 }
 
 // A claim can't name a callback's calls, but it can name this function's.
-pub fn ask(position: Position, measure: fn(Position) -> Immersion?) -> Immersion? {
+pub fn ask(shape: Shape, position: Position, measure: Geometry) -> Immersion? {
   // The geometry can go by `up` or by the angles, since they agree.
   proved require has_true_up(position)
 
-  measure(position)
+  measure(shape, position)
 }
 
-// The caller was asked about exactly this position, and gave exactly this answer.
-pub spec fn was_measured(position: Position, immersion: Immersion) -> Bool {
-  any ask(asked, _) returned answer {
-    identical(asked, position) and identical(answer, some(immersion))
+// The caller was asked about exactly this shape and position, and gave exactly this answer.
+pub spec fn was_measured(shape: Shape, position: Position, immersion: Immersion) -> Bool {
+  any ask(named, asked, _) returned answer {
+    named == shape and identical(asked, position) and identical(answer, some(immersion))
   }
 }

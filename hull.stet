@@ -4,7 +4,7 @@
 must not panic
 must terminate
 
-import ./geometry { ask, was_measured }
+import ./geometry { Geometry, ask, was_measured }
 import ./openings { Opening, follow_opening, is_true_opening }
 import ./refine { refine }
 import ./rests {
@@ -115,14 +115,14 @@ export fn solve(
   claim if fails { ask never called }
 
   // The caller's code is never given a surface that isn't finite.
-  claim before ask(position, _) { position.depth.is_finite() and has_finite_parts(position.up) }
+  claim before ask(_, position, _) { position.depth.is_finite() and has_finite_parts(position.up) }
 
   // A ship is never reported afloat where the caller measured nothing in the water, however loose
   // the tolerances are.
   claim if succeeds {
     every point in result.points {
       if point.outcome is :solved(found) {
-        was_measured(found.position, found.immersion) and found.immersion.volume > 0.0
+        was_measured(:hull, found.position, found.immersion) and found.immersion.volume > 0.0
       }
     }
   }
@@ -130,8 +130,9 @@ export fn solve(
   task = Task.new(ship, settings)
   check_heels(heels)
 
-  (points, coarse) = sweep(heels, task, measure)
-  track = (coarse + refine(coarse, ship.openings, task, measure)).sorted_by(point => point.heel)
+  (points, coarse) = sweep(heels, task, (_, position) => measure(position))
+  added = refine(coarse, ship.openings, task, (_, position) => measure(position))
+  track = (coarse + added).sorted_by(point => point.heel)
   rests = find_rests(track, settings.lever_tolerance)
   floating = find_floating(rests, track, settings.lever_tolerance)
   gaps = find_gaps(track, settings.lever_tolerance)
@@ -140,11 +141,7 @@ export fn solve(
 }
 
 // Returns the point for each heel, and all the points on the way, from port to starboard.
-fn sweep(
-  heels: [F64],
-  task: Task,
-  measure: fn(Position) -> Immersion?,
-) -> (List<Point>, List<Point>) {
+fn sweep(heels: [F64], task: Task, measure: Geometry) -> (List<Point>, List<Point>) {
   proved require 0.001 <= task.settings.max_step <= 90.0
   proved require every heel in heels { heel.abs() <= 360.0 }
   claim result.0.size == heels.size

@@ -3,6 +3,7 @@
 part proofs/intervals
 
 import ./balance { Equilibrium }
+import ./geometry { Geometry }
 import ./openings { flooding_accuracy }
 import ./space { Immersion, Position, Vector }
 import ./task { Task }
@@ -34,12 +35,7 @@ const golden_section = 0.381966
 
 // Returns the points to add to a track, which runs from port to starboard. A point that failed is
 // among them, so that no rest or opening is vouched for across it.
-pub fn refine(
-  track: [Point],
-  openings: [Vector],
-  task: Task,
-  measure: fn(Position) -> Immersion?,
-) -> List<Point> {
+pub fn refine(track: [Point], openings: [Vector], task: Task, measure: Geometry) -> List<Point> {
   proved require is_in_order(track) and are_listed_truly(track)
   claim have_own_heels(track + result)
   claim are_sound(result, task)

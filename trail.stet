@@ -3,6 +3,7 @@
 part proofs/steps
 
 import ./balance { Equilibrium, Pose, correct, is_balanced, settle }
+import ./geometry { Geometry }
 import ./search { Reason }
 import ./space { Immersion, Position }
 import ./task { Task, full_turn }
@@ -110,7 +111,7 @@ const max_tries = 64
 // More steps than it takes to cover the widest range with the finest setting.
 const most_steps = 400_000
 
-pub fn Trail.from_upright(task: Task, measure: fn(Position) -> Immersion?) -> Trail {
+pub fn Trail.from_upright(task: Task, measure: Geometry) -> Trail {
   claim are_sound(result.points, task)
   claim holds_every_answer(result.points)
   claim result.points.size == 1 and result.points[0].heel == 0.0 and runs_outward(result.points)
@@ -123,7 +124,7 @@ pub fn Trail.from_upright(task: Task, measure: fn(Position) -> Immersion?) -> Tr
 pub fn Trail.end(self) -> Point { @points[@points.size - 1] }
 
 // Goes on to `heel` in equal steps, none of them longer than the settings allow.
-pub fn Trail.extend_to(edit self, heel: F64, task: Task, measure: fn(Position) -> Immersion?) {
+pub fn Trail.extend_to(edit self, heel: F64, task: Task, measure: Geometry) {
   proved require 0.001 <= task.settings.max_step <= 90.0 and heel.abs() <= 360.0
   proved require runs_outward(@points) and (heel == @end().heel or is_beyond(heel, @end().heel))
   claim adds_sound_points(old @points, @points, task)
@@ -148,7 +149,7 @@ pub fn Trail.extend_to(edit self, heel: F64, task: Task, measure: fn(Position) -
 // Goes on past the requested angles until a ship that's let go upright would have stopped rolling
 // this way, and until the trail doesn't end on a resting angle, whose far side has to be seen.
 // `side` is 1 for starboard and -1 for port.
-pub fn Trail.run_on(edit self, side: F64, task: Task, measure: fn(Position) -> Immersion?) {
+pub fn Trail.run_on(edit self, side: F64, task: Task, measure: Geometry) {
   proved require 0.001 <= task.settings.max_step <= 90.0
   proved require runs_outward(@points) and is_on_side(@end().heel, side)
   claim runs_outward(@points) and is_on_side(@end().heel, side)
@@ -173,7 +174,7 @@ pub fn Trail.run_on(edit self, side: F64, task: Task, measure: fn(Position) -> I
 // Takes one step, in shorter ones if it gives trouble. If those do too, the ship has fallen to
 // another trim or can't be floated, and a full search finds out which. That search is made where
 // the trouble is, since the ship may float again by the end of the step.
-fn Trail.step_to(edit self, heel: F64, task: Task, measure: fn(Position) -> Immersion?) {
+fn Trail.step_to(edit self, heel: F64, task: Task, measure: Geometry) {
   proved require runs_outward(@points) and is_beyond(heel, @end().heel) and heel.abs() <= 450.0
   claim adds_sound_points(old @points, @points, task)
   claim holds_every_answer(@points)
@@ -239,7 +240,7 @@ pub fn solve_between(
   outer: Equilibrium,
   heel: F64,
   task: Task,
-  measure: fn(Position) -> Immersion?,
+  measure: Geometry,
 ) -> Point {
   claim is_sound(result, task)
   claim identical(result.heel, heel) and are_listed_truly([result])
@@ -263,7 +264,7 @@ fn on_line(a: Pose, b: Pose, heel: F64) -> Pose {
   }
 }
 
-fn search_from(start: Pose, task: Task, measure: fn(Position) -> Immersion?) -> Point {
+fn search_from(start: Pose, task: Task, measure: Geometry) -> Point {
   claim is_sound(result, task)
   claim identical(result.heel, start.heel) and are_listed_truly([result])
   claim holds_every_answer([result])

@@ -2,8 +2,8 @@ import ./shapes { at, barge, loaded, measure_ball, with_levers, with_many_trims 
 import ./task { Settings }
 
 fn followed(task: Task, heel: F64, measure: fn(Position) -> Immersion?) -> List<Point> {
-  var trail = Trail.from_upright(task, measure)
-  trail.extend_to(heel, task, measure)
+  var trail = Trail.from_upright(task, (_, position) => measure(position))
+  trail.extend_to(heel, task, (_, position) => measure(position))
   trail.points
 }
 
@@ -25,7 +25,7 @@ test "following gives what a fresh search gives at each angle" {
   for point in followed(task, 360.0, position => barge.measure(position)) {
     found = point.solution() else panic("every angle floats")
     start = Pose { heel: point.heel, trim: 0.0, sinkage: 0.0 }
-    fresh = settle(task, start, position => barge.measure(position))
+    fresh = settle(task, start, (_, position) => barge.measure(position))
     expect found.lever.is_near(fresh.lever, 1e-4)
     expect found.position.trim.is_near(fresh.position.trim, 1e-3)
   }
