@@ -15,12 +15,20 @@ pub fn immersion_at(shape: Shape, position: Position, measure: Geometry) -> Imme
   claim if succeeds { was_measured(shape, position, result) }
 
   // Extreme input can make a search overflow, and the caller shouldn't have to deal with that.
-  if not (position.depth.is_finite() and position.up.is_finite()) { fail :no_convergence }
+  if not (position.depth.is_finite() and position.up.is_finite()) { fail shape.unsolved() }
 
-  immersion = ask(shape, position, measure) else fail :no_measurement
-  if not (immersion.volume >= 0.0 and immersion.volume.is_finite()) { fail :no_measurement }
-  if immersion.volume > 0.0 and not immersion.center.is_finite() { fail :no_measurement }
+  immersion = ask(shape, position, measure) else fail shape.unmeasured()
+  if not (immersion.volume >= 0.0 and immersion.volume.is_finite()) { fail shape.unmeasured() }
+  if immersion.volume > 0.0 and not immersion.center.is_finite() { fail shape.unmeasured() }
   immersion
+}
+
+fn Shape.unmeasured(self) -> Reason {
+  if self is :tank(index) { :tank_not_measured(index) } else { :no_measurement }
+}
+
+fn Shape.unsolved(self) -> Reason {
+  if self is :tank(index) { :tank_not_leveled(index) } else { :no_convergence }
 }
 
 // A claim can't name a callback's calls, but it can name this function's.

@@ -1,9 +1,9 @@
 // Finds where a function of one number rises through zero, with no need for a good first guess.
 
-// Why there's no floating position at some heel.
+// Why there's no floating position at some heel. A number is an index into the ship's tanks.
 pub type Reason =
-  // The geometry gave no answer, or an impossible one: a negative volume, a number that isn't
-  // finite, or buoyancy far above the water.
+  // The hull's geometry gave no answer, or an impossible one: a negative volume, a number that
+  // isn't finite, or buoyancy far above the water.
   | no_measurement
   // The hull can't displace the ship's weight at any depth.
   | sinks
@@ -11,6 +11,12 @@ pub type Reason =
   | upends
   // No position met the tolerances, as happens if they're finer than the geometry's own accuracy.
   | no_convergence
+  // The tank can't hold its liquid.
+  | tank_too_small(Size)
+  // The tank's geometry gave no answer, or an impossible one, as for the hull.
+  | tank_not_measured(Size)
+  // No level gave the tank's liquid its weight, within the tolerance.
+  | tank_not_leveled(Size)
 
 pub data Search {
   start: F64,

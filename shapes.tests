@@ -1,5 +1,6 @@
 // Hulls for the tests, and the textbook answers for them.
 
+import random
 import ./balance { Equilibrium }
 import ./space { Immersion, Position, Vector }
 import ./task { Settings, Task, Weight }
@@ -41,6 +42,29 @@ pub fn Barge.measure(self, position: Position) -> Immersion? {
   Immersion { volume: max(volume, 0.0), center: moment / volume }
 }
 
+// A box that may be anywhere, for a tank or one of its spaces.
+pub data Space { from: Vector, to: Vector }
+
+// Tank A of the ticket that added tanks. It holds 640.
+pub const tank_a = Space { from: at(-10.0, -4.0, 0.0), to: at(10.0, 4.0, 4.0) }
+
+pub fn Space.volume(self) -> F64 { (@to.x - @from.x) * (@to.y - @from.y) * (@to.z - @from.z) }
+
+// Measures spaces that are joined by pipes, which hold nothing themselves.
+pub fn measure_spaces(spaces: [Space], position: Position) -> Immersion? {
+  var volume = 0.0, moment = at(0.0, 0.0, 0.0)
+  for Space { from, to } in spaces {
+    box = Barge { length: to.x - from.x, beam: to.y - from.y, height: to.z - from.z }
+    origin = at((from.x + to.x) / 2.0, (from.y + to.y) / 2.0, from.z)
+    below = try box.measure(Position { ..position, depth: -position.height_of(origin) })
+    if below.volume == 0.0 { continue }
+    volume += below.volume
+    moment += (origin + below.center) * below.volume
+  }
+
+  Immersion { volume, center: moment / volume }
+}
+
 fn wet_part(corners: [Vector], position: Position) -> List<Vector> {
   var wet = List<Vector>()
   for i, a in corners {
@@ -80,6 +104,10 @@ pub fn with_many_trims(position: Position, spacing: F64, brink: F64) -> Immersio
   turns = position.trim / spacing
   is_falling = position.heel.abs() >= brink and turns < 0.75
   with_levers(position, if is_falling { -1.0 } else { (turns * 360.0).to_radians().sin() })
+}
+
+pub fn between(edit rng: random.Rng, low: F64, high: F64) -> F64 {
+  low + rng.float() * (high - low)
 }
 
 // The wall-sided formula for `barge` at a draft of 5, which is exact up to 45 degrees.

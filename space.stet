@@ -76,6 +76,6 @@ pub fn Position.left(self) -> Vector {
 // Returns how far a point of the hull is above the surface.
 pub fn Position.height_of(self, point: Vector) -> F64 { @up.dot(point) - @depth }
 
-// The part of the hull that's under water: its volume, and its center in the hull's axes. The
-// center is ignored if the volume is 0.
+// The part of the hull that's under water, or of a tank that's below a level: its volume, and its
+// center in the hull's axes. The center is ignored if the volume is 0.
 pub data Immersion { volume: F64, center: Vector }

@@ -5,6 +5,9 @@ import ./space { Vector }
 // One item on board, with its center of gravity. A negative amount is an item that's been removed.
 pub data Weight { amount: F64, center: Vector }
 
+// The liquid in one tank: its weight, which may be 0, and the weight of a unit volume of it.
+pub data Tank { amount: F64, density: F64 }
+
 pub data Ship {
   weights: [Weight],
   // The weight of a unit volume of the water, in the same unit as the amounts.

@@ -22,6 +22,9 @@ static const char *const reasons[] = {
   [hull_Reason_sinks] = "it sinks",
   [hull_Reason_upends] = "it stands on end",
   [hull_Reason_no_convergence] = "the tolerances weren't met",
+  [hull_Reason_tank_too_small] = "a tank can't hold its liquid",
+  [hull_Reason_tank_not_measured] = "a tank couldn't be measured",
+  [hull_Reason_tank_not_leveled] = "a tank couldn't be leveled",
 };
 
 static const char *const stabilities[] = {
@@ -37,7 +40,7 @@ static void print_points(hull_PointList points) {
     const hull_Outcome *outcome = &points.data[i].outcome;
     printf("%5.0f ", points.data[i].heel);
     if (outcome->kind == hull_Outcome_failed) {
-      printf("failed: %s\n", reasons[outcome->failed]);
+      printf("failed: %s\n", reasons[outcome->failed.kind]);
       continue;
     }
 

@@ -115,7 +115,7 @@ static void test_ship_upends_only_where_no_trim_holds_it(void) {
     const hull_Point *point = &curve.points.data[i];
     EXPECT(has_stable_trim == (heels[i] < 120 || heels[i] > 250));
     if (has_stable_trim) expect_balance(&mesh, load, point);
-    else EXPECT(point->outcome.kind == hull_Outcome_failed && point->outcome.failed == hull_Reason_upends);
+    else EXPECT(point->outcome.kind == hull_Outcome_failed && point->outcome.failed.kind == hull_Reason_upends);
   }
   hull_drop_Curve(&curve);
 }
@@ -131,7 +131,7 @@ static void test_one_failure_spares_the_other_angles(void) {
   hull_Curve curve = solve(load, (hull_F64Slice){(double[]){29, 30, 31}, 3}, refuse_thirty_degrees, &mesh);
   expect_balance(&mesh, load, &curve.points.data[0]);
   EXPECT(curve.points.data[1].outcome.kind == hull_Outcome_failed);
-  EXPECT(curve.points.data[1].outcome.failed == hull_Reason_no_measurement);
+  EXPECT(curve.points.data[1].outcome.failed.kind == hull_Reason_no_measurement);
   expect_balance(&mesh, load, &curve.points.data[2]);
   hull_drop_Curve(&curve);
 }

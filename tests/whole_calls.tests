@@ -2,7 +2,7 @@
 
 import random
 import ../hull { Curve, solve }
-import ../shapes { Barge, at, barge, with_levers, with_many_trims }
+import ../shapes { Barge, at, barge, between, with_levers, with_many_trims }
 import ../space { Immersion, Position, Vector }
 import ../task { Settings, Ship, Weight }
 
@@ -32,8 +32,6 @@ fn expect_sound(curve: Curve, heels: [F64], max_step: F64, lever_tolerance: F64 
     }
   }
 }
-
-fn between(edit rng: random.Rng, low: F64, high: F64) -> F64 { low + rng.float() * (high - low) }
 
 test "any barge with a sensible load is solved all the way round" (seed: u32) {
   var rng = random.new(seed)
