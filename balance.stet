@@ -2,9 +2,11 @@
 
 import vectors { Vec2, vec2 }
 import ./geometry { Geometry, immersion_at, was_measured }
+import ./level { Liquid }
+import ./loading { Loading, load, surfaces_of }
 import ./search { Reason, Search, find_zero }
-import ./space { Immersion, Position, distance_ahead, distance_to_starboard, has_true_up }
-import ./task { Task }
+import ./space { Immersion, Position, Vector, distance_ahead, distance_to_starboard, has_true_up }
+import ./task { Task, Weight }
 
 // A position in which weight and buoyancy balance, both vertically and fore and aft.
 pub data Equilibrium {
@@ -14,6 +16,10 @@ pub data Equilibrium {
   // The righting lever, GZ: how far to starboard of the weight the buoyancy acts, horizontally. A
   // positive lever rolls the ship to port, so it rights a positive heel.
   lever: F64,
+  // The whole ship's weight, and its center of gravity with the liquids as they lie there.
+  weight: Weight,
+  // The liquid in each of the ship's tanks, in the caller's order.
+  tanks: List<Liquid>,
 }
 
 // Says what it takes for a point to be accepted. The solver doesn't use this.
@@ -26,20 +32,22 @@ pub spec fn is_balanced(point: Equilibrium, task: Task) -> Bool {
 spec fn forces_balance(point: Equilibrium, task: Task) -> Bool {
   opaque
   buoyancy = point.immersion.volume * task.water_density
-  (gravity, center) = (task.total.center, point.immersion.center)
+  (gravity, center) = (point.weight.center, point.immersion.center)
   has_true_up(point.position)
-    and (buoyancy / task.total.amount - 1.0).abs() <= task.settings.weight_tolerance
+    and (buoyancy / point.weight.amount - 1.0).abs() <= task.settings.weight_tolerance
     and distance_ahead(point.position, gravity, center).abs() <= task.settings.lever_tolerance
     and identical(point.lever, distance_to_starboard(point.position, gravity, center))
 }
 
 // A position as the solver sees it. `sinkage` is the depth of the center of gravity, so that how
 // well a guess carries over to another angle doesn't depend on where the caller put the origin.
-pub data Pose { heel: F64, trim: F64, sinkage: F64 }
+// `surfaces` is only where the search for each tank's level starts.
+pub data Pose { heel: F64, trim: F64, sinkage: F64, surfaces: List<Vector> = [] }
 
-pub fn Equilibrium.pose(self, task: Task) -> Pose {
-  sinkage = -@position.height_of(task.total.center)
-  Pose { heel: @position.heel, trim: @position.trim, sinkage }
+pub fn Equilibrium.pose(self) -> Pose {
+  sinkage = -@position.height_of(@weight.center)
+  surfaces = surfaces_of(@tanks, @position.up)
+  Pose { heel: @position.heel, trim: @position.trim, sinkage, surfaces }
 }
 
 // In degrees. At 90 the ship stands on end, and heeling it only turns it on the spot.
@@ -99,7 +107,7 @@ fn fall(task: Task, start: Pose, measure: Geometry) -> Pose fails Reason {
 
   var pose = copy start
   trim = find_zero(search, tried => float_at(task, edit pose, tried, measure))
-  Pose { heel: start.heel, trim, sinkage: pose.sinkage }
+  Pose { ..pose, heel: start.heel, trim }
 }
 
 // Each push is twice the last, so the longest is about a radian.
@@ -140,10 +148,14 @@ fn float_at(task: Task, edit pose: Pose, trim: F64, measure: Geometry) -> F64 fa
     tolerance: min(task.settings.weight_tolerance, 1e-9),
   }
 
+  // The liquids don't move as the depth changes.
   heel = pose.heel
-  var lever = 0.0, excess = 0.0
+  loading = load(task, heel, trim, pose.surfaces, measure)
+
+  var lever = 0.0, excess = 0.0, surfaces = List<Vector>()
   sinkage = find_zero(search, tried => {
-    reading = read(task, Pose { heel, trim, sinkage: tried }, measure)
+    reading = read_hull(task, Pose { heel, trim, sinkage: tried }, loading, measure)
+    surfaces = reading.surfaces()
     lever = reading.trimming_lever
     excess = reading.excess
     excess
@@ -153,7 +165,7 @@ fn float_at(task: Task, edit pose: Pose, trim: F64, measure: Geometry) -> F64 fa
     fail if reason is :sinks and excess > 0.0 { Reason.no_measurement } else { reason }
   }
 
-  pose = Pose { heel, trim, sinkage }
+  pose = Pose { heel, trim, sinkage, surfaces }
   lever
 }
 
@@ -189,7 +201,8 @@ pub fn correct(task: Task, guess: Pose, measure: Geometry) -> Equilibrium fails 
       and trim.abs() <= max_trim
 
     if not is_near { break }
-    next = read(task, Pose { heel: guess.heel, trim, sinkage }, measure) catch reason {
+    pose = Pose { heel: guess.heel, trim, sinkage, surfaces: reading.surfaces() }
+    next = read(task, pose, measure) catch reason {
       if best is none { fail reason }
       break
     }
@@ -202,8 +215,8 @@ pub fn correct(task: Task, guess: Pose, measure: Geometry) -> Equilibrium fails 
   }
 
   found = best else fail :no_convergence
-  if spare < stiffness_at_risk(task, guess, found.pose(task)) {
-    check_steady(task, found.pose(task), measure)
+  if spare < stiffness_at_risk(task, guess, found.pose()) {
+    check_steady(task, found.pose(), measure)
   }
 
   found
@@ -233,8 +246,9 @@ const slope_step = 1e-4
 
 fn measure_slopes(task: Task, pose: Pose, here: Reading, measure: Geometry) -> Slopes fails Reason {
   deeper = Pose { ..pose, sinkage: pose.sinkage + slope_step * task.scale() }
-  tipped = Pose { ..pose, trim: pose.trim + slope_step.to_degrees() }
-  by_sinkage = (read(task, deeper, measure).errors() - here.errors()) / slope_step
+  tipped = Pose { ..pose, trim: pose.trim + slope_step.to_degrees(), surfaces: here.surfaces() }
+  by_sinkage =
+    (read_hull(task, deeper, here.loading, measure).errors() - here.errors()) / slope_step
   by_trim = (read(task, tipped, measure).errors() - here.errors()) / slope_step
   Slopes { excess: vec2(by_sinkage.x, by_trim.x), moment: vec2(by_sinkage.y, by_trim.y) }
 }
@@ -268,6 +282,7 @@ fn Slopes.learn(edit self, step: Vec2<F64>, errors: Vec2<F64>) {
 type Reading {
   position: Position,
   immersion: Immersion,
+  loading: Loading,
   // How much buoyancy exceeds weight, as a fraction of the weight.
   excess: F64,
   // How far ahead of the weight the buoyancy acts. A positive lever lifts the bow.
@@ -277,10 +292,11 @@ type Reading {
 spec fn is_true_reading(reading: Reading, task: Task) -> Bool {
   opaque
   Immersion { volume, center } = reading.immersion
+  weight = reading.loading.weight
   has_true_up(reading.position)
-    and identical(reading.excess, volume * task.water_density / task.total.amount - 1.0)
+    and identical(reading.excess, volume * task.water_density / weight.amount - 1.0)
     and if volume > 0.0 {
-      identical(reading.trimming_lever, distance_ahead(reading.position, task.total.center, center))
+      identical(reading.trimming_lever, distance_ahead(reading.position, weight.center, center))
     }
 }
 
@@ -291,16 +307,32 @@ fn read(task: Task, pose: Pose, measure: Geometry) -> Reading fails Reason {
 
   claim if succeeds { was_measured(:hull, result.position, result.immersion) }
 
-  position = Position.holding(task.total.center, pose.sinkage, pose.heel, pose.trim)
+  read_hull(task, pose, load(task, pose.heel, pose.trim, pose.surfaces, measure), measure)
+}
+
+// Measures just the hull, given the loading at this pose's heel and trim.
+fn read_hull(task: Task, pose: Pose, take loading: Loading, measure: Geometry) -> Reading
+    fails Reason {
+  claim if succeeds {
+    is_true_reading(result, task) and identical(result.position.heel, pose.heel)
+  }
+
+  claim if succeeds { was_measured(:hull, result.position, result.immersion) }
+
+  weight = loading.weight
+  position = Position.holding(weight.center, pose.sinkage, pose.heel, pose.trim)
   immersion = immersion_at(:hull, position, measure)
-  offset = immersion.center - task.total.center
+  offset = immersion.center - weight.center
   Reading {
     position,
     immersion,
-    excess: immersion.volume * task.water_density / task.total.amount - 1.0,
+    loading,
+    excess: immersion.volume * task.water_density / weight.amount - 1.0,
     trimming_lever: if immersion.volume > 0.0 { position.ahead().dot(offset) } else { 0.0 },
   }
 }
+
+fn Reading.surfaces(self) -> List<Vector> { surfaces_of(@loading.liquids, @position.up) }
 
 // Returns the excess and the trimming moment, which is closer to linear than its lever is.
 fn Reading.errors(self) -> Vec2<F64> { vec2(@excess, @trimming_lever * (1.0 + @excess)) }
@@ -324,6 +356,7 @@ fn Reading.accept(self, task: Task) -> Equilibrium? {
     and @trimming_lever.abs() <= task.settings.lever_tolerance
 
   if not is_close { return none }
-  lever = -@position.left().dot(@immersion.center - task.total.center)
-  Equilibrium { position: @position, immersion: @immersion, lever }
+  Loading { weight, liquids } = @loading
+  lever = -@position.left().dot(@immersion.center - weight.center)
+  Equilibrium { position: @position, immersion: @immersion, lever, weight, tanks: liquids }
 }

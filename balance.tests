@@ -1,5 +1,9 @@
-import ./shapes { Barge, at, barge, loaded, measure_ball, wall_sided_lever, with_levers }
-import ./task { Settings }
+import ./geometry { Shape }
+import ./shapes {
+  Barge, Space, at, barge, lighter, loaded, measure_ball, measure_spaces, tank_a, wall_sided_lever,
+  with_levers,
+}
+import ./task { Settings, Tank }
 
 fn settled(task: Task, heel: F64 = 0.0, hull: Barge = barge) -> Equilibrium fails Reason {
   settle(task, Pose { heel, trim: 0.0, sinkage: 0.0 }, (_, position) => hull.measure(position))
@@ -164,7 +168,7 @@ test "a measurement that makes no sense is a failure" {
 test "a close guess is corrected in a few measurements, to where the search ends" {
   task = loaded(3500.0, at(4.0, 0.3, 3.0))
   searched = settled(task, each(0.0, 35.0, 100.0))
-  pose = searched.pose(task)
+  pose = searched.pose()
   guess = Pose { ..pose, trim: pose.trim + 0.1, sinkage: pose.sinkage - 0.05 }
 
   var calls = 0
@@ -213,4 +217,52 @@ test "very fine tolerances are met" {
     loaded(3500.0, at(9.0, 0.3, 3.0), Settings { weight_tolerance: 1e-3, lever_tolerance: 1e-12 })
   point = settled(task, each(0.0, 35.0, 100.0))
   expect point.position.ahead().dot(point.immersion.center - task.total.center).abs() <= 1e-12
+}
+
+const half_full = [Tank { amount: 288.0, density: 0.9 }]
+
+// A ship that weighs 1600, of which 288 is liquid.
+fn with_liquid(center: Vector, settings: Settings = Settings {}) -> Task {
+  Task { ..loaded(1312.0, center, settings), tanks: half_full, whole_amount: 1600.0 }
+}
+
+fn measure_with_tank(hull: Barge, tank: Space, shape: Shape, position: Position) -> Immersion? {
+  if shape is :hull { hull.measure(position) } else { measure_spaces([tank], position) }
+}
+
+test "a slack tank takes off the lever that the wall-sided formula gives for its liquid" {
+  heel = each(-25.0, 0.0, 10.0)
+  start = Pose { heel, trim: 0.0, sinkage: 0.0 }
+  point = settle(
+    with_liquid(at(0.0, 0.0, 3.5)),
+    start,
+    (s, p) => measure_with_tank(lighter, tank_a, s, p),
+  )
+
+  // The hull's metacentric radius is 25 / 12. The liquid's is 8 / 3, for 0.18 of the weight.
+  (radius, angle) = (25.0 / 12.0 - 0.18 * 8.0 / 3.0, heel.to_radians())
+  expected = angle.sin() * (2.0 + radius - 3.05 + radius / 2.0 * angle.tan().powi(2))
+  expect point.lever.is_near(expected, 1e-7) and point.weight.amount == 1600.0
+}
+
+test "a trim that only the running liquid would upset is a knife edge" {
+  sideways = Barge { length: 10.0, beam: 40.0, height: 8.0 }
+  tank = Space { from: at(-4.0, -10.0, 0.0), to: at(4.0, 10.0, 4.0) }
+  task = with_liquid(at(0.0, 0.0, 4.3), Settings { weight_tolerance: each(1e-6, 0.01) })
+  level = Pose { heel: 0.0, trim: 0.0, sinkage: 4.0 - 3.706 }
+  expect correct(
+    task,
+    level,
+    (s, p) => measure_with_tank(sideways, tank, s, p),
+  ) fails :no_convergence
+
+  point = settle(task, level, (s, p) => measure_with_tank(sideways, tank, s, p))
+  expect point.position.trim.abs().is_near(19.69, 0.01)
+}
+
+test "very fine tolerances are met with a slack tank too" {
+  task = with_liquid(at(2.0, 0.3, 3.0), Settings { weight_tolerance: 1e-3, lever_tolerance: 1e-12 })
+  start = Pose { heel: each(0.0, 35.0, 100.0), trim: 0.0, sinkage: 0.0 }
+  point = settle(task, start, (s, p) => measure_with_tank(lighter, tank_a, s, p))
+  expect point.position.ahead().dot(point.immersion.center - point.weight.center).abs() <= 1e-12
 }

@@ -74,7 +74,14 @@ export fn solve(
 
   // Every accepted point balances.
   claim if succeeds {
-    asked = Task { total: result.total, water_density: ship.water_density, settings }
+    asked = Task {
+      total: result.total,
+      tanks: [],
+      whole_amount: result.total.amount,
+      water_density: ship.water_density,
+      settings,
+    }
+
     are_sound(result.points, asked) and are_sound(result.track, asked)
   }
 

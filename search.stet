@@ -47,7 +47,8 @@ pub fn find_zero(search: Search, error_at: fn(F64) -> F64 fails Reason) -> F64 f
 
     at = direction * min(near.at * direction + step, search.limit)
     error = error_at(at) catch reason {
-      if reason is not :no_measurement or retreats >= max_retreats { fail reason }
+      is_unmeasured = reason is :no_measurement | :tank_not_measured(_)
+      if not is_unmeasured or retreats >= max_retreats { fail reason }
       retreats += 1
       step /= 2.0
       continue

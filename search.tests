@@ -47,12 +47,24 @@ test "a jump past zero is located, and is the last place probed" {
   expect found.is_near(4.4, 1e-9) and found == last
 }
 
-fn measurable_up_to_five(x: F64, zero: F64) -> F64 fails Reason {
-  if x > 5.0 { fail :no_measurement }
+fn measurable_up_to_five(x: F64, zero: F64, reason: Reason) -> F64 fails Reason {
+  if x > 5.0 { fail reason }
   x - zero
 }
 
 test "a step that can't be measured is shortened" {
-  expect find_zero(from_zero, x => measurable_up_to_five(x, 4.5)).is_near(4.5, 1e-9)
-  expect find_zero(from_zero, x => measurable_up_to_five(x, 6.0)) fails :no_measurement
+  expect find_zero(from_zero, x => measurable_up_to_five(x, 4.5, :no_measurement))
+    .is_near(4.5, 1e-9)
+  expect find_zero(
+    from_zero,
+    x => measurable_up_to_five(x, 6.0, :no_measurement),
+  ) fails :no_measurement
+}
+
+test "so is a step at which a tank can't be measured" {
+  reason = Reason.tank_not_measured(2)
+  expect find_zero(from_zero, x => measurable_up_to_five(x, 4.5, reason)).is_near(4.5, 1e-9)
+  expect find_zero(from_zero, x => measurable_up_to_five(x, 6.0, reason)) fails :tank_not_measured(
+    2
+  )
 }

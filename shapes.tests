@@ -15,7 +15,13 @@ pub data Barge { length: F64, beam: F64, height: F64 }
 pub const barge = Barge { length: 100.0, beam: 10.0, height: 10.0 }
 
 pub fn loaded(amount: F64, center: Vector, settings: Settings = Settings {}) -> Task {
-  Task { total: Weight { amount, center }, water_density: 1.0, settings }
+  Task {
+    total: Weight { amount, center },
+    tanks: [],
+    whole_amount: amount,
+    water_density: 1.0,
+    settings,
+  }
 }
 
 // Each face's corners, counterclockwise from outside. A corner's bits are its x, y and z.
@@ -45,7 +51,8 @@ pub fn Barge.measure(self, position: Position) -> Immersion? {
 // A box that may be anywhere, for a tank or one of its spaces.
 pub data Space { from: Vector, to: Vector }
 
-// Tank A of the ticket that added tanks. It holds 640.
+// A barge that draws 4 when it weighs 1600, and a tank for it that holds 640.
+pub const lighter = Barge { length: 40.0, beam: 10.0, height: 8.0 }
 pub const tank_a = Space { from: at(-10.0, -4.0, 0.0), to: at(10.0, 4.0, 4.0) }
 
 pub fn Space.volume(self) -> F64 { (@to.x - @from.x) * (@to.y - @from.y) * (@to.z - @from.z) }
@@ -126,5 +133,6 @@ pub fn made_up_point(heel: F64, lever: F64) -> Point {
   origin = at(0.0, 0.0, 0.0)
   position = Position.holding(origin, 0.0, heel, 0.0)
   immersion = Immersion { volume: 1.0, center: origin }
-  Point { heel, outcome: :solved(Equilibrium { position, immersion, lever }) }
+  weight = Weight { amount: 1.0, center: origin }
+  Point { heel, outcome: :solved(Equilibrium { position, immersion, lever, weight, tanks: [] }) }
 }

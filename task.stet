@@ -59,7 +59,15 @@ export fn Problem.message(self) -> Text { "{self}" }
 pub const full_turn = 360.0
 
 // What has to be balanced at each angle, and how closely.
-pub data Task { total: Weight, water_density: F64, settings: Settings }
+pub data Task {
+  // The fixed weights.
+  total: Weight,
+  tanks: [Tank],
+  // The fixed weights and the liquids together.
+  whole_amount: F64,
+  water_density: F64,
+  settings: Settings,
+}
 
 // Says which ships and settings are accepted. The code doesn't use this or the specs below it.
 pub spec fn is_valid_task(ship: Ship, settings: Settings) -> Bool {
@@ -101,6 +109,8 @@ pub fn Task.new(ship: Ship, settings: Settings) -> Task fails Problem {
   claim if succeeds {
     identical(result, Task {
       total: total_of(ship.weights),
+      tanks: [],
+      whole_amount: total_of(ship.weights).amount,
       water_density: ship.water_density,
       settings,
     })
@@ -113,13 +123,21 @@ pub fn Task.new(ship: Ship, settings: Settings) -> Task fails Problem {
     fail :bad_opening(index)
   }
 
-  task = Task { total: add_up(ship.weights), water_density: ship.water_density, settings }
+  total = add_up(ship.weights)
+  task = Task {
+    total,
+    tanks: [],
+    whole_amount: total.amount,
+    water_density: ship.water_density,
+    settings,
+  }
+
   if not is_positive(task.volume()) { fail :bad_density }
   task
 }
 
 // Returns the volume of water that the ship has to displace.
-pub fn Task.volume(self) -> F64 { @total.amount / @water_density }
+pub fn Task.volume(self) -> F64 { @whole_amount / @water_density }
 
 // Returns a length about as large as the ship, so that steps in depth suit any unit.
 pub fn Task.scale(self) -> F64 { @volume().cbrt() }

@@ -118,7 +118,7 @@ pub fn Trail.from_upright(task: Task, measure: Geometry) -> Trail {
 
   level = Pose { heel: 0.0, trim: 0.0, sinkage: 0.0 }
   upright = search_from(level, task, measure)
-  Trail { points: [upright], anchor: upright.solution()?.pose(task) else level }
+  Trail { points: [upright], anchor: upright.solution()?.pose() else level }
 }
 
 pub fn Trail.end(self) -> Point { @points[@points.size - 1] }
@@ -190,16 +190,16 @@ fn Trail.step_to(edit self, heel: F64, task: Task, measure: Geometry) {
     from = @end().heel
     next = if (heel - from).abs() <= step.abs() * 1.25 { heel } else { from + step }
     proof short_step_falls_short(from, heel, step, next)
-    guess = @predict(next, task) else break
+    guess = @predict(next) else break
     corrected: Equilibrium? = correct(task, guess, measure) catch _ { none }
     half = (next - from) / 2.0
     if corrected is some(found) {
-      @add(Point { heel: next, outcome: :solved(found) }, some(@anchor), task)
+      @add(Point { heel: next, outcome: :solved(found) }, some(copy @anchor))
     } else if half.abs() >= shortest {
       step = half
       continue
     } else {
-      @add(search_from(Pose { ..@anchor, heel: next }, task, measure), none, task)
+      @add(search_from(Pose { ..copy @anchor, heel: next }, task, measure), none)
 
       // Where every correction fails, this keeps the searches to a few for each full step.
       shortest *= 4.0
@@ -209,14 +209,14 @@ fn Trail.step_to(edit self, heel: F64, task: Task, measure: Geometry) {
     step *= if corrected is none { 4.0 } else { 2.0 }
   }
 
-  @add(search_from(Pose { ..@anchor, heel }, task, measure), none, task)
+  @add(search_from(Pose { ..@anchor, heel }, task, measure), none)
 }
 
-fn Trail.add(edit self, point: Point, previous: Pose?, task: Task) {
+fn Trail.add(edit self, point: Point, previous: Pose?) {
   @points.push(point)
   @previous = previous
   match point.outcome {
-    :solved(found) => @anchor = found.pose(task)
+    :solved(found) => @anchor = found.pose()
     // The last trim was on the brink, and the ship could upend from there at every later angle.
     :failed(:upends) => @anchor.trim = 0.0
     :failed(_) => {}
@@ -224,8 +224,8 @@ fn Trail.add(edit self, point: Point, previous: Pose?, task: Task) {
 }
 
 // Guesses the pose at `heel` from the last two points. Returns none if the last one failed.
-fn Trail.predict(self, heel: F64, task: Task) -> Pose? {
-  last = (try @end().solution()).pose(task)
+fn Trail.predict(self, heel: F64) -> Pose? {
+  last = (try @end().solution()).pose()
   unchanged = Pose { ..last, heel }
   before = @previous else return unchanged
 
@@ -246,8 +246,8 @@ pub fn solve_between(
   claim identical(result.heel, heel) and are_listed_truly([result])
   claim holds_every_answer([result])
 
-  start = inner.pose(task)
-  found = correct(task, on_line(start, outer.pose(task), heel), measure) catch _ {
+  start = inner.pose()
+  found = correct(task, on_line(start, outer.pose(), heel), measure) catch _ {
     return search_from(Pose { ..start, heel }, task, measure)
   }
 
@@ -261,6 +261,8 @@ fn on_line(a: Pose, b: Pose, heel: F64) -> Pose {
     heel,
     trim: a.trim + (b.trim - a.trim) * share,
     sinkage: a.sinkage + (b.sinkage - a.sinkage) * share,
+    // A full tank's level is anywhere above it, and so has no trend to follow.
+    surfaces: b.surfaces,
   }
 }
 
