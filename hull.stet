@@ -4,7 +4,7 @@
 must not panic
 must terminate
 
-import ./geometry { Geometry, ask, was_measured }
+import ./geometry { Geometry, Shape, ask, was_measured }
 import ./openings { Opening, follow_opening, is_true_opening }
 import ./refine { refine }
 import ./rests {
@@ -13,14 +13,15 @@ import ./rests {
 }
 import ./space { Immersion, Position }
 import ./task {
-  Problem, Settings, Ship, Task, Weight, check_heels, has_finite_parts, is_valid_task, total_of,
+  Problem, Settings, Ship, Task, Weight, check_heels, has_finite_parts, is_valid_task, task_for,
+  total_of,
 }
 import ./trail {
   Point, Trail, are_listed_truly, are_sound, holds, holds_every_answer, is_in_order, runs_outward,
 }
 
 pub data Curve {
-  // The ship's whole weight, and its center of gravity.
+  // The sum of the fixed weights, and their center. Each solved point has the whole ship's.
   total: Weight,
   // The answer for each requested heel, in the caller's order.
   points: List<Point>,
@@ -43,11 +44,26 @@ export fn default_settings() -> Settings { Settings {} }
 // Floats the ship at each of `heels`, which are in degrees and may come in any order. `measure`
 // returns what's under water in a position, or none if it can't tell. It's called one call at a
 // time, on the caller's thread, and the hull may be clear of the water or all under it.
+// This has no way to measure a tank, so every angle fails if the ship lists any liquid.
 export fn solve(
   ship: Ship,
   heels: [F64],
   settings: Settings,
   measure: fn(Position) -> Immersion?,
+) -> Curve fails Problem {
+  solve_with_tanks(ship, heels, settings, measure, (_, _) => none)
+}
+
+// Does the same for a ship with tanks. `measure_tank` is given an index into the ship's tanks, and
+// a position whose `depth` is a level in that tank. It returns what the tank holds below that
+// level, or none if it can't tell. It's called as `measure` is, and the level may be clear above or
+// below the tank.
+export fn solve_with_tanks(
+  ship: Ship,
+  heels: [F64],
+  settings: Settings,
+  measure: fn(Position) -> Immersion?,
+  measure_tank: fn(Size, Position) -> Immersion?,
 ) -> Curve fails Problem {
   // Each requested angle has one answer, in its own place.
   claim if succeeds {
@@ -69,19 +85,12 @@ export fn solve(
   // The track runs from port to starboard with each heel once, so neighbors on it are the closest.
   claim if succeeds { is_in_order(result.track) }
 
-  // The weight that's balanced is the sum of the caller's weights.
+  // The total is the sum of the caller's fixed weights.
   claim if succeeds { identical(result.total, total_of(ship.weights)) }
 
   // Every accepted point balances.
   claim if succeeds {
-    asked = Task {
-      total: result.total,
-      tanks: [],
-      whole_amount: result.total.amount,
-      water_density: ship.water_density,
-      settings,
-    }
-
+    asked = task_for(ship, settings)
     are_sound(result.points, asked) and are_sound(result.track, asked)
   }
 
@@ -137,14 +146,27 @@ export fn solve(
   task = Task.new(ship, settings)
   check_heels(heels)
 
-  (points, coarse) = sweep(heels, task, (_, position) => measure(position))
-  added = refine(coarse, ship.openings, task, (_, position) => measure(position))
+  (points, coarse) = sweep(heels, task, (shape, at) => dispatch(shape, at, measure, measure_tank))
+  added =
+    refine(coarse, ship.openings, task, (shape, at) => dispatch(shape, at, measure, measure_tank))
   track = (coarse + added).sorted_by(point => point.heel)
   rests = find_rests(track, settings.lever_tolerance)
   floating = find_floating(rests, track, settings.lever_tolerance)
   gaps = find_gaps(track, settings.lever_tolerance)
   openings = ship.openings.map(place => follow_opening(place, track))
   Curve { total: task.total, points, track, rests, floating, gaps, openings }
+}
+
+fn dispatch(
+  shape: Shape,
+  position: Position,
+  measure: fn(Position) -> Immersion?,
+  measure_tank: fn(Size, Position) -> Immersion?,
+) -> Immersion? {
+  match shape {
+    :hull => measure(position)
+    :tank(index) => measure_tank(index, position)
+  }
 }
 
 // Returns the point for each heel, and all the points on the way, from port to starboard.

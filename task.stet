@@ -9,11 +9,14 @@ pub data Weight { amount: F64, center: Vector }
 pub data Tank { amount: F64, density: F64 }
 
 pub data Ship {
+  // The weights that stay where they are. Their total has to be positive.
   weights: [Weight],
   // The weight of a unit volume of the water, in the same unit as the amounts.
   water_density: F64,
   // The places where water could get in.
   openings: [Vector] = [],
+  // The liquids that run to the low side. Only `solve_with_tanks` can measure them.
+  tanks: [Tank] = [],
 }
 
 pub data Settings {
@@ -37,6 +40,7 @@ pub type Problem =
   | bad_weight_tolerance
   | bad_lever_tolerance
   | bad_max_step
+  | bad_tank(Size)
 
 Problem is Shown {
   fn text(self) -> Text {
@@ -49,6 +53,8 @@ Problem is Shown {
       :bad_weight_tolerance => "weight_tolerance must be between 0 and 1"
       :bad_lever_tolerance => "lever_tolerance must be positive and finite"
       :bad_max_step => "max_step must be from 0.001 to 90 degrees"
+      :bad_tank(index) =>
+        "tanks[{index}] needs an amount of 0 or more, a positive density and a volume, all finite"
     }
   }
 }
@@ -71,12 +77,21 @@ pub data Task {
 
 // Says which ships and settings are accepted. The code doesn't use this or the specs below it.
 pub spec fn is_valid_task(ship: Ship, settings: Settings) -> Bool {
+  whole = with_liquids(total_of(ship.weights).amount, ship.tanks)
   0.0 < settings.weight_tolerance < 1.0
     and 0.0 < settings.lever_tolerance < F64.infinity()
     and 0.001 <= settings.max_step <= 90.0
     and (every place in ship.openings { has_finite_parts(place) })
     and are_valid_weights(ship.weights)
-    and 0.0 < total_of(ship.weights).amount / ship.water_density < F64.infinity()
+    and (every tank in ship.tanks { is_valid_tank(tank) })
+    and whole < F64.infinity()
+    and 0.0 < whole / ship.water_density < F64.infinity()
+}
+
+pub spec fn is_valid_tank(tank: Tank) -> Bool {
+  0.0 <= tank.amount < F64.infinity()
+    and 0.0 < tank.density < F64.infinity()
+    and tank.amount / tank.density < F64.infinity()
 }
 
 spec fn are_valid_weights(weights: [Weight]) -> Bool {
@@ -104,17 +119,21 @@ spec fn sums_of(weights: [Weight]) -> (F64, F64, F64, F64) {
   (sum + amount, x + center.x * amount, y + center.y * amount, z + center.z * amount)
 }
 
+// The fixed amount plus that of each liquid, added in the caller's order.
+spec fn with_liquids(fixed: F64, tanks: [Tank]) -> F64 {
+  tank = tanks.last() else return fixed
+  with_liquids(fixed, tanks[..tanks.size - 1]) + tank.amount
+}
+
+pub spec fn task_for(ship: Ship, settings: Settings) -> Task {
+  total = total_of(ship.weights)
+  whole_amount = with_liquids(total.amount, ship.tanks)
+  Task { total, tanks: ship.tanks, whole_amount, water_density: ship.water_density, settings }
+}
+
 pub fn Task.new(ship: Ship, settings: Settings) -> Task fails Problem {
   claim succeeds == is_valid_task(ship, settings)
-  claim if succeeds {
-    identical(result, Task {
-      total: total_of(ship.weights),
-      tanks: [],
-      whole_amount: total_of(ship.weights).amount,
-      water_density: ship.water_density,
-      settings,
-    })
-  }
+  claim if succeeds { identical(result, task_for(ship, settings)) }
 
   if not 0.0 < settings.weight_tolerance < 1.0 { fail :bad_weight_tolerance }
   if not is_positive(settings.lever_tolerance) { fail :bad_lever_tolerance }
@@ -124,10 +143,11 @@ pub fn Task.new(ship: Ship, settings: Settings) -> Task fails Problem {
   }
 
   total = add_up(ship.weights)
+  whole_amount = add_liquids(total.amount, ship.tanks)
   task = Task {
     total,
-    tanks: [],
-    whole_amount: total.amount,
+    tanks: ship.tanks,
+    whole_amount,
     water_density: ship.water_density,
     settings,
   }
@@ -164,6 +184,26 @@ fn add_up(weights: [Weight]) -> Weight fails Problem {
   center = moment / amount
   if not (is_positive(amount) and center.is_finite()) { fail :bad_total_weight }
   Weight { amount, center }
+}
+
+fn add_liquids(fixed: F64, tanks: [Tank]) -> F64 fails Problem {
+  claim succeeds
+    == ((every tank in tanks { is_valid_tank(tank) })
+      and with_liquids(fixed, tanks) < F64.infinity())
+  claim if succeeds { identical(result, with_liquids(fixed, tanks)) }
+
+  var amount = fixed
+  for index, tank in tanks {
+    invariant identical(amount, with_liquids(fixed, tanks[..index]))
+
+    is_valid =
+      tank.amount >= 0.0 and is_positive(tank.density) and (tank.amount / tank.density).is_finite()
+    if not is_valid { fail :bad_tank(index) }
+    amount += tank.amount
+  }
+
+  if not amount < F64.infinity() { fail :bad_total_weight }
+  amount
 }
 
 fn is_positive(number: F64) -> Bool { number > 0.0 and number.is_finite() }

@@ -63,3 +63,35 @@ test "a heel may be up to a full turn either way" {
   check_heels([-360.0, 0.0, 360.0])
   expect check_heels([0.0, each(360.1, -360.1, F64.nan())]) fails :bad_heel(1)
 }
+
+fn task_with(tanks: [Tank], fixed: F64 = 1.0, water_density: F64 = 1.0) -> F64 {
+  Task.new(Ship { weights: [weight(fixed)], water_density, tanks }, Settings {}).whole_amount
+}
+
+test "the first bad tank is named, even if it's empty or the whole has overflowed" {
+  (amount, density) = each(
+    (-1.0, 1.0),
+    (-5e-324, 1e9),
+    (F64.nan(), 1.0),
+    (F64.infinity(), 1.0),
+    (1e300, 1e-10),
+    (0.0, 0.0),
+    (1.0, -1.0),
+    (0.0, F64.nan()),
+    (1.0, F64.infinity()),
+  )
+
+  (huge, bad) = (Tank { amount: 1e308, density: 1.0 }, Tank { amount, density })
+  expect task_with([huge, huge, bad, bad]) fails :bad_tank(2)
+}
+
+test "liquids add to the whole weight, which mustn't overflow, nor its volume" {
+  huge = Tank { amount: 1e308, density: 1.0 }
+  expect task_with([Tank { amount: 2.0, density: 0.5 }, Tank { amount: -0.0, density: 1.0 }]) == 3.0
+  expect task_with([huge, huge]) fails :bad_total_weight
+  expect task_with([huge], water_density: 0.5) fails :bad_density
+}
+
+test "liquid doesn't make up for fixed weights that aren't positive" {
+  expect task_with([Tank { amount: 9.0, density: 1.0 }], each(0.0, -1.0)) fails :bad_total_weight
+}

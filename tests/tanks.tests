@@ -1,0 +1,191 @@
+// Runs whole calls on ships with tanks, whose answers are known.
+
+import ../balance { Equilibrium }
+import ../hull { Curve, solve, solve_with_tanks }
+import ../search { Reason }
+import ../shapes { Barge, Space, at, lighter, measure_spaces, tank_a }
+import ../space { Immersion, Position, Vector }
+import ../task { Problem, Settings, Ship, Tank, Weight }
+
+fn oil(amount: F64) -> Tank { Tank { amount, density: 0.9 } }
+
+const fixed = Weight { amount: 1312.0, center: at(0.0, 0.0, 3.5) }
+
+fn curve_of(
+  weight: Weight,
+  tanks: [Tank],
+  heels: [F64],
+  measure_tank: fn(Size, Position) -> Immersion?,
+  openings: [Vector] = [],
+  hull: Barge = lighter,
+) -> Curve {
+  ship = Ship { weights: [weight], water_density: 1.0, openings, tanks }
+  solve_with_tanks(ship, heels, Settings {}, position => hull.measure(position), measure_tank)
+}
+
+fn measure_a(_tank: Size, position: Position) -> Immersion? { measure_spaces([tank_a], position) }
+
+fn solved(curve: Curve, index: Size) -> Equilibrium {
+  curve.points[index].solution() else panic("point {index} failed")
+}
+
+fn is_at(place: Vector, x: F64, y: F64, z: F64) -> Bool {
+  place.x.is_near(x, 1e-4) and place.y.is_near(y, 1e-4) and place.z.is_near(z, 1e-4)
+}
+
+test "a slack tank shortens the levers" {
+  curve = curve_of(fixed, [oil(288.0)], [-20.0, 10.0, 20.0, 40.0, 90.0], measure_a)
+  for i, lever in [-0.2256, 0.1004, 0.2256, 0.8155, 0.7700] {
+    expect solved(curve, i).lever.is_near(lever, 1e-4)
+  }
+
+  point = solved(curve, 2)
+  expect point.tanks is [liquid]
+    and liquid.level.is_near(1.8794, 1e-4)
+    and liquid.volume.is_near(320.0, 1e-4)
+    and is_at(liquid.center, 0.0, -0.9706, 1.1766)
+  expect point.weight.amount == 1600.0 and is_at(point.weight.center, 0.0, -0.1747, 3.0818)
+  expect curve.total == fixed
+}
+
+test "a ship with no tanks has its fixed weights at every point" {
+  weights = [fixed, Weight { amount: 288.0, center: at(0.0, 0.0, 1.0) }]
+  curve = solve(Ship { weights, water_density: 1.0 }, [20.0], Settings {}, p => lighter.measure(p))
+  point = solved(curve, 0)
+  expect point.lever.is_near(0.4006, 1e-4)
+    and point.weight == curve.total
+    and point.tanks.is_empty()
+}
+
+const high = Weight { ..fixed, center: at(0.0, 0.0, 4.3) }
+
+test "a slack tank makes a ship loll" {
+  curve = curve_of(high, [oil(288.0)], [-30.0, 30.0], measure_a)
+  expect curve.rests.map(rest => rest.stability) == [:stable, :unstable, :stable]
+  for i, heel in [-19.69, 0.0, 19.69] { expect curve.rests[i].at.position.heel.is_near(heel, 0.01) }
+  expect curve.floating == curve.rests[2]
+}
+
+test "turned sideways, that ship lolls in trim" {
+  hull = Barge { length: 10.0, beam: 40.0, height: 8.0 }
+  tank = Space { from: at(-4.0, -10.0, 0.0), to: at(4.0, 10.0, 4.0) }
+  curve = curve_of(high, [oil(288.0)], [0.0], (_, p) => measure_spaces([tank], p), [], hull)
+  expect solved(curve, 0).position.trim.abs().is_near(19.69, 0.01)
+}
+
+test "liquid runs forward, and an opening goes under sooner" {
+  forward = Weight { ..fixed, center: at(2.0, 0.0, 3.5) }
+  curve = curve_of(forward, [oil(288.0)], [0.0, 30.0], measure_a, [at(18.0, -5.0, 7.0)])
+  upright = solved(curve, 0)
+  expect upright.position.trim.is_near(3.20, 0.01)
+  expect is_at(upright.tanks[0].center, 0.9319, 0.0, 1.0261)
+  expect curve.openings[0].to_starboard is :goes_under_at(heel) and heel.is_near(21.75, 0.01)
+}
+
+test "wing tanks cost more of the lever if they're joined" {
+  weight = Weight { amount: 1360.0, center: at(0.0, 0.0, 3.0) }
+  wings = [3.0, -5.0].map(y => Space { from: at(-10.0, y, 0.0), to: at(10.0, y + 2.0, 6.0) })
+  half = Tank { amount: 120.0, density: 1.0 }
+  apart = curve_of(weight, [half, half], [10.0], (i, p) => measure_spaces([wings[i]], p))
+  expect solved(apart, 0).lever.is_near(0.2299, 1e-4)
+  expect solved(apart, 0).tanks[0].center.y > 3.0 and solved(apart, 0).tanks[1].center.y < -3.0
+
+  all = Tank { amount: 240.0, density: 1.0 }
+  joined = curve_of(weight, [all], [10.0], (_, p) => measure_spaces(wings, p))
+  expect solved(joined, 0).lever.is_near(0.0888, 1e-4)
+}
+
+fn with_second_tank(amount: F64) -> Curve {
+  curve_of(Weight { ..fixed, amount: 1024.0 }, [oil(0.0), oil(amount)], [20.0, 0.0], (index, p) => {
+    expect index == 1
+    measure_a(index, p)
+  })
+}
+
+test "a full tank is a fixed weight, and an empty one is never measured" {
+  point = solved(with_second_tank(576.0), 0)
+  expect point.lever.is_near(0.4314, 1e-4)
+  expect point.tanks[0].volume == 0.0 and is_at(point.tanks[1].center, 0.0, 0.0, 2.0)
+}
+
+test "a tank that's too small fails every angle" {
+  curve = with_second_tank(577.0)
+  expect curve.points.size == 2 and curve.floating is none
+  expect (curve.points + curve.track).all(point => point.outcome == :failed(:tank_too_small(1)))
+}
+
+test "a tank that can't be measured leaves a gap, and spares the other angles" {
+  answer = each(none, some(Immersion { volume: F64.nan(), center: at(0.0, 0.0, 1.0) }))
+  curve = curve_of(
+    fixed,
+    [oil(288.0)],
+    [20.0, 30.0, 40.0],
+    (index, p) => {
+      if 25.0 < p.heel < 35.0 { answer } else { measure_a(index, p) }
+    },
+    [at(0.0, -5.0, 7.0)],
+  )
+
+  expect solved(curve, 0).lever.is_near(0.2256, 1e-4)
+    and solved(curve, 2).lever.is_near(0.8155, 1e-4)
+  expect curve.points[1].outcome == :failed(:tank_not_measured(0))
+  expect curve.gaps is [gap] and gap.from <= 25.0 and 35.0 <= gap.to
+  expect curve.openings[0].to_starboard is :goes_under_within(span)
+    and span.from <= 25.0
+    and 35.0 <= span.to
+  expect curve.floating?.at.position.heel == 0.0
+}
+
+test "liquid isn't left out for a caller who gives no way to measure it" {
+  ship = Ship { weights: [fixed], water_density: 1.0, tanks: [oil(0.0), oil(288.0)] }
+  curve = solve(ship, [20.0], Settings {}, position => lighter.measure(position))
+  expect curve.track.all(point => point.outcome == :failed(:tank_not_measured(1)))
+}
+
+test "a bad tank refuses the call before anything is measured" {
+  for (second, third, named) in [(-1.0, 5.0, 1), (1.0, 5.0, 2), (1.0, 0.0, 2)] {
+    tanks = [oil(1.0), oil(second), Tank { amount: third, density: 0.0 }]
+    ship = Ship { weights: [fixed], water_density: 1.0, tanks }
+    expect solve_with_tanks(
+      ship,
+      [0.0],
+      Settings {},
+      _ => panic("measured"),
+      (_, _) => panic("measured"),
+    ) fails :bad_tank(named)
+  }
+
+  expect Problem.bad_tank(1).message().starts_with("tanks[1] needs an amount of 0 or more")
+}
+
+test "twenty tanks take a few measurements each, and few more of the hull" {
+  heels = List.filled_by(10, i => F64(i) * 10.0)
+  ship = Ship { weights: [fixed], water_density: 1.0, tanks: List.filled(20, oil(14.4)) }
+  var hull_calls = 0, tank_calls = List.filled(20, 0)
+  curve = solve_with_tanks(
+    ship,
+    heels,
+    Settings {},
+    position => {
+      hull_calls += 1
+      lighter.measure(position)
+    },
+    (index, position) => {
+      tank_calls[index] += 1
+      from = at(F64(index / 2) * 2.0 - 10.0, F64(index % 2) * 4.0 - 4.0, 0.0)
+      measure_spaces([Space { from, to: from + at(2.0, 4.0, 4.0) }], position)
+    },
+  )
+
+  expect solved(curve, 2).lever.is_near(0.3569, 1e-4)
+  expect tank_calls.all(calls => calls <= 30 * curve.track.size)
+
+  var frozen_calls = 0
+  weights = [fixed, Weight { amount: 288.0, center: at(0.0, 0.0, 1.0) }]
+  _ = solve(Ship { weights, water_density: 1.0 }, heels, Settings {}, position => {
+    frozen_calls += 1
+    lighter.measure(position)
+  })
+
+  expect hull_calls <= 2 * frozen_calls
+}
