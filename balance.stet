@@ -215,7 +215,12 @@ pub fn correct(task: Task, guess: Pose, measure: Geometry) -> Equilibrium fails 
   }
 
   found = best else fail :no_convergence
-  if spare < stiffness_at_risk(task, guess, found.pose()) {
+
+  // Liquid that starts to run, as from one space into another, can take any amount of stiffness at
+  // once. The steps' own slopes then show it.
+  has_surged =
+    not slopes.spare_stiffness(task) >= spare / 2.0 and task.tanks.any(tank => tank.amount > 0.0)
+  if has_surged or spare < stiffness_at_risk(task, guess, found.pose()) {
     check_steady(task, found.pose(), measure)
   }
 

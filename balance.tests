@@ -266,3 +266,19 @@ test "very fine tolerances are met with a slack tank too" {
   point = settle(task, start, (s, p) => measure_with_tank(lighter, tank_a, s, p))
   expect point.position.ahead().dot(point.immersion.center - point.weight.center).abs() <= 1e-12
 }
+
+// A made-up ship, half of whose weight is liquid. It's stiff when level and is held at 0.3 degrees,
+// but from half a degree on its liquid runs forward, and it has a knife edge at 7/6.
+fn measure_surging(shape: Shape, position: Position) -> Immersion? {
+  t = position.trim
+  lever = min(max(t - 1.0, 5.0 * t - 1.5), 1.75 - 1.5 * t)
+  with_levers(position, if shape is :hull { t } else { 2.0 * (t - lever) })
+}
+
+test "a stiff guess isn't corrected to a knife edge where liquid has started to run" {
+  tanks = [Tank { amount: 0.5, density: 1.0 }]
+  task = Task { ..loaded(0.5, at(0.0, 0.0, 0.0)), tanks, whole_amount: 1.0 }
+  level = Pose { heel: 0.0, trim: 0.0, sinkage: 0.0 }
+  expect correct(task, level, measure_surging) fails :no_convergence
+  expect settle(task, level, measure_surging).position.trim.is_near(0.3, 1e-4)
+}
