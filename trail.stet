@@ -13,7 +13,7 @@ pub type Outcome = solved(Equilibrium) | failed(Reason)
 // What was found at one angle of heel.
 pub data Point { heel: F64, outcome: Outcome }
 
-pub fn Point.solution(self) -> Equilibrium? {
+pub fn Point.solution(self) -> read Equilibrium? {
   if @outcome is :solved(found) { found } else { none }
 }
 
