@@ -3,7 +3,7 @@
 import vectors { Vec2, vec2 }
 import ./geometry { Geometry, immersion_at, was_measured }
 import ./level { Liquid }
-import ./loading { Loading, load, surfaces_of }
+import ./loading { Loading, is_whole_weight, keeps_liquids, load, surfaces_of }
 import ./search { Reason, Search, find_zero }
 import ./space { Immersion, Position, Vector, distance_ahead, distance_to_starboard, has_true_up }
 import ./task { Task, Weight }
@@ -26,6 +26,8 @@ pub data Equilibrium {
 pub spec fn is_balanced(point: Equilibrium, task: Task) -> Bool {
   was_measured(:hull, point.position, point.immersion)
     and point.immersion.volume > 0.0
+    and keeps_liquids(point.tanks, point.position.heel, point.position.trim, task)
+    and is_whole_weight(point.weight, point.tanks, task)
     and forces_balance(point, task)
 }
 
@@ -311,6 +313,11 @@ fn read(task: Task, pose: Pose, measure: Geometry) -> Reading fails Reason {
   }
 
   claim if succeeds { was_measured(:hull, result.position, result.immersion) }
+  claim if succeeds {
+    Loading { weight, liquids } = result.loading
+    keeps_liquids(liquids, result.position.heel, result.position.trim, task)
+      and is_whole_weight(weight, liquids, task)
+  }
 
   read_hull(task, pose, load(task, pose.heel, pose.trim, pose.surfaces, measure), measure)
 }
@@ -323,6 +330,9 @@ fn read_hull(task: Task, pose: Pose, take loading: Loading, measure: Geometry) -
   }
 
   claim if succeeds { was_measured(:hull, result.position, result.immersion) }
+  claim if succeeds {
+    identical((result.position.trim, result.loading), (pose.trim, loading))
+  }
 
   weight = loading.weight
   position = Position.holding(weight.center, pose.sinkage, pose.heel, pose.trim)
@@ -352,6 +362,8 @@ fn Reading.accept(self, task: Task) -> Equilibrium? {
   claim if result is some(point) {
     identical(point.position, @position)
       and identical(point.immersion, @immersion)
+      and identical(point.weight, @loading.weight)
+      and identical(point.tanks, @loading.liquids)
       and point.immersion.volume > 0.0
       and if is_true_reading(self, task) { forces_balance(point, task) }
   }

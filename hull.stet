@@ -5,6 +5,7 @@ must not panic
 must terminate
 
 import ./geometry { Geometry, Shape, ask, was_measured }
+import ./level { was_sounded }
 import ./openings { Opening, follow_opening, is_true_opening }
 import ./refine { refine }
 import ./rests {
@@ -51,6 +52,11 @@ export fn solve(
   settings: Settings,
   measure: fn(Position) -> Immersion?,
 ) -> Curve fails Problem {
+  // So all that's claimed of that function holds for this one.
+  claim solve_with_tanks(ship, heels, settings) called
+  claim every solve_with_tanks() returned curve { succeeds and identical(result, curve) }
+  claim fails == solve_with_tanks failed _
+
   solve_with_tanks(ship, heels, settings, measure, (_, _) => none)
 }
 
@@ -88,7 +94,7 @@ export fn solve_with_tanks(
   // The total is the sum of the caller's fixed weights.
   claim if succeeds { identical(result.total, total_of(ship.weights)) }
 
-  // Every accepted point balances.
+  // Every accepted point keeps its liquids, and balances them and the fixed weights.
   claim if succeeds {
     asked = task_for(ship, settings)
     are_sound(result.points, asked) and are_sound(result.track, asked)
@@ -139,6 +145,18 @@ export fn solve_with_tanks(
     every point in result.points {
       if point.outcome is :solved(found) {
         was_measured(:hull, found.position, found.immersion) and found.immersion.volume > 0.0
+      }
+    }
+  }
+
+  // No answer leaves out a liquid, or has one from another position, which would look too safe.
+  claim if succeeds {
+    every point in result.points {
+      if point.outcome is :solved(found) {
+        found.tanks.size == ship.tanks.size and every i, tank in ship.tanks {
+          tank.amount == 0.0
+            or was_sounded(found.tanks[i], i, found.position.heel, found.position.trim)
+        }
       }
     }
   }

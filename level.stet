@@ -1,8 +1,8 @@
 // Finds the level at which one tank holds its liquid, at one heel and trim.
 
-import ./geometry { Geometry, immersion_at }
+import ./geometry { Geometry, ask, immersion_at }
 import ./search { Reason }
-import ./space { Position, Vector }
+import ./space { Immersion, Position, Vector, has_true_up }
 import ./task { Tank, Task }
 
 // What the geometry measured in a tank, below its liquid's surface. For an empty tank, it's all 0.
@@ -14,14 +14,39 @@ pub data Liquid {
   center: Vector,
 }
 
+// The caller measured this liquid in this tank, at this heel and trim and the liquid's own level.
+pub spec fn was_sounded(liquid: Liquid, index: Size, heel: F64, trim: F64) -> Bool {
+  any ask(shape, asked, _) returned answer {
+    shape == :tank(index)
+      and identical((asked.heel, asked.trim, asked.depth), (heel, trim, liquid.level))
+      and identical(answer, some(Immersion { volume: liquid.volume, center: liquid.center }))
+  }
+}
+
+// How much more the liquid weighs than was listed, as a fraction. The code doesn't use this.
+pub spec fn excess_of(liquid: Liquid, tank: Tank) -> F64 {
+  liquid.volume * tank.density / tank.amount - 1.0
+}
+
 // One measurement, and how much more it weighs than was listed, as a fraction of that.
 type Sounding { liquid: Liquid, excess: F64 }
+
+spec fn is_true_sounding(sounding: Sounding, index: Size, tank: Tank, start: Position) -> Bool {
+  was_sounded(sounding.liquid, index, start.heel, start.trim)
+    and identical(sounding.excess, excess_of(sounding.liquid, tank))
+}
 
 const max_soundings = 200
 
 // Levels tank number `index`, which isn't empty. The search starts from the surface of `start`.
 pub fn find_level(index: Size, tank: Tank, start: Position, task: Task, measure: Geometry) -> Liquid
     fails Reason {
+  proved require has_true_up(start)
+  claim if succeeds { was_sounded(result, index, start.heel, start.trim) }
+  claim if succeeds {
+    excess_of(result, tank).abs() <= task.settings.weight_tolerance
+  }
+
   tolerance = task.settings.weight_tolerance
   size = (tank.amount / tank.density).cbrt()
 
@@ -33,6 +58,9 @@ pub fn find_level(index: Size, tank: Tank, start: Position, task: Task, measure:
   var low = sound(index, tank, start, start.depth, measure), high = copy low
   var step = min(2.0 * tolerance - low.excess, 1.0) * size
   for _ in 0..max_soundings {
+    invariant is_true_sounding(low, index, tank, start)
+      and is_true_sounding(high, index, tank, start)
+
     if high.excess > tolerance { break }
     if high.liquid.level - start.depth > limit { fail :tank_too_small(index) }
 
@@ -46,6 +74,9 @@ pub fn find_level(index: Size, tank: Tank, start: Position, task: Task, measure:
 
   step = min(low.excess, 1.0) * size
   for _ in 0..max_soundings {
+    invariant is_true_sounding(low, index, tank, start)
+      and is_true_sounding(high, index, tank, start)
+
     if low.excess <= sharp_excess(task) { break }
 
     // A tank that still has too much in it this far down has been measured wrongly.
@@ -81,9 +112,20 @@ fn close_in(
   task: Task,
   measure: Geometry,
 ) -> Sounding fails Reason {
+  proved require has_true_up(start)
+  claim if succeeds {
+    identical(result, below)
+      or identical(result, above)
+      or is_true_sounding(result, index, tank, start)
+  }
+
   var low = below, high = above, misses = 0
   var (best, other) = if low.is_closer_than(high) { (low, high) } else { (high, low) }
   for _ in 0..max_soundings {
+    invariant identical(best, below)
+      or identical(best, above)
+      or is_true_sounding(best, index, tank, start)
+
     if best.excess.abs() <= sharp_excess(task) { break }
 
     // Interpolation crawls where the volume hardly changes, so two poor rounds lead to the middle.
@@ -111,6 +153,9 @@ fn Sounding.is_closer_than(self, other: Sounding) -> Bool { @excess.abs() < othe
 // Measures the tank below `level`, at the heel and trim of `start`.
 fn sound(index: Size, tank: Tank, start: Position, level: F64, measure: Geometry) -> Sounding
     fails Reason {
+  proved require has_true_up(start)
+  claim if succeeds { is_true_sounding(result, index, tank, start) }
+
   below = immersion_at(:tank(index), Position { ..start, depth: level }, measure)
   Sounding {
     liquid: Liquid { level, volume: below.volume, center: below.center },

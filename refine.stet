@@ -65,8 +65,12 @@ pub fn refine(track: [Point], openings: [Vector], task: Task, measure: Geometry)
       added.push(point)
       middle = point.solution() else continue
       is_from_flat = interval.is_flat(task.settings.lever_tolerance)
-      halves.push(Interval { inner: interval.inner, outer: middle, is_from_flat })
-      halves.push(Interval { inner: middle, outer: interval.outer, is_from_flat })
+      first = Interval { inner: interval.inner, outer: middle, is_from_flat }
+      second = Interval { inner: middle, outer: interval.outer, is_from_flat }
+      proof halves_stay_apart(interval, first, second, intervals[done + 1..])
+      proof halves_stay_apart(interval, first, second, halves)
+      halves.push(first)
+      halves.push(second)
     }
 
     intervals = halves

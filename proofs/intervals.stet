@@ -29,3 +29,13 @@ spec fn is_to_port_of(a: Interval, b: Interval) -> Bool {
     and a.outer.position.heel <= b.inner.position.heel
     and a.outer.position.heel <= b.outer.position.heel
 }
+
+proof fn halves_stay_apart(whole: Interval, first: Interval, second: Interval, others: [Interval]) {
+  require is_inside(first.outer.position.heel, whole)
+  require identical(first.inner.position.heel, whole.inner.position.heel)
+  require identical(first.outer.position.heel, second.inner.position.heel)
+  require identical(second.outer.position.heel, whole.outer.position.heel)
+  require every other in others { are_apart(whole, other) }
+  claim are_apart(first, second)
+  claim every other in others { are_apart(first, other) and are_apart(second, other) }
+}
