@@ -8,8 +8,12 @@
 static const hull_Weight weights[] = {
   {.amount = 620, .center = {-2.0, 0, 4.4}},    // The empty ship
   {.amount = 1050, .center = {-0.5, 0, 3.6}},   // Cargo in the hold
-  {.amount = 60, .center = {-22.0, 0, 1.0}},    // Fuel
   {.amount = 25, .center = {8.0, -3.0, 7.5}},   // A crane, on the starboard side
+};
+
+// A liquid has no center of its own. It runs about in its tank, whose shape main() builds.
+static const hull_Tank tanks[] = {
+  {.amount = 60, .density = 0.9},   // Fuel
 };
 
 static const hull_Vector openings[] = {{-20, -3.5, 7.2}, {5, -2.5, 7.4}, {-22, 0, 12}};
@@ -35,7 +39,7 @@ static const char *const stabilities[] = {
 };
 
 static void print_points(hull_PointList points) {
-  puts(" heel   lever    trim   depth");
+  puts(" heel   lever    trim   depth  fuel's y");
   for (size_t i = 0; i < points.size; i++) {
     const hull_Outcome *outcome = &points.data[i].outcome;
     printf("%5.0f ", points.data[i].heel);
@@ -45,7 +49,8 @@ static void print_points(hull_PointList points) {
     }
 
     const hull_Equilibrium *found = &outcome->solved;
-    printf("%7.3f %7.3f %7.3f\n", found->lever, found->position.trim, found->position.depth);
+    const hull_Liquid *fuel = &found->tanks.data[0];
+    printf("%7.3f %7.3f %7.3f %9.3f\n", found->lever, found->position.trim, found->position.depth, fuel->center.y);
   }
 }
 
@@ -76,17 +81,22 @@ static void print_flooding(const char *name, const hull_Flooding *flooding) {
 }
 
 int main(void) {
-  static Mesh mesh;
+  static Mesh mesh, tank_meshes[COUNT(tanks)];
   mesh_build(&mesh, 60, 11, 6, 1);
+
+  // The fuel tank is a box near the stern, and is a little over half full.
+  mesh_build(&tank_meshes[0], 8, 5, 3, 0);
+  mesh_move(&tank_meshes[0], (hull_Vector){-22, 0, 1});
 
   hull_Ship ship = {
     .weights = {weights, COUNT(weights)},
     .water_density = 1.025,
     .openings = {openings, COUNT(openings)},
+    .tanks = {tanks, COUNT(tanks)},
   };
   hull_Settings settings = hull_default_settings();
-  hull_CurveOrProblem result =
-    hull_solve(&ship, (hull_F64Slice){heels, COUNT(heels)}, &settings, mesh_measure, &mesh);
+  hull_CurveOrProblem result = hull_solve_with_tanks(
+    &ship, (hull_F64Slice){heels, COUNT(heels)}, &settings, mesh_measure, &mesh, mesh_measure_tank, tank_meshes);
 
   if (result.kind == hull_CurveOrProblem_failed) {
     hull_Text message = hull_Problem_message(&result.failed);
@@ -101,6 +111,6 @@ int main(void) {
   for (size_t i = 0; i < result.ok.openings.size; i++) {
     print_flooding(opening_names[i], &result.ok.openings.data[i].to_starboard);
   }
-  printf("The hull was measured %ld times.\n", mesh.measurements);
+  printf("The hull was measured %ld times, and the fuel tank %ld.\n", mesh.measurements, tank_meshes[0].measurements);
   hull_drop_Curve(&result.ok);
 }

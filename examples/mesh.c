@@ -25,6 +25,12 @@ void mesh_build(Mesh *mesh, double length, double beam, double height, double fi
   }
 }
 
+void mesh_move(Mesh *mesh, hull_Vector by) {
+  for (int i = 0; i < MESH_SECTIONS; i++) {
+    for (int j = 0; j < MESH_RING; j++) mesh->rings[i][j] = plus(mesh->rings[i][j], by, 1);
+  }
+}
+
 typedef struct {
   const hull_Position *position;
   double volume;
@@ -78,4 +84,10 @@ hull_ImmersionOrNone mesh_measure(void *context, const hull_Position *position) 
   hull_Immersion immersion = {0};
   if (sum.volume > 0) immersion = (hull_Immersion){sum.volume, plus(immersion.center, sum.moment, 1 / sum.volume)};
   return (hull_ImmersionOrNone){.is_some = true, .value = immersion};
+}
+
+// A tank is measured just as a hull is, since the position's depth is the liquid's level.
+hull_ImmersionOrNone mesh_measure_tank(void *context, int64_t tank, const hull_Position *position) {
+  Mesh *tanks = context;
+  return mesh_measure(&tanks[tank], position);
 }

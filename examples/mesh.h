@@ -1,4 +1,4 @@
-// Stands in for the naval architect's own code: a hull as a closed mesh of triangles.
+// Stands in for the naval architect's own code: a hull or a tank as a closed mesh of triangles.
 #ifndef MESH_H
 #define MESH_H
 #include "hull.h"
@@ -15,6 +15,12 @@ typedef struct {
 // round bilges and a pointed bow.
 void mesh_build(Mesh *mesh, double length, double beam, double height, double fineness);
 
-// The callback for hull_solve, whose context is a Mesh.
+// Moves a mesh within the hull's axes, as to put a tank in its place.
+void mesh_move(Mesh *mesh, hull_Vector by);
+
+// The callback for the hull, whose context is a Mesh.
 hull_ImmersionOrNone mesh_measure(void *context, const hull_Position *position);
+
+// The callback for the tanks, whose context is an array with a Mesh for each.
+hull_ImmersionOrNone mesh_measure_tank(void *context, int64_t tank, const hull_Position *position);
 #endif
