@@ -136,6 +136,55 @@ static void test_one_failure_spares_the_other_angles(void) {
   hull_drop_Curve(&curve);
 }
 
+// Measures each tank again at its reported level, and adds up the weight that has to be balanced.
+static hull_Weight weigh(const hull_Ship *ship, Mesh *tank_meshes, const hull_Point *point) {
+  EXPECT(point->outcome.kind == hull_Outcome_solved);
+  const hull_Equilibrium *found = &point->outcome.solved;
+  EXPECT(found->tanks.size == ship->tanks.size);
+
+  hull_Weight whole = ship->weights.data[0];
+  for (size_t i = 0; i < ship->tanks.size; i++) {
+    hull_Tank tank = ship->tanks.data[i];
+    hull_Position position = found->position;
+    position.depth = found->tanks.data[i].level;
+    hull_Immersion liquid = mesh_measure(&tank_meshes[i], &position).value;
+    EXPECT(liquid.volume == found->tanks.data[i].volume);
+    EXPECT(fabs(liquid.volume * tank.density / tank.amount - 1) <= 1e-6);
+
+    whole.amount += tank.amount;
+    whole.center.x += (liquid.center.x - whole.center.x) * tank.amount / whole.amount;
+    whole.center.y += (liquid.center.y - whole.center.y) * tank.amount / whole.amount;
+    whole.center.z += (liquid.center.z - whole.center.z) * tank.amount / whole.amount;
+  }
+
+  EXPECT(found->weight.amount == whole.amount && fabs(found->weight.center.y - whole.center.y) < 1e-11);
+  return whole;
+}
+
+static void test_tanks_balance_all_the_way_round(void) {
+  static Mesh mesh, tank_meshes[3];
+  mesh_build(&mesh, 60, 11, 6, 1);
+  mesh_build(&tank_meshes[0], 30, 8, 2, 1);
+  mesh_build(&tank_meshes[1], 10, 2, 3, 0);
+  mesh_build(&tank_meshes[2], 5, 4, 2, 0);
+  mesh_move(&tank_meshes[1], (hull_Vector){-9, 3, 2});
+  mesh_move(&tank_meshes[2], (hull_Vector){12, -1, 3});
+
+  // The first is slack, the second nearly full, and the third full.
+  hull_Tank tanks[] = {{.amount = 120, .density = 1.025}, {.amount = 53, .density = 0.9}, {.amount = 40, .density = 1}};
+  hull_Weight load = {1300, {-1, 0, 3.9}};
+  hull_Ship ship = {.weights = {&load, 1}, .water_density = DENSITY, .tanks = {tanks, COUNT(tanks)}};
+  hull_Settings settings = hull_default_settings();
+  hull_CurveOrProblem result = hull_solve_with_tanks(
+    &ship, (hull_F64Slice){(double[]){180, -180}, 2}, &settings, mesh_measure, &mesh, mesh_measure_tank, tank_meshes);
+  EXPECT(result.kind == hull_CurveOrProblem_ok);
+
+  hull_PointList track = result.ok.track;
+  for (size_t i = 0; i < COUNT(tanks); i++) EXPECT(tank_meshes[i].measurements <= 30 * (long)track.size);
+  for (size_t i = 0; i < track.size; i++) expect_balance(&mesh, weigh(&ship, tank_meshes, &track.data[i]), &track.data[i]);
+  hull_drop_Curve(&result.ok);
+}
+
 static void test_bad_input_is_explained(void) {
   hull_Ship ship = {.weights = {(hull_Weight[]){{1, {0, 0, 0}}, {NAN, {0, 0, 0}}}, 2}, .water_density = 1};
   hull_Settings settings = hull_default_settings();
@@ -210,6 +259,51 @@ static void *check_log(void *angle_count) {
   return NULL;
 }
 
+// Every tank is a ball of radius 0.25, half way from the log's axis to its bottom.
+static hull_ImmersionOrNone measure_ball(void *context, int64_t tank, const hull_Position *position) {
+  (void)context, (void)tank;
+  hull_Vector up = position->up;
+  double r = 0.25, depth = fmin(fmax(position->depth + 0.5 * up.z + r, 0), 2 * r);
+  double below = 0.75 * pow(2 * r - depth, 2) / (3 * r - depth);
+  hull_Vector center = {-below * up.x, -below * up.y, -0.5 - below * up.z};
+  return (hull_ImmersionOrNone){true, {M_PI / 3 * depth * depth * (3 * r - depth), center}};
+}
+
+// Liquid in a ball acts through the ball's center, so the log's curve is known however it's filled.
+static void *check_log_with_tanks(void *tank_count) {
+  size_t count = *(size_t *)tank_count;
+  hull_Tank *tanks = malloc(count * sizeof *tanks);
+  EXPECT(tanks);
+  for (size_t i = 0; i < count; i++) {
+    double amount = 5 * M_PI / count, volume = M_PI / 48 * (i + 1) / count;
+    tanks[i] = (hull_Tank){.amount = amount, .density = amount / volume};
+  }
+
+  hull_Ship ship = {.weights = {&(hull_Weight){5 * M_PI, {0, 0, 0}}, 1}, .water_density = 1, .tanks = {tanks, count}};
+  hull_Settings settings = hull_default_settings();
+  hull_CurveOrProblem result =
+    hull_solve_with_tanks(&ship, (hull_F64Slice){&(double){90}, 1}, &settings, measure_log, NULL, measure_ball, NULL);
+  EXPECT(result.kind == hull_CurveOrProblem_ok && result.ok.gaps.size == 0);
+  for (size_t i = 0; i < result.ok.track.size; i++) {
+    const hull_Point *point = &result.ok.track.data[i];
+    EXPECT(point->outcome.solved.tanks.size == count);
+    EXPECT(fabs(point->outcome.solved.lever - 0.25 * sin(point->heel * DEGREE)) < 1e-9);
+  }
+
+  hull_drop_Curve(&result.ok);
+  free(tanks);
+  return NULL;
+}
+
+static void test_threads_level_tanks_at_once(void) {
+  size_t counts[] = {1, 2000, 2001, 20000};
+  pthread_t threads[COUNT(counts)];
+  for (size_t i = 0; i < COUNT(counts); i++) {
+    EXPECT(pthread_create(&threads[i], NULL, check_log_with_tanks, &counts[i]) == 0);
+  }
+  for (size_t i = 0; i < COUNT(counts); i++) EXPECT(pthread_join(threads[i], NULL) == 0);
+}
+
 static void test_threads_call_at_once(void) {
   size_t counts[] = {37, 20000, 20001, 30000};
   pthread_t threads[COUNT(counts)];
@@ -238,7 +332,9 @@ int main(void) {
   test_ship_balances_all_the_way_round();
   test_ship_upends_only_where_no_trim_holds_it();
   test_one_failure_spares_the_other_angles();
+  test_tanks_balance_all_the_way_round();
   test_bad_input_is_explained();
+  test_threads_level_tanks_at_once();
   test_threads_call_at_once();
   test_a_million_angles_at_the_finest_step();
   test_a_full_turn_keeps_to_the_finest_step();

@@ -108,6 +108,27 @@ test "a full tank is a fixed weight, and an empty one is never measured" {
   expect point.tanks[0].volume == 0.0 and is_at(point.tanks[1].center, 0.0, 0.0, 2.0)
 }
 
+test "a tank that's full within a loose tolerance has no free surface" {
+  tanks = [oil(576.0 * each(0.995, 1.005))]
+  ship = Ship { weights: [Weight { ..fixed, amount: 1024.0 }], water_density: 1.0, tanks }
+  settings = Settings { weight_tolerance: 0.01 }
+  curve = solve_with_tanks(ship, [360.0], settings, p => lighter.measure(p), measure_a)
+  for point in curve.track {
+    expect point.solution() is some(found) and is_at(found.tanks[0].center, 0.0, 0.0, 2.0)
+  }
+}
+
+test "a tank whose volume jumps past its amount can't be leveled" {
+  curve = curve_of(fixed, [oil(0.0), oil(288.0)], [10.0, 20.0, 30.0], (index, p) => {
+    below = try measure_a(index, p)
+    is_jumping = p.heel == 20.0 and below.volume > 319.0
+    if is_jumping { Immersion { ..below, volume: below.volume + 2.0 } } else { below }
+  })
+
+  expect curve.points[1].outcome == :failed(:tank_not_leveled(1))
+  expect solved(curve, 0).lever.is_near(0.1004, 1e-4) and curve.points[2].outcome is :solved(_)
+}
+
 test "a tank that's too small fails every angle" {
   curve = with_second_tank(577.0)
   expect curve.points.size == 2 and curve.floating is none
