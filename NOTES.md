@@ -32,9 +32,8 @@ None.
 - A step that gives trouble is halved, down to 0.01°, and a full search then decides the angle that it couldn't reach. Each such search makes that limit four times as long, for the rest of the step.
 - Two neighboring points with no lever may be different resting angles, so a point between them is solved. That's skipped if they're within 0.02°, or if both levers have the same sign and are over half the tolerance.
 - A lever that changes sign within 1e-11° and is never zero has jumped. That's a gap, and not a resting angle.
-- In every position, each tank's liquid lies level and keeps its amount. It runs fore and aft as well as sideways, and a trim that it would tip the ship away from isn't accepted. Spaces that are joined as one tank share one level.
-- An empty tank weighs nothing, is never measured, and is reported with no volume.
-- A tank that's full, within the weight tolerance, acts as a fixed weight at its center.
-- An angle fails if a tank can't hold its liquid, can't be measured, or can't be leveled within the tolerance. The reason names one tank that's at fault. Nonsense from a tank counts as no measurement. The liquid is never frozen or left out instead.
-- A tank with a negative amount, a density that isn't positive, a number that isn't finite or a volume that overflows refuses the whole call, even if it's empty, and the first such tank is named. A whole weight or displaced volume that overflows refuses it too.
-- An ordinary curve measures each tank no more than about thirty times for each point of the track.
+- A liquid runs fore and aft as well as sideways, and a trim that it would tip the ship away from is a knife edge like any other.
+- A liquid that fills a tank's lower space, within the weight tolerance, may be reported as filling just that space, as in a full tank.
+- Nonsense from a tank counts as no measurement, as it does from the hull. One answer like that ends the search for that level. The liquid is never frozen or left out instead. If several tanks are at fault, the first that's met is named.
+- A tank is too small if it still hasn't room a million times the cube root of the ship's volume above where its search started. It counts as not measured if it still holds too much that far below. The first search starts at the center of the fixed weights.
+- A refusal names the first bad tank, even if that's empty. A whole weight that overflows is `bad_total_weight`, and a displaced volume that does is `bad_density`.

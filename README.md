@@ -1,6 +1,6 @@
 # hull
 
-A library for C that finds how a ship floats, and follows its righting lever (GZ) as it heels, free to sink and trim. It also finds the resting angles, and where each opening first goes under. You keep the hull's shape: the library only asks your code for the volume under water, and its center, in positions that it chooses.
+A library for C that finds how a ship floats, and follows its righting lever (GZ) as it heels, free to sink and trim. It also finds the resting angles, and where each opening first goes under. Liquid in slack tanks runs to the low side as it does so. You keep the shapes of the hull and the tanks: the library only asks your code for the volume below a surface, and its center, in positions that it chooses.
 
 ## Build it, and run the example
 
@@ -8,7 +8,7 @@ A library for C that finds how a ship floats, and follows its righting lever (GZ
     cc -O2 -iquote out examples/coaster.c examples/mesh.c out/hull_rt.c out/libhull.a -pthread -lm -o out/coaster
     out/coaster
 
-examples/coaster.c prints the curve of a small cargo ship, and examples/mesh.c stands in for your geometry. out/hull.h describes every type and field.
+examples/coaster.c prints the curve of a small cargo ship with its fuel in a slack tank, and examples/mesh.c stands in for your geometry. out/hull.h describes every type and field.
 
 ## A first caller
 
@@ -63,33 +63,64 @@ It prints `15: 0.104`, `30: 0.200` and `60: 0.346`.
 | `openings` | Where each opening first goes under, to each side |
 | `gaps` | Where the curve couldn't be followed, so that a resting angle may be missing |
 | `track` | Every point on the way, from port to starboard |
-| `total` | The whole weight, and its center |
+| `total` | The sum of the fixed weights, and their center |
+
+## Slack tanks
+
+List each tank's liquid by its weight and density, and call `hull_solve_with_tanks` with a second function. That's told which tank, and a position whose `depth` is a level. It measures the points p of that tank with `dot(up, p) <= depth`, in the hull's axes, so the code for your hull may well do for it. To give the buoy a tank, add this above `main`:
+
+```c
+// The only tank is a ball of radius 0.5 around the origin.
+static hull_ImmersionOrNone measure_tank(void *context, int64_t tank, const hull_Position *at) {
+  (void)context, (void)tank;
+  double height = fmin(fmax(at->depth + 0.5, 0), 1), below = 0.75 * pow(1 - height, 2) / (1.5 - height);
+  hull_Vector center = {-below * at->up.x, -below * at->up.y, -below * at->up.z};
+  return (hull_ImmersionOrNone){.is_some = true, .value = {M_PI / 3 * height * height * (1.5 - height), center}};
+}
+```
+Then replace the call of `hull_solve`:
+```c
+  hull_Tank tanks[] = {{.amount = 0.2, .density = 0.9}};
+  ship.tanks = (hull_TankSlice){tanks, 1};
+  hull_CurveOrProblem result =
+    hull_solve_with_tanks(&ship, (hull_F64Slice){heels, 3}, &settings, measure, NULL, measure_tank, NULL);
+```
+It now prints `15: 0.094`, `30: 0.182` and `60: 0.315`.
+
+- **Each solved point** has `weight`, the whole ship's weight and center of gravity there. Its `tanks` has each one's `level`, `volume` and `center`, in your order.
+- **A tank** may have any shape and place. Spaces that you measure as one tank share one level, as if a pipe joined them. The level may be clear above or below the tank.
+- **An empty tank** is never measured, and its level, volume and center are 0. One that's full, within the weight tolerance, acts as a fixed weight at its center, and its level may be anywhere above it.
+- **An angle fails** with `tank_too_small`, `tank_not_measured` or `tank_not_leveled`. That's in `outcome.failed.kind`, and the member of the same name has the tank's index. `hull_solve` can't measure a tank, so it fails every angle of a ship that lists any liquid.
+- **Cost.** An ordinary curve measures each tank 10 to 25 times for each point of the track. A ship that falls to another trim or upends can take over 100.
 
 ## What's proved
 
-These hold whatever your geometry answers. The claims are on `solve`, in hull.stet. They see your geometry through its one caller, `ask` in geometry.stet.
+These hold whatever your geometry answers. The claims are on `solve_with_tanks`, in hull.stet, and `solve` returns just what that does. They see your geometry through its one caller, `ask` in geometry.stet.
 
-- **Input.** A call is refused just when its input is bad: a number that isn't finite, a heel or a setting out of its range, or a total weight or volume that isn't positive and finite. Your geometry is then never asked.
+- **Input.** A call is refused just when its input is bad: a number that isn't finite, a heel or a setting out of its range, a tank with a negative amount, a density that isn't positive or a volume that overflows, or a fixed total, whole weight or displaced volume that isn't positive and finite. Your geometry is then never asked.
 - **Answers.** Each requested angle comes back once, in its place, solved or marked failed.
-- **Weight.** `total` is the sum of your weights, at their common center. The sums are in doubles, in your order, and their rounding isn't counted in the tolerances.
-- **Balance.** A solved point holds just what your geometry measured in that position, and that balances `total` within both tolerances. The solver checks this of each point before it accepts it. Its lever comes from the same measurement, and its `up` from its heel and trim.
+- **Weight.** `total` is the sum of your fixed weights, at their common center. A solved point's `weight` is that plus each liquid's listed amount, at the center that you measured for it. The sums are in doubles, in your order, and their rounding isn't counted in the tolerances.
+- **Liquids.** For each tank that isn't empty, a solved point holds just what your geometry measured at that heel and trim and the reported level. That weighs what you listed, within the weight tolerance. The solver checks this each time that it levels a tank. An empty tank has no volume.
+- **Balance.** A solved point holds just what your geometry measured in that position, and that balances its `weight` within both tolerances. The solver checks this of each point before it accepts it. Its lever comes from the same measurement and the same center of gravity, and its `up` from its heel and trim.
 - **The track** runs from port to starboard, and has each heel once. It holds upright, each requested point, each other point that was solved, and each angle that a full search gave up on.
 - **Rests.** A resting angle has no lever, within the tolerance, and each point of the track with no lever is in just one rest. A rest is called stable just when the first point with a lever on each side is within a degree, and pushes back, with no failed point between.
 - **Gaps** cover each point that failed and the steps on both sides of it, and each step across which the lever changes sign. They cover no other step.
 - **Floating.** If there's a floating position, it's a stable or neutral rest with no failed point beside it. From upright to there, no point failed or pushes the ship back. A ship that could roll further to starboard, or into a gap there, isn't said to float short of that.
 - **Openings.** An opening is never called dry through a point of the track at which it's under water, or which failed. It's under at the angle where it's said to go under, and that's within 0.001° of upright or of a point where it's dry. It's only called unknown if a point on that side failed.
-- **Your geometry** is never given a depth or an `up` that isn't finite, or an `up` that doesn't follow from the heel and trim. If it returns, the call ends without a panic, unless memory runs out.
+- **Your geometry**, for the hull or a tank, is never given a depth or an `up` that isn't finite, or an `up` that doesn't follow from the heel and trim. If it returns, the call ends without a panic, unless memory runs out.
 
-The claims on rests, gaps and openings say nothing of what happens between two points of the track. That includes an angle at which a quick try failed, if a shorter step then got past it. Their angles are those of the track's points, which are only as exact as your tolerances: at 1e-3, an opening's angle can be out by some hundredths of a degree. The claims have their own formulas for the axes, and share only `sin`, `cos` and the conversion to radians with the code.
+The claims on rests, gaps and openings say nothing of what happens between two points of the track. That includes an angle at which a quick try failed, if a shorter step then got past it. Their angles are those of the track's points, which are only as exact as your tolerances: at 1e-3, an opening's angle can be out by some hundredths of a degree. The claims have their own formulas for the axes, and share only `sin`, `cos`, the conversion to radians, and the adding and scaling of vectors with the code.
 
 ## What's only tested
 
 - That the solver finds a balance where there is one, and gives the right reason where it doesn't. A library that marked every angle failed would satisfy the proofs.
+- That a tank's level is found where there is one, that a failure names the right tank, that a full tank acts as a fixed weight, and how many measurements it all takes.
+- That each question goes to the right one of your two functions, and that an empty tank is never measured. The second is proved only of `load`, the function that levels the tanks.
 - That the formulas for the axes mean what this page says, and that a refusal names the right input.
-- Which trim is found: the one that the ship came from, up to 89°, and not a knife edge. Knife edges are told by a slope, measured at the solution or at a guess close to it, or by tipping the ship until it has a lever.
+- Which trim is found: the one that the ship came from, up to 89°, and not a knife edge, with the liquids running. Knife edges are told by a slope, measured at the solution or at a guess close to it, or by tipping the ship until it has a lever.
 - That no step is longer than `max_step`, that the track runs far enough, and that points are added to close in on each rest and opening.
 - That two rests at neighboring points are told apart, and that an angle which short steps can't get past leaves a gap if the ship doesn't float there.
 - That a report on an opening says all that the track shows. The claims would allow a wider span, or a smaller angle for staying dry.
 - That there's a floating position wherever no gap is in the way.
 
-The tests use the wall-sided formula, a square log, generated barges, and geometry that's coarse, lies or has several trims. `floating` is compared with a plain model on every track of seven points. test/caller.c measures the answers again in C, calls from several threads at once, and runs a million angles, which takes about 2 seconds and 440 MB. test/hosts.sh builds and runs it.
+The tests use the wall-sided formula, a square log, generated barges, and geometry that's coarse, lies or has several trims. Generated ships with tanks are compared with a slow model that only uses bisection. `floating` is compared with a plain model on every track of seven points. test/caller.c measures the answers again in C, calls from several threads at once, and runs 20,000 tanks, and a million angles, which take a few seconds and 670 MB. test/hosts.sh builds and runs it.
