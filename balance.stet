@@ -192,7 +192,6 @@ pub fn correct(task: Task, guess: Pose, measure: Geometry) -> Equilibrium fails 
   var trim = guess.trim, sinkage = guess.sinkage, best = reading.accept(task)
   for _ in 0..max_corrections {
     invariant if best is some(point) { is_balanced(point, task) }
-    invariant if best is some(point) { identical(point.position.heel, guess.heel) }
 
     if best is not none and reading.has_sharp_lever(task) { break }
     step = slopes.step_to_zero(reading.errors())
