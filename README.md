@@ -91,7 +91,7 @@ It now prints `15: 0.094`, `30: 0.182` and `60: 0.315`.
 - **A tank** may have any shape and place. Spaces that you measure as one tank share one level, as if a pipe joined them. The level may be clear above or below the tank.
 - **An empty tank** is never measured, and its level, volume and center are 0. One that's full, within the weight tolerance, acts as a fixed weight at its center, and its level may be anywhere above it.
 - **An angle fails** with `tank_too_small`, `tank_not_measured` or `tank_not_leveled`. That's in `outcome.failed.kind`, and the member of the same name has the tank's index. `hull_solve` can't measure a tank, so it fails every angle of a ship that lists any liquid.
-- **Cost.** An ordinary curve measures each tank 10 to 25 times for each point of the track. A ship that falls to another trim or upends can take over 100.
+- **Cost.** An ordinary curve measures each tank about 7 to 25 times for each point of the track. A ship that falls to another trim or upends can take over 100.
 
 ## What's proved
 
