@@ -11,6 +11,7 @@ None.
 5. Whatever my geometry answers, for the hull or a tank, the call ends, and doesn't crash my program.
 6. At every solved point, no liquid is gained or lost: what I measured in each tank, at that very heel and trim and the reported level, weighs what I listed, within the weight tolerance as a fraction of that amount.
 7. Every solved point balances the fixed weights plus each liquid's listed weight at its measured center, and its lever is taken from that same center of gravity.
+8. With `is_symmetric` off, I get the answers that I got before there was such a setting, from the same measurements.
 
 ## Other rules
 - The hull heels about its own fore-and-aft axis, and then trims about the horizontal axis across it, freely at each angle.
@@ -37,3 +38,6 @@ None.
 - Nonsense from a tank counts as no measurement, as it does from the hull. One answer like that ends the search for that level. The liquid is never frozen or left out instead. If several tanks are at fault, the first that's met is named.
 - A tank is too small if it still hasn't room a million times the cube root of the ship's volume above where its search started. It counts as not measured if it still holds too much that far below. The first search starts at the center of the fixed weights.
 - A refusal names the first bad tank, even if that's empty. A whole weight that overflows is `bad_total_weight`, and a displaced volume that does is `bad_density`.
+- `is_symmetric` is only about the hull's shape. The weights, tanks and openings may be anywhere, and the two sides of the curve then differ as they do with it off.
+- With `is_symmetric` on, rules 1 and 6 still hold, so no point is copied from the other side. The mirror image only says where to measure, and how stiff the hull is in trim. So the two sides agree within the tolerances, and not bit for bit, and an angle that the geometry refuses on one side fails on just that side.
+- A hull that's wrongly called symmetric still gets points that balance. But a knife edge in trim may be missed, if the mirror image is stiff there.
