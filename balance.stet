@@ -4,6 +4,7 @@ import vectors { Vec2, vec2 }
 import ./geometry { Geometry, immersion_at, was_measured }
 import ./level { Liquid }
 import ./loading { Loading, is_whole_weight, keeps_liquids, load, surfaces_of }
+import ./mirror { Likeness, Measurement }
 import ./search { Reason, Search, find_zero }
 import ./space { Immersion, Position, Vector, distance_ahead, distance_to_starboard, has_true_up }
 import ./task { Task, Weight }
@@ -60,13 +61,13 @@ const max_trim = 89.0
 pub fn settle(task: Task, start: Pose, measure: Geometry) -> Equilibrium fails Reason {
   claim if succeeds { is_balanced(result, task) }
   claim if succeeds { identical(result.position.heel, start.heel) }
-  claim every correct(_, _, _) returned found { succeeds and identical(result, found) }
+  claim every correct(_, _, _, _) returned done { succeeds and identical(result, done.found) }
 
   found = fall_until_held(task, start, measure)
   if read(task, found, measure).accept(task) is some(point) { return point }
 
   // Depth and trim were each found by themselves, and very fine tolerances can need them together.
-  correct(task, found, measure)
+  correct(task, found, measure).found
 }
 
 // How many times over a ship can come to a balance that doesn't hold it.
@@ -177,15 +178,61 @@ const max_corrections = 10
 // ship would reach, since a hull can have several at one heel.
 const max_trim_correction = 2.0
 
-// Finds the equilibrium that's close to `guess` in a few measurements, by Broyden's method. It
-// fails at the first sign of trouble, so that its caller can try a better guess.
-pub fn correct(task: Task, guess: Pose, measure: Geometry) -> Equilibrium fails Reason {
+// An equilibrium, and the hull's likeness there if its slopes were measured and not borrowed.
+pub data Correction { found: Equilibrium, likeness: Likeness? }
+
+// Finds the equilibrium that's close to `guess` in a few measurements, or in about one if the hull
+// is `known` there. It fails at the first sign of trouble, so that its caller can try a better
+// guess.
+pub fn correct(task: Task, guess: Pose, measure: Geometry, known: Likeness? = none) -> Correction
+    fails Reason {
+  claim if succeeds { is_balanced(result.found, task) }
+  claim if succeeds { identical(result.found.position.heel, guess.heel) }
+
+  if not guess.trim.abs() <= max_trim { fail :upends }
+
+  // A likeness can mislead, so it never decides that a guess is trouble.
+  if known is some(borrowed) {
+    quick: Equilibrium? = correct_by(borrowed, task, guess, measure) catch _ { none }
+    if quick is some(found) { return Correction { found, likeness: none } }
+  }
+
+  here = read(task, guess, measure)
+  (slopes, likeness) = measure_slopes(task, guess, here, measure)
+  found = converge(task, guess, here, slopes, 0.0, measure)
+  Correction { found, likeness: likeness.through(found.position, found.immersion) }
+}
+
+// Takes the hull's slopes from a likeness, and the first step too if that's at the same heel. The
+// tanks are measured as always, since they may make this side less stiff than the other.
+fn correct_by(likeness: Likeness, task: Task, guess: Pose, measure: Geometry) -> Equilibrium
+    fails Reason {
   claim if succeeds { is_balanced(result, task) }
   claim if succeeds { identical(result.position.heel, guess.heel) }
 
-  if not guess.trim.abs() <= max_trim { fail :upends }
-  var reading = read(task, guess, measure)
-  var slopes = measure_slopes(task, guess, reading, measure)
+  loading = load(task, guess.heel, guess.trim, guess.surfaces, measure)
+  estimate = read_hull(task, guess, loading, measure, likeness)
+  (slopes, _) = measure_slopes(task, guess, estimate, measure, likeness)
+  doubt = stiffness_lost_over(likeness.distance_to(estimate.position, task.scale()))
+  if not slopes.spare_stiffness(task) >= doubt { fail :no_convergence }
+
+  // An estimate can stand in for a measurement only where it couldn't be accepted.
+  is_aim = likeness.is_at(guess.heel) and not estimate.is_close(task)
+  first = if is_aim { estimate } else { read_hull(task, guess, loading, measure) }
+  converge(task, guess, first, slopes, doubt, measure)
+}
+
+// Goes from the reading at `guess` to the equilibrium, by Broyden's method. `doubt` is how much
+// less stiff in trim the ship could be at the guess than the slopes say.
+fn converge(
+  task: Task,
+  guess: Pose,
+  take first: Reading,
+  first_slopes: Slopes,
+  doubt: F64,
+  measure: Geometry,
+) -> Equilibrium fails Reason {
+  var reading = first, slopes = first_slopes
   spare = slopes.spare_stiffness(task)
   if not spare >= 0.0 { fail :no_convergence }
 
@@ -221,7 +268,7 @@ pub fn correct(task: Task, guess: Pose, measure: Geometry) -> Equilibrium fails 
   // once. The steps' own slopes then show it.
   has_surged =
     not slopes.spare_stiffness(task) >= spare / 2.0 and task.tanks.any(tank => tank.amount > 0.0)
-  if has_surged or spare < stiffness_at_risk(task, guess, found.pose()) {
+  if has_surged or spare - doubt < stiffness_at_risk(task, guess, found.pose()) {
     check_steady(task, found.pose(), measure)
   }
 
@@ -229,17 +276,20 @@ pub fn correct(task: Task, guess: Pose, measure: Geometry) -> Equilibrium fails 
 }
 
 // The stiffness in trim is measured at the guess, and a short hull can lose all of it on the way
-// to the equilibrium. This is a generous estimate of the loss, per degree. A long hull with a close
-// guess has far more to spare, and so needn't be measured again.
+// to the equilibrium. A long hull with a close guess has far more to spare, and so needn't be
+// measured again.
 fn stiffness_at_risk(task: Task, guess: Pose, found: Pose) -> F64 {
   distance = (found.sinkage - guess.sinkage).abs()
     + (found.trim - guess.trim).abs().to_radians() * task.scale()
-  (100.0 * distance).to_radians()
+  stiffness_lost_over(distance)
 }
+
+// Returns a generous estimate of the stiffness, per degree, that a hull can lose as it moves.
+fn stiffness_lost_over(distance: F64) -> F64 { (100.0 * distance).to_radians() }
 
 // Fails if the ship would fall away from this trim.
 fn check_steady(task: Task, pose: Pose, measure: Geometry) fails Reason {
-  slopes = measure_slopes(task, pose, read(task, pose, measure), measure)
+  (slopes, _) = measure_slopes(task, pose, read(task, pose, measure), measure)
   if not slopes.spare_stiffness(task) >= 0.0 { fail :no_convergence }
 }
 
@@ -250,13 +300,24 @@ type Slopes { excess: Vec2<F64>, moment: Vec2<F64> }
 // The step by which slopes are measured. It's long enough for geometry in single precision.
 const slope_step = 1e-4
 
-fn measure_slopes(task: Task, pose: Pose, here: Reading, measure: Geometry) -> Slopes fails Reason {
+// Returns the whole ship's slopes, and those of just the hull.
+fn measure_slopes(
+  task: Task,
+  pose: Pose,
+  here: Reading,
+  measure: Geometry,
+  known: Likeness? = none,
+) -> (Slopes, Likeness) fails Reason {
   deeper = Pose { ..pose, sinkage: pose.sinkage + slope_step * task.scale() }
   tipped = Pose { ..pose, trim: pose.trim + slope_step.to_degrees(), surfaces: here.surfaces() }
-  by_sinkage =
-    (read_hull(task, deeper, here.loading, measure).errors() - here.errors()) / slope_step
-  by_trim = (read(task, tipped, measure).errors() - here.errors()) / slope_step
-  Slopes { excess: vec2(by_sinkage.x, by_trim.x), moment: vec2(by_sinkage.y, by_trim.y) }
+  at_depth = read_hull(task, deeper, here.loading, measure, known)
+  shifted = load(task, tipped.heel, tipped.trim, tipped.surfaces, measure)
+  at_trim = read_hull(task, tipped, shifted, measure, known)
+  by_sinkage = (at_depth.errors() - here.errors()) / slope_step
+  by_trim = (at_trim.errors() - here.errors()) / slope_step
+  slopes = Slopes { excess: vec2(by_sinkage.x, by_trim.x), moment: vec2(by_sinkage.y, by_trim.y) }
+  pivot = here.loading.weight.center
+  (slopes, Likeness(pivot, here.measurement(), at_depth.measurement(), at_trim.measurement()))
 }
 
 // Returns the trimming lever that one more degree of trim would add, if the ship stayed afloat.
@@ -321,21 +382,27 @@ fn read(task: Task, pose: Pose, measure: Geometry) -> Reading fails Reason {
   read_hull(task, pose, load(task, pose.heel, pose.trim, pose.surfaces, measure), measure)
 }
 
-// Measures just the hull, given the loading at this pose's heel and trim.
-fn read_hull(task: Task, pose: Pose, take loading: Loading, measure: Geometry) -> Reading
-    fails Reason {
+// Measures just the hull, given the loading at this pose's heel and trim. If the hull is `known`,
+// it's only estimated.
+fn read_hull(
+  task: Task,
+  pose: Pose,
+  take loading: Loading,
+  measure: Geometry,
+  known: Likeness? = none,
+) -> Reading fails Reason {
   claim if succeeds {
     is_true_reading(result, task) and identical(result.position.heel, pose.heel)
   }
 
-  claim if succeeds { was_measured(:hull, result.position, result.immersion) }
+  claim if succeeds and known is none { was_measured(:hull, result.position, result.immersion) }
   claim if succeeds {
     identical((result.position.trim, result.loading), (pose.trim, loading))
   }
 
   weight = loading.weight
   position = Position.holding(weight.center, pose.sinkage, pose.heel, pose.trim)
-  immersion = immersion_at(:hull, position, measure)
+  immersion = known?.estimate(position) else immersion_at(:hull, position, measure)
   offset = immersion.center - weight.center
   Reading {
     position,
@@ -344,6 +411,10 @@ fn read_hull(task: Task, pose: Pose, take loading: Loading, measure: Geometry) -
     excess: immersion.volume * task.water_density / weight.amount - 1.0,
     trimming_lever: if immersion.volume > 0.0 { position.ahead().dot(offset) } else { 0.0 },
   }
+}
+
+fn Reading.measurement(self) -> Measurement {
+  Measurement { position: @position, immersion: @immersion }
 }
 
 fn Reading.surfaces(self) -> List<Vector> { surfaces_of(@loading.liquids, @position.up) }
@@ -357,6 +428,12 @@ fn Reading.has_sharp_lever(self, task: Task) -> Bool {
   @excess.abs() * task.scale() <= task.settings.lever_tolerance / 4.0
 }
 
+fn Reading.is_close(self, task: Task) -> Bool {
+  @immersion.volume > 0.0
+    and @excess.abs() <= task.settings.weight_tolerance
+    and @trimming_lever.abs() <= task.settings.lever_tolerance
+}
+
 fn Reading.accept(self, task: Task) -> Equilibrium? {
   claim if result is some(point) {
     identical(point.position, @position)
@@ -367,11 +444,7 @@ fn Reading.accept(self, task: Task) -> Equilibrium? {
       and if is_true_reading(self, task) { forces_balance(point, task) }
   }
 
-  is_close = @immersion.volume > 0.0
-    and @excess.abs() <= task.settings.weight_tolerance
-    and @trimming_lever.abs() <= task.settings.lever_tolerance
-
-  if not is_close { return none }
+  if not @is_close(task) { return none }
   Loading { weight, liquids } = @loading
   lever = -@position.left().dot(@immersion.center - weight.center)
   Equilibrium { position: @position, immersion: @immersion, lever, weight, tanks: liquids }

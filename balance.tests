@@ -1,4 +1,5 @@
 import ./geometry { Shape }
+import ./mirror { Mirror }
 import ./shapes {
   Barge, Space, at, barge, lighter, loaded, measure_ball, measure_spaces, tank_a, wall_sided_lever,
   with_levers,
@@ -79,7 +80,7 @@ test "a ship floats at up to 89 degrees of trim, and upends beyond that" {
   expect settle(task, level, (_, p) => with_levers(p, p.trim - beyond)) fails :upends
 
   guess = Pose { ..level, trim: 88.5 * side }
-  expect correct(task, guess, (_, p) => with_levers(p, p.trim - within)).position.trim
+  expect correct(task, guess, (_, p) => with_levers(p, p.trim - within)).found.position.trim
     .is_near(within, 1e-5)
   expect correct(task, guess, (_, p) => with_levers(p, p.trim - beyond)) fails :no_convergence
 
@@ -175,7 +176,7 @@ test "a close guess is corrected in a few measurements, to where the search ends
   corrected = correct(task, guess, (_, position) => {
     calls += 1
     barge.measure(position)
-  })
+  }).found
 
   expect calls <= 7
   expect corrected.position.trim.is_near(pose.trim, 1e-4)
@@ -281,4 +282,63 @@ test "a stiff guess isn't corrected to a knife edge where liquid has started to 
   level = Pose { heel: 0.0, trim: 0.0, sinkage: 0.0 }
   expect correct(task, level, measure_surging) fails :no_convergence
   expect settle(task, level, measure_surging).position.trim.is_near(0.3, 1e-4)
+}
+
+// Corrects a guess, and returns what that says of the hull at the opposite heel.
+fn mirrored(task: Task, guess: Pose, measure: Geometry) -> Likeness? {
+  var mirror = Mirror()
+  mirror.offer(try correct(task, guess, measure).likeness)
+  mirror.at(-guess.heel)
+}
+
+fn just_off(pose: Pose) -> Pose {
+  Pose { ..pose, trim: pose.trim + 0.003, sinkage: pose.sinkage - 0.002 }
+}
+
+test "with a likeness from the other side, one measurement corrects a guess" {
+  (task, heel) = (loaded(3500.0, at(4.0, each(0.0, 0.3), 3.0)), each(35.0, -100.0))
+  known = mirrored(task, just_off(settled(task, -heel).pose()), (_, p) => barge.measure(p))
+  searched = settled(task, heel)
+
+  var asked = List<Position>()
+  corrected = correct(task, just_off(searched.pose()), (_, position) => {
+    asked.push(position)
+    barge.measure(position)
+  }, known)
+
+  expect asked == [corrected.found.position] and corrected.likeness is none
+  expect corrected.found.lever.is_near(searched.lever, 1e-5)
+}
+
+test "a likeness that's no use is ignored" {
+  task = loaded(3500.0, at(4.0, 0.0, 3.0))
+  other = each(Barge { ..barge, beam: 3.6 }, Barge { ..barge, length: 70.0 })
+  known = mirrored(task, settled(task, -10.0, other).pose(), (_, p) => other.measure(p))
+  guess = just_off(settled(task, 10.0).pose())
+  expect known is not none
+  expect correct(task, guess, (_, p) => barge.measure(p), known)
+    == correct(task, guess, (_, p) => barge.measure(p))
+}
+
+test "a trim that's stiff to one side isn't accepted where the load makes it a knife edge" {
+  // The hull is a ball. The weight is below its middle at 90 degrees, and above it at -90.
+  task = loaded(2.0943951023931953, at(0.0, -0.5, 0.0))
+  known = mirrored(task, Pose { heel: 90.0, trim: 0.0, sinkage: 0.5 }, (_, p) => measure_ball(p))
+  guess = Pose { heel: -90.0, trim: 0.0, sinkage: -0.5 }
+  expect known is not none
+  expect correct(task, guess, (_, p) => measure_ball(p), known) fails :no_convergence
+}
+
+// A made-up ship, half of whose weight is liquid. That only runs fore and aft at a heel to port.
+fn measure_lopsided(shape: Shape, position: Position) -> Immersion? {
+  run = if position.heel < 0.0 { 3.0 * position.trim } else { 0.0 }
+  with_levers(position, if shape is :hull { position.trim } else { run })
+}
+
+test "nor is it accepted where a tank makes it one" {
+  tanks = [Tank { amount: 0.5, density: 0.5 }]
+  task = Task { ..loaded(0.5, at(0.0, 0.0, 0.0)), tanks, whole_amount: 1.0 }
+  known = mirrored(task, Pose { heel: 20.0, trim: 0.0, sinkage: 0.0 }, measure_lopsided)
+  guess = Pose { heel: -20.0, trim: 0.0, sinkage: 0.0 }
+  expect known is not none and correct(task, guess, measure_lopsided, known) fails :no_convergence
 }

@@ -49,7 +49,7 @@ pub spec fn holds(points: [Point], point: Point) -> Bool {
 // Every balance that was found is among the points, and so is every angle that a full search gave
 // up on. A correction that fails only leads to a shorter step, or to a full search.
 pub spec fn holds_every_answer(points: [Point]) -> Bool {
-  (every correct(_, _, _) returned found { holds(points, solved_point(found)) })
+  (every correct(_, _, _, _) returned done { holds(points, solved_point(done.found)) })
     and (every settle(_, _, _) returned found { holds(points, solved_point(found)) })
     and (every settle(_, start, _) failed reason {
       holds(points, Point { heel: start.heel, outcome: :failed(reason) })
@@ -191,7 +191,7 @@ fn Trail.step_to(edit self, heel: F64, task: Task, measure: Geometry) {
     next = if (heel - from).abs() <= step.abs() * 1.25 { heel } else { from + step }
     proof short_step_falls_short(from, heel, step, next)
     guess = @predict(next) else break
-    corrected: Equilibrium? = correct(task, guess, measure) catch _ { none }
+    corrected: Equilibrium? = correct(task, guess, measure).found catch _ { none }
     half = (next - from) / 2.0
     if corrected is some(found) {
       @add(Point { heel: next, outcome: :solved(found) }, some(copy @anchor))
@@ -247,7 +247,7 @@ pub fn solve_between(
   claim holds_every_answer([result])
 
   start = inner.pose()
-  found = correct(task, on_line(start, outer.pose(), heel), measure) catch _ {
+  found = correct(task, on_line(start, outer.pose(), heel), measure).found catch _ {
     return search_from(Pose { ..start, heel }, task, measure)
   }
 
