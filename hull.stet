@@ -6,6 +6,7 @@ must terminate
 
 import ./geometry { Geometry, Shape, ask, was_measured }
 import ./level { was_sounded }
+import ./mirror { Mirror }
 import ./openings { Opening, follow_opening, is_true_opening }
 import ./refine { refine }
 import ./rests {
@@ -164,7 +165,9 @@ export fn solve_with_tanks(
   task = Task.new(ship, settings)
   check_heels(heels)
 
-  (points, coarse) = sweep(heels, task, (shape, at) => dispatch(shape, at, measure, measure_tank))
+  var mirror = Mirror()
+  (points, coarse) =
+    sweep(heels, task, edit mirror, (shape, at) => dispatch(shape, at, measure, measure_tank))
   added =
     refine(coarse, ship.openings, task, (shape, at) => dispatch(shape, at, measure, measure_tank))
   track = (coarse + added).sorted_by(point => point.heel)
@@ -188,7 +191,12 @@ fn dispatch(
 }
 
 // Returns the point for each heel, and all the points on the way, from port to starboard.
-fn sweep(heels: [F64], task: Task, measure: Geometry) -> (List<Point>, List<Point>) {
+fn sweep(
+  heels: [F64],
+  task: Task,
+  edit mirror: Mirror,
+  measure: Geometry,
+) -> (List<Point>, List<Point>) {
   proved require 0.001 <= task.settings.max_step <= 90.0
   proved require every heel in heels { heel.abs() <= 360.0 }
   claim result.0.size == heels.size
@@ -219,11 +227,11 @@ fn sweep(heels: [F64], task: Task, measure: Geometry) -> (List<Point>, List<Poin
     }
 
     edit side = if heels[index] < 0.0 { to_port } else { starboard }
-    side.extend_to(heels[index], task, measure)
+    side.extend_to(heels[index], task, edit mirror, measure)
     points[index] = side.end()
   }
 
-  starboard.run_on(1.0, task, measure)
-  to_port.run_on(-1.0, task, measure)
+  starboard.run_on(1.0, task, edit mirror, measure)
+  to_port.run_on(-1.0, task, edit mirror, measure)
   (points, to_port.points[1..].reversed() + starboard.points)
 }

@@ -247,8 +247,12 @@ test "a ship that nothing holds is followed one step beyond a full turn each way
 }
 
 test "the default settings are the README's" {
-  expect default_settings()
-    == Settings { weight_tolerance: 1e-6, lever_tolerance: 1e-5, max_step: 2.0 }
+  expect default_settings() == Settings {
+    weight_tolerance: 1e-6,
+    lever_tolerance: 1e-5,
+    max_step: 2.0,
+    is_symmetric: false,
+  }
 }
 
 test "half a turn with its rests and an opening takes under 500 measurements" {

@@ -28,6 +28,9 @@ pub data Settings {
   // The longest step in heel, in degrees from 0.001 to 90. Whatever comes and goes again within
   // one step can be missed.
   max_step: F64 = 2.0,
+  // The hull is the same on both sides of the plane y = 0, so what's found on one side can save
+  // measurements on the other. The weights, tanks and openings needn't be symmetric.
+  is_symmetric: Bool = false,
 }
 
 // Why a call was refused. A number is an index into the caller's array.

@@ -2,8 +2,9 @@
 
 part proofs/steps
 
-import ./balance { Equilibrium, Pose, correct, is_balanced, settle }
+import ./balance { Correction, Equilibrium, Pose, correct, is_balanced, settle }
 import ./geometry { Geometry }
+import ./mirror { Mirror }
 import ./search { Reason }
 import ./space { Immersion, Position }
 import ./task { Task, full_turn }
@@ -124,7 +125,7 @@ pub fn Trail.from_upright(task: Task, measure: Geometry) -> Trail {
 pub fn Trail.end(self) -> Point { @points[@points.size - 1] }
 
 // Goes on to `heel` in equal steps, none of them longer than the settings allow.
-pub fn Trail.extend_to(edit self, heel: F64, task: Task, measure: Geometry) {
+pub fn Trail.extend_to(edit self, heel: F64, task: Task, edit mirror: Mirror, measure: Geometry) {
   proved require 0.001 <= task.settings.max_step <= 90.0 and heel.abs() <= 360.0
   proved require runs_outward(@points) and (heel == @end().heel or is_beyond(heel, @end().heel))
   claim adds_sound_points(old @points, @points, task)
@@ -140,16 +141,16 @@ pub fn Trail.extend_to(edit self, heel: F64, task: Task, measure: Geometry) {
     steps = (left.abs() / task.settings.max_step - 1e-6).ceil()
     if steps <= 1.0 { break }
     proof equal_step_falls_short(@end().heel, heel, task.settings.max_step, steps)
-    @step_to(@end().heel + left / steps, task, measure)
+    @step_to(@end().heel + left / steps, task, edit mirror, measure)
   }
 
-  if @end().heel != heel { @step_to(heel, task, measure) }
+  if @end().heel != heel { @step_to(heel, task, edit mirror, measure) }
 }
 
 // Goes on past the requested angles until a ship that's let go upright would have stopped rolling
 // this way, and until the trail doesn't end on a resting angle, whose far side has to be seen.
 // `side` is 1 for starboard and -1 for port.
-pub fn Trail.run_on(edit self, side: F64, task: Task, measure: Geometry) {
+pub fn Trail.run_on(edit self, side: F64, task: Task, edit mirror: Mirror, measure: Geometry) {
   proved require 0.001 <= task.settings.max_step <= 90.0
   proved require runs_outward(@points) and is_on_side(@end().heel, side)
   claim runs_outward(@points) and is_on_side(@end().heel, side)
@@ -167,14 +168,14 @@ pub fn Trail.run_on(edit self, side: F64, task: Task, measure: Geometry) {
     last = @end().solution() else break
     if last.lever * side > tolerance { is_held = true }
     if (is_held and last.lever.abs() > tolerance) or @end().heel.abs() > full_turn { break }
-    @step_to(@end().heel + side * task.settings.max_step, task, measure)
+    @step_to(@end().heel + side * task.settings.max_step, task, edit mirror, measure)
   }
 }
 
 // Takes one step, in shorter ones if it gives trouble. If those do too, the ship has fallen to
 // another trim or can't be floated, and a full search finds out which. That search is made where
 // the trouble is, since the ship may float again by the end of the step.
-fn Trail.step_to(edit self, heel: F64, task: Task, measure: Geometry) {
+fn Trail.step_to(edit self, heel: F64, task: Task, edit mirror: Mirror, measure: Geometry) {
   proved require runs_outward(@points) and is_beyond(heel, @end().heel) and heel.abs() <= 450.0
   claim adds_sound_points(old @points, @points, task)
   claim holds_every_answer(@points)
@@ -191,10 +192,11 @@ fn Trail.step_to(edit self, heel: F64, task: Task, measure: Geometry) {
     next = if (heel - from).abs() <= step.abs() * 1.25 { heel } else { from + step }
     proof short_step_falls_short(from, heel, step, next)
     guess = @predict(next) else break
-    corrected: Equilibrium? = correct(task, guess, measure).found catch _ { none }
+    corrected: Correction? = correct(task, guess, measure, mirror.at(next)) catch _ { none }
     half = (next - from) / 2.0
-    if corrected is some(found) {
-      @add(Point { heel: next, outcome: :solved(found) }, some(copy @anchor))
+    if corrected is some(done) {
+      @add(Point { heel: next, outcome: :solved(done.found) }, some(copy @anchor))
+      if task.settings.is_symmetric and done.likeness is some(likeness) { mirror.offer(likeness) }
     } else if half.abs() >= shortest {
       step = half
       continue

@@ -3,7 +3,8 @@ import ./task { Settings }
 
 fn followed(task: Task, heel: F64, measure: fn(Position) -> Immersion?) -> List<Point> {
   var trail = Trail.from_upright(task, (_, position) => measure(position))
-  trail.extend_to(heel, task, (_, position) => measure(position))
+  var mirror = Mirror()
+  trail.extend_to(heel, task, edit mirror, (_, position) => measure(position))
   trail.points
 }
 

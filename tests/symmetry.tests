@@ -1,8 +1,10 @@
 // Runs whole calls on a hull that's the same to port as to starboard.
 
-import ../hull { default_settings, solve }
-import ../shapes { at, lighter }
-import ../task { Ship, Weight }
+import ../balance { Equilibrium }
+import ../hull { Curve, default_settings, solve, solve_with_tanks }
+import ../shapes { at, lighter, measure_spaces, tank_a }
+import ../space { Position, Vector }
+import ../task { Settings, Ship, Tank, Weight }
 
 const both_sides = List.filled_by(13, i => F64(i - 6) * 10.0)
 
@@ -14,7 +16,7 @@ test "by default, the hull is measured just where it was before it could be call
 
   // The checksum covers each position to nine places, and their order.
   var calls = 0, checksum = 0
-  _ = solve(ship, both_sides, default_settings(), position => {
+  curve = solve(ship, both_sides, default_settings(), position => {
     calls += 1
     for number in [position.heel, position.trim, position.depth] {
       digits = (number * 1e9).round().to_int() else panic("the position is finite")
@@ -25,4 +27,130 @@ test "by default, the hull is measured just where it was before it could be call
   })
 
   expect (calls, checksum) == expected
+  if center.x == 0.0 { expect_plain_levers(curve) }
+}
+
+const symmetric = Settings { is_symmetric: true }
+
+fn fixed(x: F64, y: F64, z: F64) -> List<Weight> {
+  [Weight { amount: 1600.0, center: at(x, y, z) }]
+}
+
+fn curve_of(weights: [Weight], heels: [F64], openings: [Vector] = []) -> Curve {
+  follow(Ship { weights, water_density: 1.0, openings }, heels, symmetric).0
+}
+
+// Returns the curve, and how often the hull was measured. No point may be just a mirror image.
+fn follow(ship: Ship, heels: [F64], settings: Settings) -> (Curve, Int) {
+  var asked = List<Position>()
+  curve = solve_with_tanks(
+    ship,
+    heels,
+    settings,
+    position => {
+      asked.push(position)
+      lighter.measure(position)
+    },
+    (_, position) => measure_spaces([tank_a], position),
+  )
+
+  for found in curve.track.filter_map(point => point.solution()) {
+    expect asked.has(found.position) and lighter.measure(found.position) == found.immersion
+  }
+
+  (curve, asked.size)
+}
+
+// Returns the curve with the setting on, which has to save a quarter of the hull's measurements.
+fn saving_curve(ship: Ship, heels: [F64] = both_sides, max_step: F64 = 2.0) -> Curve {
+  (curve, calls) = follow(ship, heels, Settings { max_step, is_symmetric: true })
+  expect calls * 4 <= follow(ship, heels, Settings { max_step }).1 * 3
+  curve
+}
+
+fn solved(curve: Curve, heel: F64) -> Equilibrium {
+  curve.points.first_where(point => point.heel == heel)?.solution() else panic("{heel} failed")
+}
+
+fn is_at(place: Vector, x: F64, y: F64, z: F64) -> Bool {
+  place.x.is_near(x, 1e-4) and place.y.is_near(y, 1e-4) and place.z.is_near(z, 1e-4)
+}
+
+fn expect_plain_levers(curve: Curve) {
+  for (heel, lever) in [(20.0, 0.4177), (40.0, 1.1605), (60.0, 1.4938)] {
+    expect solved(curve, heel).lever.is_near(lever, 1e-4)
+    expect solved(curve, -heel).lever.is_near(-lever, 1e-4)
+  }
+}
+
+test "both sides take three quarters of the measurements, whichever is requested first" {
+  ship = Ship { weights: fixed(0.0, 0.0, 3.0), water_density: 1.0 }
+  curve = saving_curve(ship, each(both_sides, both_sides.reversed()))
+  expect_plain_levers(curve)
+  expect curve.floating?.at.position.heel == 0.0 and curve.gaps.is_empty()
+}
+
+test "a ship trims and sinks alike to both sides" {
+  ship = Ship { weights: fixed(2.0, 0.0, 3.5), water_density: 1.0 }
+  curve = saving_curve(ship)
+  for heel in [30.0, -30.0] {
+    position = solved(curve, heel).position
+    expect position.trim.is_near(3.10, 0.01) and position.depth.is_near(3.4590, 1e-4)
+  }
+
+  to_port = solved(curve, -30.0)
+  expect to_port.lever.is_near(-0.4978, 1e-4)
+  expect is_at(to_port.immersion.center, 2.0836, 1.2027, 2.4123)
+}
+
+test "uneven angles come back in the caller's order" {
+  heels = [25.0, -45.0, 0.0, -10.0, -45.0]
+  curve = curve_of(fixed(0.0, 0.0, 3.0), heels)
+  expect curve.points.map(point => point.heel) == heels
+  for i, lever in [0.5536, -1.3435, 0.0, -0.1937, -1.3435] {
+    expect curve.points[i].solution() is some(found) and found.lever.is_near(lever, 1e-4)
+  }
+
+  expect solved(curve_of(fixed(0.0, 0.0, 3.0), [-45.0]), -45.0).lever.is_near(-1.3435, 1e-4)
+}
+
+test "a symmetric ship that lolls still floats to starboard" {
+  curve = curve_of(fixed(0.0, 0.0, 4.2), [-30.0, 30.0])
+  expect curve.rests.map(rest => rest.stability) == [:stable, :unstable, :stable]
+  for i, heel in [-18.50, 0.0, 18.50] { expect curve.rests[i].at.position.heel.is_near(heel, 0.01) }
+  expect curve.floating == curve.rests[2]
+}
+
+test "a slack tank runs to port, and the hull's measurements are still saved" {
+  weights = [Weight { amount: 1312.0, center: at(0.0, 0.0, 3.5) }]
+  tanks = [Tank { amount: 288.0, density: 0.9 }]
+  point = solved(saving_curve(Ship { weights, water_density: 1.0, tanks }), -20.0)
+  expect point.lever.is_near(-0.2256, 1e-4)
+  expect point.tanks is [liquid]
+    and liquid.level.is_near(1.8794, 1e-4)
+    and liquid.volume.is_near(320.0, 1e-4)
+    and is_at(liquid.center, 0.0, 0.9706, 1.1766)
+  expect point.weight.amount == 1600.0 and is_at(point.weight.center, 0.0, 0.1747, 3.0818)
+}
+
+test "each opening goes under on its own side" {
+  openings = [at(18.0, -5.0, 7.0), at(18.0, 5.0, 7.0)]
+  found = curve_of(fixed(2.0, 0.0, 3.5), both_sides, openings).openings
+  expect found[0].to_starboard is :goes_under_at(a) and a.is_near(20.54, 0.01)
+  expect found[1].to_port is :goes_under_at(b) and b.is_near(20.54, 0.01)
+  expect found[0].to_port == :stays_dry_to(60.0) and found[1].to_starboard == :stays_dry_to(60.0)
+}
+
+test "an angle that the geometry refuses fails on just that side" {
+  side = each(1.0, -1.0)
+  ship = Ship { weights: fixed(2.0, 0.0, 3.5), water_density: 1.0 }
+  curve = solve(ship, both_sides, symmetric, position => {
+    if 25.0 < position.heel * side < 35.0 { none } else { lighter.measure(position) }
+  })
+
+  for point in curve.points {
+    expect (point.outcome is :failed(_)) == (point.heel == 30.0 * side)
+  }
+
+  expect solved(curve, -30.0 * side).lever.is_near(-0.4978 * side, 1e-4) and curve.gaps.size == 1
 }
