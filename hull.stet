@@ -168,8 +168,13 @@ export fn solve_with_tanks(
   var mirror = Mirror()
   (points, coarse) =
     sweep(heels, task, edit mirror, (shape, at) => dispatch(shape, at, measure, measure_tank))
-  added =
-    refine(coarse, ship.openings, task, (shape, at) => dispatch(shape, at, measure, measure_tank))
+  added = refine(
+    coarse,
+    ship.openings,
+    task,
+    mirror,
+    (shape, at) => dispatch(shape, at, measure, measure_tank),
+  )
   track = (coarse + added).sorted_by(point => point.heel)
   rests = find_rests(track, settings.lever_tolerance)
   floating = find_floating(rests, track, settings.lever_tolerance)

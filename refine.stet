@@ -4,6 +4,7 @@ part proofs/intervals
 
 import ./balance { Equilibrium }
 import ./geometry { Geometry }
+import ./mirror { Mirror }
 import ./openings { flooding_accuracy }
 import ./space { Immersion, Position, Vector }
 import ./task { Task }
@@ -35,7 +36,13 @@ const golden_section = 0.381966
 
 // Returns the points to add to a track, which runs from port to starboard. A point that failed is
 // among them, so that no rest or opening is vouched for across it.
-pub fn refine(track: [Point], openings: [Vector], task: Task, measure: Geometry) -> List<Point> {
+pub fn refine(
+  track: [Point],
+  openings: [Vector],
+  task: Task,
+  mirror: Mirror,
+  measure: Geometry,
+) -> List<Point> {
   proved require is_in_order(track) and are_listed_truly(track)
   claim have_own_heels(track + result)
   claim are_sound(result, task)
@@ -60,8 +67,14 @@ pub fn refine(track: [Point], openings: [Vector], task: Task, measure: Geometry)
       share = interval.share_for_lever(task.settings.lever_tolerance)
         else interval.share_for_opening(openings)
         else continue
-      point =
-        solve_between(interval.inner, interval.outer, interval.split(share, pass), task, measure)
+      point = solve_between(
+        interval.inner,
+        interval.outer,
+        interval.split(share, pass),
+        task,
+        mirror,
+        measure,
+      )
       added.push(point)
       middle = point.solution() else continue
       is_from_flat = interval.is_flat(task.settings.lever_tolerance)

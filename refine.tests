@@ -16,7 +16,8 @@ test "between two trims, the ship keeps the one that's closer to upright" {
   (side, trim) = (each(1.0, -1.0), each(10.0, -10.0))
   task = loaded(1.0, at(0.0, 0.0, 0.0))
   ends = [point_at(10.0 * side, trim, task), point_at(12.0 * side, -trim, task)]
-  added = refine(ends.sorted_by(point => point.heel), [], task, (_, p) => measure_two_trims(p))
+  added =
+    refine(ends.sorted_by(point => point.heel), [], task, Mirror(), (_, p) => measure_two_trims(p))
   expect added.size > 0
   expect added.all(
     point => point.solution() is some(found) and found.position.trim.is_near(trim, 1e-3)

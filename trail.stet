@@ -242,6 +242,7 @@ pub fn solve_between(
   outer: Equilibrium,
   heel: F64,
   task: Task,
+  mirror: Mirror,
   measure: Geometry,
 ) -> Point {
   claim is_sound(result, task)
@@ -249,7 +250,10 @@ pub fn solve_between(
   claim holds_every_answer([result])
 
   start = inner.pose()
-  found = correct(task, on_line(start, outer.pose(), heel), measure).found catch _ {
+
+  // Both ends hold in trim, so a likeness that's only close by is enough here.
+  known = mirror.nearest(heel)
+  found = correct(task, on_line(start, outer.pose(), heel), measure, known).found catch _ {
     return search_from(Pose { ..start, heel }, task, measure)
   }
 

@@ -154,3 +154,14 @@ test "an angle that the geometry refuses fails on just that side" {
 
   expect solved(curve, -30.0 * side).lever.is_near(-0.4978 * side, 1e-4) and curve.gaps.size == 1
 }
+
+test "the saving holds for a weight to one side, for other steps, and for angles with rounding" {
+  heels = each(both_sides, List.filled_by(201, i => -70.0 + F64(i) * 0.7))
+  ship = Ship { weights: fixed(2.0, each(0.0, 0.4), 3.5), water_density: 1.0 }
+  _ = saving_curve(ship, heels, each(0.5, 2.0, 5.0))
+}
+
+test "the saving holds with many openings to close in on" {
+  openings = List.filled_by(20, i => at(F64(18 - i / 2 * 4), F64(i % 2 * 10 - 5), 7.0))
+  _ = saving_curve(Ship { weights: fixed(2.0, each(0.0, 0.4), 3.5), water_density: 1.0, openings })
+}
