@@ -185,6 +185,30 @@ static void test_tanks_balance_all_the_way_round(void) {
   hull_drop_Curve(&result.ok);
 }
 
+// Follows a ship with a weight to one side, checks each point, and returns how often it was measured.
+static long count_measurements(hull_Settings settings) {
+  Mesh mesh;
+  mesh_build(&mesh, 60, 11, 6, 1);
+  hull_Weight load = {1700, {-1, -0.05, 3.9}};
+  hull_Vector openings[] = {{-20, -3.5, 7.2}, {-20, 3.5, 7.2}};
+  hull_Ship ship = {.weights = {&load, 1}, .water_density = DENSITY, .openings = {openings, COUNT(openings)}};
+  hull_CurveOrProblem result = hull_solve(&ship, (hull_F64Slice){(double[]){90, -90}, 2}, &settings, mesh_measure, &mesh);
+  EXPECT(result.kind == hull_CurveOrProblem_ok);
+
+  long count = mesh.measurements;
+  for (size_t i = 0; i < result.ok.track.size; i++) expect_balance(&mesh, load, &result.ok.track.data[i]);
+  hull_drop_Curve(&result.ok);
+  return count;
+}
+
+static void test_symmetry_saves_measurements_only_if_asked(void) {
+  hull_Settings settings = {.weight_tolerance = 1e-6, .lever_tolerance = 1e-5, .max_step = 2};
+  long plain = count_measurements(settings);
+  EXPECT(plain == count_measurements(hull_default_settings()));
+  settings.is_symmetric = true;
+  EXPECT(4 * count_measurements(settings) <= 3 * plain);
+}
+
 static void test_bad_input_is_explained(void) {
   hull_Ship ship = {.weights = {(hull_Weight[]){{1, {0, 0, 0}}, {NAN, {0, 0, 0}}}, 2}, .water_density = 1};
   hull_Settings settings = hull_default_settings();
@@ -209,10 +233,15 @@ static hull_ImmersionOrNone measure_log(void *context, const hull_Position *posi
   return (hull_ImmersionOrNone){true, {20 * area, center}};
 }
 
+typedef struct {
+  size_t angle_count;
+  bool is_symmetric;
+} LogCase;
+
 // Floats the log half under, with its weight in many parts that make it list by 30 degrees.
-static void *check_log(void *angle_count) {
+static void *check_log(void *log_case) {
   enum { OPENINGS = 20 };
-  size_t count = *(size_t *)angle_count;
+  size_t count = ((LogCase *)log_case)->angle_count;
   double *heels = malloc(count * sizeof *heels);
   hull_Weight *weights = malloc(count * sizeof *weights);
   EXPECT(heels && weights);
@@ -227,6 +256,7 @@ static void *check_log(void *angle_count) {
   hull_Ship ship = {.weights = {weights, count}, .water_density = 1, .openings = {openings, OPENINGS}};
   hull_Settings settings = hull_default_settings();
   settings.max_step = 1000.0 / count;
+  settings.is_symmetric = ((LogCase *)log_case)->is_symmetric;
   hull_CurveOrProblem result = hull_solve(&ship, (hull_F64Slice){heels, count}, &settings, measure_log, NULL);
   EXPECT(result.kind == hull_CurveOrProblem_ok);
 
@@ -305,13 +335,16 @@ static void test_threads_level_tanks_at_once(void) {
 }
 
 static void test_threads_call_at_once(void) {
-  size_t counts[] = {37, 20000, 20001, 30000};
-  pthread_t threads[COUNT(counts)];
-  for (size_t i = 0; i < COUNT(counts); i++) EXPECT(pthread_create(&threads[i], NULL, check_log, &counts[i]) == 0);
-  for (size_t i = 0; i < COUNT(counts); i++) EXPECT(pthread_join(threads[i], NULL) == 0);
+  LogCase cases[] = {{37, false}, {20000, false}, {20001, false}, {30000, false}, {20000, true}, {30001, true}};
+  pthread_t threads[COUNT(cases)];
+  for (size_t i = 0; i < COUNT(cases); i++) EXPECT(pthread_create(&threads[i], NULL, check_log, &cases[i]) == 0);
+  for (size_t i = 0; i < COUNT(cases); i++) EXPECT(pthread_join(threads[i], NULL) == 0);
 }
 
-static void test_a_million_angles_at_the_finest_step(void) { check_log(&(size_t){1000000}); }
+static void test_a_million_angles_at_the_finest_step(void) {
+  check_log(&(LogCase){1000000, false});
+  check_log(&(LogCase){1000000, true});
+}
 
 // With no requested angles on the way, a full turn takes the most steps that any call can.
 static void test_a_full_turn_keeps_to_the_finest_step(void) {
@@ -333,6 +366,7 @@ int main(void) {
   test_ship_upends_only_where_no_trim_holds_it();
   test_one_failure_spares_the_other_angles();
   test_tanks_balance_all_the_way_round();
+  test_symmetry_saves_measurements_only_if_asked();
   test_bad_input_is_explained();
   test_threads_level_tanks_at_once();
   test_threads_call_at_once();

@@ -48,12 +48,12 @@ fn draw_space(edit rng: random.Rng, hull: Barge) -> Space {
 }
 
 // Returns the curve, and how often each tank was measured.
-fn Drawn.solve(self, heel: F64, settings: Settings) -> (Curve, List<Int>) {
+fn Drawn.solve(self, heels: [F64], settings: Settings) -> (Curve, List<Int>) {
   ship = Ship { weights: [@fixed], water_density: 1.0, tanks: @tanks }
   var calls = List.filled(@tanks.size, 0)
   curve = solve_with_tanks(
     ship,
-    [heel],
+    heels,
     settings,
     p => @hull.measure(p),
     (index, position) => {
@@ -97,7 +97,7 @@ test "each point keeps its liquids, has the model's levers, and is held in trim"
   var rng = random.new(seed)
   length = between(edit rng, 8.0, 60.0)
   ship = draw(edit rng, length)
-  (curve, _) = ship.solve(between(edit rng, -120.0, 120.0), Settings { max_step: 30.0 })
+  (curve, _) = ship.solve([between(edit rng, -120.0, 120.0)], Settings { max_step: 30.0 })
   expect curve.track.all(point => point.outcome is :solved(_) | :failed(:upends))
 
   for found in curve.track.filter_map(point => point.solution()) {
@@ -123,7 +123,7 @@ test "an ordinary curve measures a tank at most thirty times a point" (seed: u32
   var rng = random.new(seed)
   length = between(edit rng, 60.0, 150.0)
   ship = draw(edit rng, length)
-  (curve, calls) = ship.solve([0.0, 60.0][rng.below(2)], Settings {})
+  (curve, calls) = ship.solve([[0.0, 60.0][rng.below(2)]], Settings {})
   expect curve.gaps.is_empty() and calls.all(count => count <= 30 * curve.track.size)
 }
 
@@ -176,4 +176,30 @@ test "any tank at all is refused or answered" (tank: Tank) {
   for found in curve.track.filter_map(point => point.solution()) {
     expect (found.tanks[0].volume * tank.density).is_near(tank.amount, tank.amount * 1.001e-6)
   }
+}
+
+// The curve with the setting off is the model here. The tanks and the weights aren't symmetric.
+test "calling a hull symmetric changes no answer, however it's loaded" (seed: u32) {
+  var rng = random.new(seed)
+  length = between(edit rng, 8.0, 60.0)
+  ship = draw(edit rng, length)
+  heel = between(edit rng, -120.0, 120.0)
+  heels = [heel, -heel, [0.0, between(edit rng, -120.0, 120.0)][rng.below(2)]]
+  max_step = [2.0, 10.0][rng.below(2)]
+  (plain, _) = ship.solve(heels, Settings { max_step })
+  (curve, _) = ship.solve(heels, Settings { max_step, is_symmetric: true })
+
+  for i, point in curve.points {
+    if plain.points[i].solution() is some(expected) {
+      expect point.solution() is some(found)
+        and found.lever.is_near(expected.lever, 1e-4)
+        and found.position.trim.is_near(expected.position.trim, 0.05)
+    } else {
+      expect point == plain.points[i]
+    }
+  }
+
+  expect curve.rests.map(rest => rest.stability) == plain.rests.map(rest => rest.stability)
+  expect curve.gaps.size == plain.gaps.size
+    and curve.floating?.stability == plain.floating?.stability
 }

@@ -2,7 +2,7 @@
 
 import ../balance { Equilibrium }
 import ../hull { Curve, default_settings, solve, solve_with_tanks }
-import ../shapes { at, lighter, measure_spaces, tank_a }
+import ../shapes { Space, at, lighter, measure_spaces, tank_a }
 import ../space { Position, Vector }
 import ../task { Settings, Ship, Tank, Weight }
 
@@ -139,6 +139,16 @@ test "each opening goes under on its own side" {
   expect found[0].to_starboard is :goes_under_at(a) and a.is_near(20.54, 0.01)
   expect found[1].to_port is :goes_under_at(b) and b.is_near(20.54, 0.01)
   expect found[0].to_port == :stays_dry_to(60.0) and found[1].to_starboard == :stays_dry_to(60.0)
+}
+
+test "a hull that's wrongly called symmetric still has its own levers" {
+  hull = [Space { from: at(-20.0, -5.0, 0.0), to: at(20.0, each(5.001, 6.0), 8.0) }]
+  ship = Ship { weights: fixed(2.0, 0.0, 3.5), water_density: 1.0 }
+  curve = solve(ship, both_sides, symmetric, position => measure_spaces(hull, position))
+  plain = solve(ship, both_sides, Settings {}, position => measure_spaces(hull, position))
+  for heel in both_sides {
+    expect solved(curve, heel).lever.is_near(solved(plain, heel).lever, 1e-5)
+  }
 }
 
 test "an angle that the geometry refuses fails on just that side" {

@@ -138,11 +138,11 @@ fn falls_away(hull: Barge, load: Weight, from: Position, side: F64, tolerance: F
 }
 
 // Checks that no solved point is one that the ship would fall away from, by the bow and the stern.
-fn expect_no_knife_edge(hull: Barge, load: Weight, settings: Settings) {
+fn expect_no_knife_edge(hull: Barge, load: Weight, settings: Settings, heels: [F64] = [180.0]) {
   ship = Ship { weights: [load], water_density: 1.0 }
-  curve = solve(ship, [180.0], settings, position => hull.measure(position))
+  curve = solve(ship, heels, settings, position => hull.measure(position))
   tolerance = settings.lever_tolerance
-  expect_sound(curve, [180.0], settings.max_step, tolerance)
+  expect_sound(curve, heels, settings.max_step, tolerance)
   for found in curve.track.filter_map(point => point.solution()) {
     Position { heel, trim, .. } = found.position
     change =
@@ -179,6 +179,12 @@ test "no short barge is left on a knife edge in trim, at any tolerance" (seed: u
     Weight { amount, center },
     Settings { lever_tolerance, max_step: 45.0 },
   )
+}
+
+test "a side that's stiff in trim doesn't vouch for the other, where the weight is higher" {
+  hull = Barge { length: each(12.0, 16.0), beam: 16.0, height: 8.0 }
+  load = Weight { amount: hull.length * 64.0, center: at(0.0, each(1.5, -1.5), 5.0) }
+  expect_no_knife_edge(hull, load, Settings { is_symmetric: true }, [90.0, -90.0])
 }
 
 test "a deeply loaded barge floats at the trim that its weight was placed for" (seed: u32) {
@@ -225,8 +231,9 @@ test "geometry that sometimes fails or lies gets finite questions, and a sound c
     openings: [at(0.0, -5.0, 6.0)],
   }
 
-  heels = [0.0, 20.0, -5.0]
-  curve = solve(ship, heels, Settings { max_step: 10.0 }, position => {
+  is_symmetric = each(false, true)
+  heels: List<F64> = if is_symmetric { [20.0, -20.0] } else { [0.0, 20.0, -5.0] }
+  curve = solve(ship, heels, Settings { max_step: 10.0, is_symmetric }, position => {
     expect position.depth.is_finite() and position.up.is_finite() and position.trim.abs() < 90.0
     if rng.below(255) >= percent { return barge.measure(position) }
     if rng.below(2) == 0 { return none }
@@ -301,7 +308,7 @@ test "of many trims, a ship only has the one that it started with or fell to" (s
   (spacing, brink) = (between(edit rng, 8.0, 20.0), between(edit rng, 1.0, 40.0))
   max_step = between(edit rng, 0.01, 4.0).powi(2) + 0.05
   heels = [60.0, -60.0, brink + between(edit rng, 0.0, 0.1), between(edit rng, -60.0, 60.0)]
-  curve = made_up_curve(heels, Settings { max_step }, position => {
+  curve = made_up_curve(heels, Settings { max_step, is_symmetric: each(false, true) }, position => {
     with_many_trims(position, spacing, brink)
   })
 
