@@ -232,13 +232,23 @@ fn converge(
   doubt: F64,
   measure: Geometry,
 ) -> Equilibrium fails Reason {
+  // A claim only knows of its own function's measurements, so the caller vouches for the first.
+  spec given = (old first).accept(task)
+  claim if succeeds { is_balanced(result, task) or identical(given, some(result)) }
+  claim if succeeds {
+    identical(result.position.heel, guess.heel) or identical(given, some(result))
+  }
+
   var reading = first, slopes = first_slopes
   spare = slopes.spare_stiffness(task)
   if not spare >= 0.0 { fail :no_convergence }
 
   var trim = guess.trim, sinkage = guess.sinkage, best = reading.accept(task)
   for _ in 0..max_corrections {
-    invariant if best is some(point) { is_balanced(point, task) }
+    invariant identical(best, given)
+      or if best is some(point) {
+        is_balanced(point, task) and identical(point.position.heel, guess.heel)
+      }
 
     if best is not none and reading.has_sharp_lever(task) { break }
     step = slopes.step_to_zero(reading.errors())

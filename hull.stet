@@ -140,6 +140,9 @@ export fn solve_with_tanks(
   // The caller's code is never given a surface that isn't finite.
   claim before ask(_, position, _) { position.depth.is_finite() and has_finite_parts(position.up) }
 
+  // Nothing is kept for the other side unless the caller said that the hull is symmetric.
+  claim if not settings.is_symmetric { Mirror.offer never called }
+
   // A ship is never reported afloat where the caller measured nothing in the water, however loose
   // the tolerances are.
   claim if succeeds {
@@ -211,6 +214,7 @@ fn sweep(
   claim any point in result.1 { point.heel == 0.0 }
   claim every point in result.0 { holds(result.1, point) }
   claim holds_every_answer(result.1)
+  claim if not task.settings.is_symmetric { Mirror.offer never called }
 
   var starboard = Trail.from_upright(task, measure)
   var to_port = copy starboard

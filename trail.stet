@@ -130,6 +130,7 @@ pub fn Trail.extend_to(edit self, heel: F64, task: Task, edit mirror: Mirror, me
   proved require runs_outward(@points) and (heel == @end().heel or is_beyond(heel, @end().heel))
   claim adds_sound_points(old @points, @points, task)
   claim holds_every_answer(@points)
+  claim if not task.settings.is_symmetric { Mirror.offer never called }
   claim runs_outward(@points) and @end().heel == heel
 
   for _ in 0..most_steps {
@@ -156,6 +157,7 @@ pub fn Trail.run_on(edit self, side: F64, task: Task, edit mirror: Mirror, measu
   claim runs_outward(@points) and is_on_side(@end().heel, side)
   claim adds_sound_points(old @points, @points, task)
   claim holds_every_answer(@points)
+  claim if not task.settings.is_symmetric { Mirror.offer never called }
 
   tolerance = task.settings.lever_tolerance
   var is_held =
@@ -179,6 +181,7 @@ fn Trail.step_to(edit self, heel: F64, task: Task, edit mirror: Mirror, measure:
   proved require runs_outward(@points) and is_beyond(heel, @end().heel) and heel.abs() <= 450.0
   claim adds_sound_points(old @points, @points, task)
   claim holds_every_answer(@points)
+  claim if not task.settings.is_symmetric { Mirror.offer never called }
   claim runs_outward(@points) and @end().heel == heel
 
   var step = heel - @end().heel, shortest = shortest_step
