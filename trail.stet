@@ -134,6 +134,7 @@ pub fn Trail.extend_to(edit self, heel: F64, task: Task, edit mirror: Mirror, me
   claim runs_outward(@points) and @end().heel == heel
 
   for _ in 0..most_steps {
+    // No step goes past the angle that the trail is going to.
     invariant runs_outward(@points) and (heel == @end().heel or is_beyond(heel, @end().heel))
 
     left = heel - @end().heel
