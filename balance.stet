@@ -199,7 +199,7 @@ pub fn correct(task: Task, guess: Pose, measure: Geometry, known: Likeness? = no
 
   here = read(task, guess, measure)
   (slopes, likeness) = measure_slopes(task, guess, here, measure)
-  found = converge(task, guess, here, slopes, 0.0, measure)
+  found = converge(task, guess, here, here.accept(task), slopes, 0.0, measure)
   Correction { found, likeness: likeness.through(found.position, found.immersion) }
 }
 
@@ -216,36 +216,44 @@ fn correct_by(likeness: Likeness, task: Task, guess: Pose, measure: Geometry) ->
   doubt = stiffness_lost_over(likeness.distance_to(estimate.position, task.scale()))
   if not slopes.spare_stiffness(task) >= doubt { fail :no_convergence }
 
-  // An estimate can stand in for a measurement only where it couldn't be accepted.
-  is_aim = likeness.is_at(guess.heel) and not estimate.is_close(task)
-  first = if is_aim { estimate } else { read_hull(task, guess, loading, measure) }
-  converge(task, guess, first, slopes, doubt, measure)
+  // An estimate is enough to step away from a guess, but never to accept one.
+  needs_step = not (estimate.is_close(task) and estimate.has_sharp_lever(task))
+  if needs_step and likeness.is_at(guess.heel) {
+    return converge(task, guess, estimate, none, slopes, doubt, measure)
+  }
+
+  here = read_hull(task, guess, loading, measure)
+  converge(task, guess, here, here.accept(task), slopes, doubt, measure)
 }
 
-// Goes from the reading at `guess` to the equilibrium, by Broyden's method. `doubt` is how much
-// less stiff in trim the ship could be at the guess than the slopes say.
+// Goes from the reading at `guess` to the equilibrium, by Broyden's method. `accepted` is the
+// guess itself, if it was measured and balances. `doubt` is how much less stiff in trim the ship
+// could be there than the slopes say.
 fn converge(
   task: Task,
   guess: Pose,
   take first: Reading,
+  accepted: Equilibrium?,
   first_slopes: Slopes,
   doubt: F64,
   measure: Geometry,
 ) -> Equilibrium fails Reason {
-  // A claim only knows of its own function's measurements, so the caller vouches for the first.
-  spec given = (old first).accept(task)
-  claim if succeeds { is_balanced(result, task) or identical(given, some(result)) }
+  // A claim only knows of its own function's measurements, so the caller vouches for the guess.
   claim if succeeds {
-    identical(result.position.heel, guess.heel) or identical(given, some(result))
+    is_balanced(result, task) or identical(accepted, some(result))
+  }
+
+  claim if succeeds {
+    identical(result.position.heel, guess.heel) or identical(accepted, some(result))
   }
 
   var reading = first, slopes = first_slopes
   spare = slopes.spare_stiffness(task)
   if not spare >= 0.0 { fail :no_convergence }
 
-  var trim = guess.trim, sinkage = guess.sinkage, best = reading.accept(task)
+  var trim = guess.trim, sinkage = guess.sinkage, best = accepted
   for _ in 0..max_corrections {
-    invariant identical(best, given)
+    invariant identical(best, accepted)
       or if best is some(point) {
         is_balanced(point, task) and identical(point.position.heel, guess.heel)
       }

@@ -62,9 +62,9 @@ fn follow(ship: Ship, heels: [F64], settings: Settings) -> (Curve, Int) {
 }
 
 // Returns the curve with the setting on, which has to save a quarter of the hull's measurements.
-fn saving_curve(ship: Ship, heels: [F64] = both_sides, max_step: F64 = 2.0) -> Curve {
-  (curve, calls) = follow(ship, heels, Settings { max_step, is_symmetric: true })
-  expect calls * 4 <= follow(ship, heels, Settings { max_step }).1 * 3
+fn saving_curve(ship: Ship, heels: [F64] = both_sides, plain: Settings = Settings {}) -> Curve {
+  (curve, calls) = follow(ship, heels, Settings { ..plain, is_symmetric: true })
+  expect calls * 4 <= follow(ship, heels, plain).1 * 3
   curve
 }
 
@@ -168,10 +168,16 @@ test "an angle that the geometry refuses fails on just that side" {
 test "the saving holds for a weight to one side, for other steps, and for angles with rounding" {
   heels = each(both_sides, List.filled_by(201, i => -70.0 + F64(i) * 0.7))
   ship = Ship { weights: fixed(2.0, each(0.0, 0.4), 3.5), water_density: 1.0 }
-  _ = saving_curve(ship, heels, each(0.5, 2.0, 5.0))
+  _ = saving_curve(ship, heels, Settings { max_step: each(0.5, 2.0, 5.0) })
 }
 
 test "the saving holds with many openings to close in on" {
   openings = List.filled_by(20, i => at(F64(18 - i / 2 * 4), F64(i % 2 * 10 - 5), 7.0))
   _ = saving_curve(Ship { weights: fixed(2.0, each(0.0, 0.4), 3.5), water_density: 1.0, openings })
+}
+
+test "the saving holds at other tolerances" {
+  ship = Ship { weights: fixed(each(0.0, 2.0), 0.0, 3.5), water_density: 1.0 }
+  (weight_tolerance, lever_tolerance) = each((1e-2, 1e-5), (1e-3, 1e-3), (1e-9, 1e-8))
+  _ = saving_curve(ship, both_sides, Settings { weight_tolerance, lever_tolerance })
 }
