@@ -54,6 +54,9 @@ It prints `15: 0.104`, `30: 0.200` and `60: 0.346`.
 | `weight_tolerance` | 1e-6 | How far buoyancy may differ from weight, as a fraction |
 | `lever_tolerance` | 1e-5 | A length: how far it may act ahead or behind, and the longest lever that counts as none |
 | `max_step` | 2 | The longest step in heel. A pair of resting angles, or an opening that dips and comes up again, can be missed within one step |
+| `is_symmetric` | false | Set it if the hull is the same on both sides of the plane y = 0. An ordinary curve with the same angles to both sides then measures the hull about two thirds as often, and at most three quarters |
+
+With `is_symmetric`, what's found on one side tells the library where to measure on the other, so a step there takes about one measurement. Only the hull has to be symmetric: the weights, tanks and openings may be anywhere. The answers are the same within your tolerances, since each point is still measured where it lies. Tanks are measured about as often as before. You save little if you request one side, or different angles on each. You may save less than a quarter if the curve has only a few steps, the geometry is coarse, the hull is hardly longer than it's wide, or the load makes it trim very differently to each side.
 
 | In the curve | What it is |
 |-|-|
@@ -107,6 +110,7 @@ These hold whatever your geometry answers. The claims are on `solve_with_tanks`,
 - **Gaps** cover each point that failed and the steps on both sides of it, and each step across which the lever changes sign. They cover no other step.
 - **Floating.** If there's a floating position, it's a stable or neutral rest with no failed point beside it. From upright to there, no point failed or pushes the ship back. A ship that could roll further to starboard, or into a gap there, isn't said to float short of that.
 - **Openings.** An opening is never called dry through a point of the track at which it's under water, or which failed. It's under at the angle where it's said to go under, and that's within 0.001° of upright or of a point where it's dry. It's only called unknown if a point on that side failed.
+- **Symmetry.** All of this holds with `is_symmetric` on, even if the hull isn't symmetric. With it off, no estimate of the hull is kept for the other side.
 - **Your geometry**, for the hull or a tank, is never given a depth or an `up` that isn't finite, or an `up` that doesn't follow from the heel and trim. If it returns, the call ends without a panic, unless memory runs out.
 
 The claims on rests, gaps and openings say nothing of what happens between two points of the track. That includes an angle at which a quick try failed, if a shorter step then got past it. Their angles are those of the track's points, which are only as exact as your tolerances: at 1e-3, an opening's angle can be out by some hundredths of a degree. The claims have their own formulas for the axes, and share only `sin`, `cos`, the conversion to radians, and the adding and scaling of vectors with the code.
@@ -117,10 +121,11 @@ The claims on rests, gaps and openings say nothing of what happens between two p
 - That a tank's level is found where there is one, that a failure names the right tank, that a full tank acts as a fixed weight, and how many measurements it all takes.
 - That each question goes to the right one of your two functions, and that an empty tank is never measured. The second is proved only of `load`, the function that levels the tanks.
 - That the formulas for the axes mean what this page says, and that a refusal names the right input.
-- Which trim is found: the one that the ship came from, up to 89°, and not a knife edge, with the liquids running. Knife edges are told by a slope, measured at the solution or at a guess close to it, or by tipping the ship until it has a lever.
+- Which trim is found: the one that the ship came from, up to 89°, and not a knife edge, with the liquids running. Knife edges are told by a slope, measured at the solution or at a guess close to it, or by tipping the ship until it has a lever. With `is_symmetric`, the hull's part of that slope may come from the other side, or from an angle close by, if it leaves stiffness to spare.
 - That no step is longer than `max_step`, that the track runs far enough, and that points are added to close in on each rest and opening.
 - That two rests at neighboring points are told apart, and that an angle which short steps can't get past leaves a gap if the ship doesn't float there.
 - That a report on an opening says all that the track shows. The claims would allow a wider span, or a smaller angle for staying dry.
 - That there's a floating position wherever no gap is in the way.
+- What `is_symmetric` saves, that it gives the same answers, and that with it off the hull is measured where it was before there was such a setting.
 
-The tests use the wall-sided formula, a square log, generated barges, and geometry that's coarse, lies or has several trims. Generated ships with tanks are compared with a slow model that only uses bisection. `floating` is compared with a plain model on every track of seven points. test/caller.c measures the answers again in C, calls from several threads at once, and runs 20,000 tanks, and a million angles, which take a few seconds and 670 MB. test/hosts.sh builds and runs it.
+The tests use the wall-sided formula, a square log, generated barges, and geometry that's coarse, lies or has several trims. Generated ships with tanks are compared with a slow model that only uses bisection, and with themselves when they're called symmetric. `floating` is compared with a plain model on every track of seven points. test/caller.c measures the answers again in C, calls from several threads at once, and runs 20,000 tanks, and a million angles, which take a few seconds and 740 MB. test/hosts.sh builds and runs it.
