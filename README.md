@@ -98,22 +98,28 @@ It now prints `15: 0.094`, `30: 0.182` and `60: 0.315`.
 
 ## What's proved
 
-These hold whatever your geometry answers. The claims are on `solve_with_tanks`, in hull.stet, and `solve` returns just what that does. They see your geometry through its one caller, `ask` in geometry.stet.
+These hold whatever your geometry answers. The claims are on `solve_with_tanks`, in hull.stet, and `solve` returns just what that does. Below, a point has "no lever" if its lever is within `lever_tolerance`.
 
-- **Input.** A call is refused just when its input is bad: a number that isn't finite, a heel or a setting out of its range, a tank with a negative amount, a density that isn't positive or a volume that overflows, or a fixed total, whole weight or displaced volume that isn't positive and finite. Your geometry is then never asked.
+- **Input.** A call is refused just when its input is bad, and your geometry is then never asked. Bad input is a number that isn't finite, a heel or a setting out of its range, a negative amount of liquid, a density or a total of fixed weights that isn't positive, or a total or a volume that doesn't fit in a double.
 - **Answers.** Each requested angle comes back once, in its place, solved or marked failed.
 - **Weight.** `total` is the sum of your fixed weights, at their common center. A solved point's `weight` is that plus each liquid's listed amount, at the center that you measured for it. The sums are in doubles, in your order, and their rounding isn't counted in the tolerances.
 - **Liquids.** For each tank that isn't empty, a solved point holds just what your geometry measured at that heel and trim and the reported level. That weighs what you listed, within the weight tolerance. The solver checks this each time that it levels a tank. An empty tank has no volume.
 - **Balance.** A solved point holds just what your geometry measured in that position, and that balances its `weight` within both tolerances. The solver checks this of each point before it accepts it. Its lever comes from the same measurement and the same center of gravity, and its `up` from its heel and trim.
 - **The track** runs from port to starboard, and has each heel once. It holds upright, each requested point, each other point that was solved, and each angle that a full search gave up on.
-- **Rests.** A resting angle has no lever, within the tolerance, and each point of the track with no lever is in just one rest. A rest is called stable just when the first point with a lever on each side is within a degree, and pushes back, with no failed point between.
+- **Rests.** A resting angle has no lever, and each point of the track with no lever is in just one rest. A rest is called stable just when, on each side, the track's first point with a lever is within a degree and pushes back, with no failed point between.
 - **Gaps** cover each point that failed and the steps on both sides of it, and each step across which the lever changes sign. They cover no other step.
 - **Floating.** If there's a floating position, it's a stable or neutral rest with no failed point beside it. From upright to there, no point failed or pushes the ship back. A ship that could roll further to starboard, or into a gap there, isn't said to float short of that.
 - **Openings.** An opening is never called dry through a point of the track at which it's under water, or which failed. It's under at the angle where it's said to go under, and that's within 0.001° of upright or of a point where it's dry. It's only called unknown if a point on that side failed.
-- **Symmetry.** All of this holds with `is_symmetric` on, even if the hull isn't symmetric. With it off, no estimate of the hull is kept for the other side.
+- **Symmetry.** All of this holds with `is_symmetric` on, even if the hull isn't symmetric. With it off, nothing is kept from one side to use on the other. That on and off give the same answers is only tested.
 - **Your geometry**, for the hull or a tank, is never given a depth or an `up` that isn't finite, or an `up` that doesn't follow from the heel and trim. If it returns, the call ends without a panic, unless memory runs out.
 
-The claims on rests, gaps and openings say nothing of what happens between two points of the track. That includes an angle at which a quick try failed, if a shorter step then got past it. Their angles are those of the track's points, which are only as exact as your tolerances: at 1e-3, an opening's angle can be out by some hundredths of a degree. The claims have their own formulas for the axes, and share only `sin`, `cos`, the conversion to radians, and the adding and scaling of vectors with the code.
+What's proved of rests, gaps, floating and openings is about the points of the track, and not about the real ship:
+
+- **Between two points,** anything can be missed: a pair of rests, an opening that dips, or an angle that your geometry refuses.
+- **A point is only as exact as your tolerances.** At 1e-3, an opening's angle can be out by some hundredths of a degree, and a loll of several degrees can pass for a neutral rest upright. A point can also show a small lever where the ship has none. So a square or round hull that lolls can get a false stable rest, and `is_symmetric` can change where it floats. REVIEWS.md has examples.
+- **A point has just one trim.** If the ship could as well fall by the bow as by the stern, an opening that's called dry may be under water at the other trim.
+
+The claims have their own formulas for the axes, and share only `sin`, `cos`, the conversion to radians, and the adding and scaling of vectors with the code. They see your geometry through `ask`, in geometry.stet, which makes every call to it.
 
 ## What's only tested
 
