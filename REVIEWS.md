@@ -33,8 +33,8 @@ These look deliberate, but could hurt a user.
 2. **An opening that dips within one step is called dry, and can be deeper than the 0.8 mm in NOTES.md.** A catamaran has hulls with x from -24 to 24, |y| from 6.65 to 9.5 and z from 0 to 11, a deck with x from -16.8 to 12, y from -9.5 to 9.5 and z from 11 to 13, and 1883 at (-0.9, 0, 5.2). An opening at (21, -9, 14.5) is called dry to 60°, but goes under at 42.37°, by up to 32 mm. On that ship, 27 of 20,000 random openings had a dip missed.
 3. **A pair of rests within one step is missed, and `floating` can then be far out.** Two hulls have x from -24 to 24, |y| from 2.1 to 3.5 and z from 0 to 9.5, with 238 at (0, 0.15, 5.8). The ship is said to float at -95.27°. With `max_step` 0.05 it floats at -30.14°, held by a lever of half a millimeter.
 4. **A loose `lever_tolerance` hides a small loll.** A box with x from -11 to 11, y from -3 to 3 and z from 0 to 4.5, with 288 at (0.9, 0, 2.5), lolls to 6.35°. With both tolerances at 1e-3, it floats upright, and is neutral.
-5. **The weight tolerance doesn't apply to a hull that's all under water.** The ticket's box displaces 3200. With 3200.3 at (0, 0, 3) and both tolerances at 1e-3, every angle is marked `sinks`, though it balances within the tolerance. So does 3200.0016 at the defaults. A submarine's weight has to be rounded down.
-6. **A load that's both forward and a little to one side loses the saving of `is_symmetric`.** The ticket's box, with 2200 at (3, 0.2, 3), takes 80% of the measurements, and with 2600 it takes 99%. The ticket asks for 75% on an ordinary curve.
+5. **The weight tolerance doesn't apply to a hull that's all under water.** A box with x from -20 to 20, y from -5 to 5 and z from 0 to 8 displaces 3200. With 3200.3 at (0, 0, 3) and both tolerances at 1e-3, every angle is marked `sinks`, though it balances within the tolerance. So does 3200.0016 at the defaults. A submarine's weight has to be rounded down.
+6. **A load that's both forward and a little to one side loses the saving of `is_symmetric`.** The same box, with 2200 at (3, 0.2, 3), takes 80% of the measurements, and with 2600 it takes 99%. The ticket asks for 75% on an ordinary curve.
 7. **A tank of two spaces, one at each end of the ship, can be dear.** Two catamarans that had one measured a tank about 41 times for each point of the track, where README.md says 7 to 25 for an ordinary curve.
 8. **Geometry with limits loses `floating`.** It's none for an upright barge if negative heels are refused, or if the geometry stops at the deck and the weight is above that. A gap is reported in both cases.
 
