@@ -39,3 +39,38 @@ These look deliberate, but could hurt a user.
 8. **Geometry with limits loses `floating`.** It's none for an upright barge if negative heels are refused, or if the geometry stops at the deck and the weight is above that. A gap is reported in both cases.
 
 A small thing: an opening that's under when upright has `goes_under_at` of -0.0 to port, which C prints as `-0.00`.
+
+## 2027-01-07, a second review, of commit 1dd035b
+
+### What I tried
+I called the released C library with my own meshes, and looked where the first review didn't: at the trim as well as the lever, past 90°, at longer steps, and at other shapes.
+
+- About 23,000 drawn ships, to 180° on both sides: shaped hulls, keels, deckhouses, trimarans and proas, long and short. 6,000 of them had joined tanks, or liquid from end to end. I compared steps of 0.2°, 2°, 5° and 10°, and `is_symmetric` on and off, and checked those 6,000 for knife edges by bisection.
+- 160,000 barges loaded at or near the middle, most with a flooded hold, against a finer step. 10,000 ships whose weight was placed for a known metacentric height, from 2 mm to 0.2 m and of either sign.
+- Tanks that are all but empty, all but full, just too full, or filled into a vent pipe. Tolerances down to 1e-16, a center that's not a number where there's no volume, the measurements that tanks take and that `is_symmetric` saves, and a run under valgrind.
+
+Ships with no tanks, or with ordinary ones, showed nothing new. Both bugs below are rare, and I saw them only with liquid that runs the ship's length, as in a flooded hold.
+
+### Bugs
+The geometry is exact, the water and the liquids have density 1, the heels are -60° to 60° by tens, and the settings are the defaults unless it says otherwise. No call below reported a gap. The numbers go on from the first review's.
+
+**3. A ship is moved from a trim that still holds it to the opposite one, so an opening that goes under is called dry.**
+- Input: a box with x from -23 to 23, y from -6 to 6 and z from 0 to 3, and a deckhouse with x from -4 to 4, y from -5 to 5 and z from 3 to 6. A fixed 975 is at (0, 0, 2.3). One tank is the whole box, and holds 255. An opening is at (23, 0, 4).
+- Right answer: the opening goes under at 40.50°, as it does with `max_step` 0.25. The track has the ship fall by the bow at 37.9°, and that trim lasts to 60°. NOTES.md says that a ship keeps the trim that it came from, for as long as that one lasts.
+- What it did: the trim is +0.33° at 38°, -0.96° at 40° and -4.40° at 60°. The opening is called dry to 60°, on both sides.
+- Also: a box with x from -15 to 15, y from -5 to 5 and z from 0 to 4, with 701 at (0, 0, 1.7). One tank is the whole box, and holds 209. Openings are at (15, 0, 5) and (-15, 0, 5). The trim is +0.578° at 49.9994° and -0.583° at 50°, where bisection finds that +0.583° still holds. Both openings are said to go under by 50°, though at either trim one stays dry to 60°. With `is_symmetric` on, the stern's is dry to 60° to starboard and goes under at 50° to port, so the setting changes the answer here too. examples/mesh.c gives the same.
+- It doesn't take a ship that's the same at both ends. A box with x from -24 to 24, y from -4 to 4 and z from 0 to 6 has 817 at (0.001, 0, 2.8). One tank is all of it below z = 4, and holds 1053. With `max_step` 5, the trim goes from +3.94° at 35° to -1.18° at 40°. Bisection follows it smoothly to +1.25°.
+
+**4. A knife edge in trim is accepted, and can be called a stable rest.**
+- Input: a box with x from -28 to 28, y from -6 to 6 and z from 0 to 4.5, with 729.73 at (0, 0, 3.3). The first tank holds 1.75 in two spaces with z from 0 to 3.5: one with x from 2 to 7 and y from 5 to 6, and one with x from -7 to -2 and y from -6 to -5. The second is all of the box above z = 1, and holds 23.52.
+- Right answer: upright isn't a stable rest. Level trim is a knife edge there, which NOTES.md says isn't accepted. The ship falls to a trim of ±0.082°, where its lever is 50 times the tolerance, and lolls to 0.80°.
+- What it did: upright has trim 0, and is the only rest. It's called stable, and the ship floats there. The points beside it, at -0.01° and 0.01°, have opposite trims.
+- Also: a box with x from -18 to 18, y from -5 to 5 and z from 0 to 2.5, with 185 at (0, 0, 1.7). One tank is all of it from z = 0.5 to 1.5, and holds 79. With heels from 0° to 180° by tens, 180° is solved with trim 0, though at 0.1° a lever of 0.0009 tips it further. The right trim is 0.75°, which the track has at 179.99° and at 180.01°.
+- 31 of the 6,000 ships had a requested point on a knife edge. All but that last one would fall by about 0.1° or less.
+
+### For the owner to decide
+1. **A fall in trim within one step is missed, and the levers after it are then wrong.** NOTES.md names only openings and rests as what a step can miss. A box with x from -26 to 26, y from -4.5 to 4.5 and z from 0 to 8.5 has a deckhouse with x from -16 to -4, y from -3 to 3 and z from 8.5 to 12, and 2212.3 at (-0.1, 0, 5.7). One tank has x from -7 to 7, |y| from 3.5 to 4.5 and z from 0 to 5.5, and holds 7.7. Another is all of the box below z = 6, and holds 948. At 46.18° the ship falls to 30° of trim, and its lever at 50° is -0.427. With `max_step` 5 and no openings, that's -0.718 at 1.9° of trim, with no gap.
+2. **A null `measure_tank` aborts the caller's program,** even if the ship lists no tanks. `hull_solve_with_tanks` prints just `hull: Host`. README.md doesn't say that it mustn't be null.
+3. **A trace of liquid, as a subtraction can leave, loses `floating`.** A box with x from -20 to 20, y from -5 to 5 and z from 0 to 8 has 1600 at (0, 0, 3). A tank with x from -10 to 10, y from -4 to 4 and z from 1 to 4 holds 1e-10 or less, of density 0.9. Upright fails with `tank_not_leveled`, and there's a gap and no rest. 0 and 1e-8 are both solved.
+4. **A hull that's all under water gets an arbitrary depth, and its openings' angles follow that.** The same box with no tank, and 3200 at (0.2, 0, 3), has a snorkel at (0, 0, 14). It's said to go under at 17.29° to starboard and 16.39° to port, though the ship is symmetric. Nothing says that any greater depth would balance too.
+5. **A curve to just ±30° can miss the saving of `is_symmetric`.** 36 of 722 ordinary ships, loaded on the centerline, took over 75% of the measurements, and the worst took 78%. None did to ±60°.
