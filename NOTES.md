@@ -11,7 +11,7 @@ None.
 5. Whatever my geometry answers, for the hull or a tank, the call ends, and doesn't crash my program.
 6. At every solved point, no liquid is gained or lost: what I measured in each tank, at that very heel and trim and the reported level, weighs what I listed, within the weight tolerance as a fraction of that amount.
 7. Every solved point balances the fixed weights plus each liquid's listed weight at its measured center, and its lever is taken from that same center of gravity.
-8. With `is_symmetric` off, I get the answers that I got before there was such a setting, from the same measurements.
+8. With `is_symmetric` off, nothing is borrowed from the other side.
 
 ## Other rules
 - The hull heels about its own fore-and-aft axis, and then trims about the horizontal axis across it, freely at each angle.

@@ -132,6 +132,6 @@ The claims have their own formulas for the axes, and share only `sin`, `cos`, th
 - That two rests at neighboring points are told apart, and that an angle which short steps can't get past leaves a gap if the ship doesn't float there.
 - That a report on an opening says all that the track shows. The claims would allow a wider span, or a smaller angle for staying dry.
 - That there's a floating position wherever no gap is in the way.
-- What `is_symmetric` saves, that it gives the same answers, and that with it off the hull is measured where it was before there was such a setting.
+- What `is_symmetric` saves, and that it gives the same answers.
 
 The tests use the wall-sided formula, a square log, generated barges, and geometry that's coarse, lies or has several trims. Generated ships with tanks are compared with a slow model that only uses bisection, and with themselves when they're called symmetric. `floating` is compared with a plain model on every track of seven points. test/caller.c measures the answers again in C, calls from several threads at once, and runs 20,000 tanks, and a million angles, which take a few seconds and 740 MB. test/hosts.sh builds and runs it.

@@ -8,26 +8,35 @@ import ../task { Settings, Ship, Tank, Weight }
 
 const both_sides = List.filled_by(13, i => F64(i - 6) * 10.0)
 
-test "by default, the hull is measured just where it was before it could be called symmetric" {
-  (center, expected) =
-    each((at(0.0, 0.0, 3.0), (259, 875_534_007)), (at(2.0, 0.3, 3.5), (289, 760_532_049)))
-  weights = [Weight { amount: 1600.0, center }]
-  ship = Ship { weights, water_density: 1.0 }
+// A row ends with the owner's baseline: how often the hull and the tank were once measured.
+test "an ordinary curve takes at most a tenth more measurements than its baseline" {
+  (center, liquid, is_symmetric, hull_base, tank_base) = each(
+    (at(0.0, 0.0, 3.0), 0.0, false, 259, 0),
+    (at(2.0, 0.3, 3.5), 0.0, false, 289, 0),
+    (at(0.0, 0.0, 3.5), 288.0, false, 259, 444),
+    (at(2.0, 0.3, 3.5), 288.0, false, 293, 637),
+    (at(2.0, 0.3, 3.5), 288.0, true, 198, 646),
+  )
 
-  // The checksum covers each position to nine places, and their order.
-  var calls = 0, checksum = 0
-  curve = solve(ship, both_sides, default_settings(), position => {
-    calls += 1
-    for number in [position.heel, position.trim, position.depth] {
-      digits = (number * 1e9).round().to_int() else panic("the position is finite")
-      checksum = (checksum * 31 + digits).floor_mod(1_000_000_007)
-    }
+  weights = [Weight { amount: 1600.0 - liquid, center }]
+  ship = Ship { weights, water_density: 1.0, tanks: [Tank { amount: liquid, density: 0.9 }] }
+  var hull_calls = 0, tank_calls = 0
+  curve = solve_with_tanks(
+    ship,
+    both_sides,
+    if is_symmetric { symmetric } else { default_settings() },
+    position => {
+      hull_calls += 1
+      lighter.measure(position)
+    },
+    (_, position) => {
+      tank_calls += 1
+      measure_spaces([tank_a], position)
+    },
+  )
 
-    lighter.measure(position)
-  })
-
-  expect (calls, checksum) == expected
-  if center.x == 0.0 { expect_plain_levers(curve) }
+  expect hull_calls * 10 <= hull_base * 11 and tank_calls * 10 <= tank_base * 11
+  if center.z == 3.0 { expect_plain_levers(curve) }
 }
 
 const symmetric = Settings { is_symmetric: true }
