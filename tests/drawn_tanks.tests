@@ -1,15 +1,14 @@
 // Runs whole calls on generated ships with tanks, against a slow model that only uses bisection.
 
 import random
-import ../hull { Curve, solve_with_tanks }
+import ../hull { solve_with_tanks }
 import ../shapes { Barge, Space, at, between, lighter, measure_spaces, tank_a }
-import ../space { Immersion, Position, Vector }
+import ../space { Immersion, Position }
 import ../task { Settings, Ship, Tank, Weight }
-
-data Drawn { hull: Barge, fixed: Weight, tanks: List<Tank>, spaces: List<List<Space>> }
+import ./model { Model }
 
 // Draws a barge with up to three tanks, each of one space or two, filled anyhow.
-fn draw(edit rng: random.Rng, length: F64) -> Drawn {
+fn draw(edit rng: random.Rng, length: F64) -> Model {
   hull = Barge { length, beam: between(edit rng, 8.0, 20.0), height: between(edit rng, 4.0, 10.0) }
   var tanks = List<Tank>(), spaces = List<List<Space>>()
   for _ in 0..=rng.below(3) {
@@ -28,7 +27,7 @@ fn draw(edit rng: random.Rng, length: F64) -> Drawn {
     between(edit rng, 0.2, 0.6) * hull.height,
   )
 
-  Drawn { hull, fixed: Weight { amount, center }, tanks, spaces }
+  Model { hull, fixed: Weight { amount, center }, tanks, spaces }
 }
 
 fn draw_space(edit rng: random.Rng, hull: Barge) -> Space {
@@ -45,52 +44,6 @@ fn draw_space(edit rng: random.Rng, hull: Barge) -> Space {
   )
 
   Space { from, to: from + size }
-}
-
-// Returns the curve, and how often each tank was measured.
-fn Drawn.solve(self, heels: [F64], settings: Settings) -> (Curve, List<Int>) {
-  ship = Ship { weights: [@fixed], water_density: 1.0, tanks: @tanks }
-  var calls = List.filled(@tanks.size, 0)
-  curve = solve_with_tanks(
-    ship,
-    heels,
-    settings,
-    p => @hull.measure(p),
-    (index, position) => {
-      calls[index] += 1
-      measure_spaces(@spaces[index], position)
-    },
-  )
-
-  (curve, calls)
-}
-
-// Returns the center of `volume`, when it fills a shape from the bottom.
-fn center_of(volume: F64, position: Position, measure: fn(Position) -> Immersion?) -> Vector {
-  var low = -100.0, high = 100.0, center = at(0.0, 0.0, 0.0)
-  for _ in 0..40 {
-    depth = (low + high) / 2.0
-    below = measure(Position { ..position, depth }) else panic("a box can always be measured")
-    if below.volume < volume { low = depth } else { high = depth }
-    center = below.center
-  }
-
-  center
-}
-
-// Returns the trimming lever and the righting lever, at a fixed heel and trim.
-fn Drawn.levers(self, heel: F64, trim: F64) -> (F64, F64) {
-  position = Position.holding(at(0.0, 0.0, 0.0), 0.0, heel, trim)
-  var amount = @fixed.amount, moment = @fixed.center * @fixed.amount
-  for i, tank in @tanks {
-    if tank.amount == 0.0 { continue }
-    amount += tank.amount
-    moment += center_of(tank.amount / tank.density, position, p => measure_spaces(@spaces[i], p))
-      * tank.amount
-  }
-
-  offset = center_of(amount, position, p => @hull.measure(p)) - moment / amount
-  (position.ahead().dot(offset), -position.left().dot(offset))
 }
 
 test "each point keeps its liquids, has the model's levers, and is held in trim" (seed: u32) {

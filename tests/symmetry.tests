@@ -5,8 +5,7 @@ import ../hull { Curve, default_settings, solve, solve_with_tanks }
 import ../shapes { Space, at, lighter, measure_spaces, tank_a }
 import ../space { Position, Vector }
 import ../task { Settings, Ship, Tank, Weight }
-
-const both_sides = List.filled_by(13, i => F64(i - 6) * 10.0)
+import ./model { both_sides }
 
 // A row ends with the owner's baseline: how often the hull and the tank were once measured.
 test "an ordinary curve takes at most a tenth more measurements than its baseline" {

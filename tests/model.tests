@@ -1,0 +1,62 @@
+// A ship made of boxes, and a slow model of it that only uses bisection.
+
+import ../hull { Curve, solve_with_tanks }
+import ../shapes { Barge, Space, at, measure_spaces }
+import ../space { Immersion, Position, Vector }
+import ../task { Settings, Ship, Tank, Weight }
+
+pub data Model {
+  hull: Barge,
+  fixed: Weight,
+  tanks: List<Tank> = [],
+  spaces: List<List<Space>> = [],
+}
+
+// The heels from -60 to 60 degrees, by tens.
+pub const both_sides = List.filled_by(13, i => F64(i - 6) * 10.0)
+
+// Returns the curve, and how often each tank was measured.
+pub fn Model.solve(self, heels: [F64], settings: Settings) -> (Curve, List<Int>) {
+  ship = Ship { weights: [@fixed], water_density: 1.0, tanks: @tanks }
+  var calls = List.filled(@tanks.size, 0)
+  curve = solve_with_tanks(
+    ship,
+    heels,
+    settings,
+    p => @hull.measure(p),
+    (index, position) => {
+      calls[index] += 1
+      measure_spaces(@spaces[index], position)
+    },
+  )
+
+  (curve, calls)
+}
+
+// Returns the center of `volume`, when it fills a shape from the bottom.
+fn center_of(volume: F64, position: Position, measure: fn(Position) -> Immersion?) -> Vector {
+  var low = -100.0, high = 100.0, center = at(0.0, 0.0, 0.0)
+  for _ in 0..40 {
+    depth = (low + high) / 2.0
+    below = measure(Position { ..position, depth }) else panic("a box can always be measured")
+    if below.volume < volume { low = depth } else { high = depth }
+    center = below.center
+  }
+
+  center
+}
+
+// Returns the trimming lever and the righting lever, at a fixed heel and trim.
+pub fn Model.levers(self, heel: F64, trim: F64) -> (F64, F64) {
+  position = Position.holding(at(0.0, 0.0, 0.0), 0.0, heel, trim)
+  var amount = @fixed.amount, moment = @fixed.center * @fixed.amount
+  for i, tank in @tanks {
+    if tank.amount == 0.0 { continue }
+    amount += tank.amount
+    moment += center_of(tank.amount / tank.density, position, p => measure_spaces(@spaces[i], p))
+      * tank.amount
+  }
+
+  offset = center_of(amount, position, p => @hull.measure(p)) - moment / amount
+  (position.ahead().dot(offset), -position.left().dot(offset))
+}
