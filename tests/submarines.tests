@@ -1,6 +1,7 @@
 // Runs whole calls on hulls that are all under water.
 
-import ../shapes { at, lighter }
+import random
+import ../shapes { Barge, at, between, lighter }
 import ../task { Settings, Weight }
 import ./model { Model, both_sides }
 
@@ -25,4 +26,42 @@ test "a submarine that's too heavy by less than the tolerance floats upright" {
 test "one that's too heavy by more sinks" {
   (curve, _) = submarine(3200.004).solve(both_sides, Settings { is_symmetric: each(false, true) })
   expect curve.points.all(point => point.outcome == :failed(:sinks))
+}
+
+test "a hull that's all under is solved just when it balances within the tolerance" (seed: u32) {
+  var rng = random.new(seed)
+  hull = Barge {
+    length: between(edit rng, 10.0, 60.0),
+    beam: between(edit rng, 5.0, 12.0),
+    height: between(edit rng, 4.0, 10.0),
+  }
+
+  // Its weight is low enough to hold it in trim at every heel.
+  center = at(
+    between(edit rng, -0.3, 0.3),
+    between(edit rng, -0.2, 0.2),
+    between(edit rng, 0.1, 0.35) * hull.height,
+  )
+
+  weight_tolerance = [1e-6, 1e-4, 1e-2][rng.below(3)]
+  is_too_heavy = rng.below(4) == 0
+  overload = between(edit rng, 0.01, 0.98) + if is_too_heavy { 1.02 } else { 0.0 }
+  volume = hull.length * hull.beam * hull.height
+  fixed = Weight { amount: volume * (1.0 + overload * weight_tolerance), center }
+  settings = Settings { weight_tolerance, max_step: 10.0, is_symmetric: rng.below(2) == 0 }
+  (curve, _) = Model { hull, fixed }.solve(both_sides, settings)
+
+  for point in curve.track {
+    if is_too_heavy {
+      expect point.outcome == :failed(:sinks)
+      continue
+    }
+
+    // The buoyancy is at the middle of the hull, however that lies.
+    heel = point.heel.to_radians()
+    lever = (hull.height / 2.0 - center.z) * heel.sin() + center.y * heel.cos()
+    expect point.solution() is some(found)
+      and found.immersion.volume.is_near(volume, volume * 1e-12)
+      and found.lever.is_near(lever, 1e-9)
+  }
 }
