@@ -29,7 +29,7 @@ None.
 - Where a heel has several trims, the ship keeps the one that it came from, on the way out from upright, for as long as that one lasts.
 - A trim that the ship would fall away from isn't accepted, even if it balances. It may be kept if its lengthwise metacentric height is negative by less than the lever tolerance, or if the first lever beyond that tolerance pushes it back from both sides. A ship that falls past 89° of trim is marked `upends`, even if another trim that it didn't fall into would hold it. The next angle starts level.
 - A falling ship is followed in steps of 0.1° to 4° of trim, which shorten as its trimming lever does. It can fall through a range of trim that holds it only if that's narrower than the step.
-- A ship is marked `sinks` if it's still too heavy with its center of gravity a million times the cube root of its volume below the surface.
+- A ship is marked `sinks` if it's still too heavy, by more than the weight tolerance, with its center of gravity a million times the cube root of its volume below the surface.
 - A step that gives trouble is halved, down to 0.01°, and a full search then decides the angle that it couldn't reach. Each such search makes that limit four times as long, for the rest of the step.
 - Two neighboring points with no lever may be different resting angles, so a point between them is solved. That's skipped if they're within 0.02°, or if both levers have the same sign and are over half the tolerance.
 - A lever that changes sign within 1e-11° and is never zero has jumped. That's a gap, and not a resting angle.

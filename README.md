@@ -47,6 +47,7 @@ It prints `15: 0.104`, `30: 0.200` and `60: 0.346`.
 - **Axes.** x is forward, y is to port and z is up, from any origin. Angles are in degrees, and other units are yours, if they agree with each other.
 - **Signs.** Positive heel is starboard down, and positive trim is bow down. A positive lever rolls the ship to port, so a righting lever has the sign of the heel.
 - **Your geometry** measures the points p of the hull with `dot(up, p) <= depth`. That may be none of it, or all. If it can't tell, it returns `.is_some = false`. A smooth curve takes 3 to 6 measurements for each step.
+- **A hull that's all under water** is solved if it balances within the weight tolerance, and sinks if it's heavier than that. Any depth would do for it, so the one that you get is arbitrary, and so are the angles at which its openings go under.
 - **Threads.** Calls share nothing, so several can run at once.
 
 | Setting | Default | What it is |

@@ -2,7 +2,7 @@
 
 import vectors { Vec2, vec2 }
 import ./geometry { Geometry, immersion_at, was_measured }
-import ./level { Liquid }
+import ./level { Liquid, negligible }
 import ./loading { Loading, is_whole_weight, keeps_liquids, load, surfaces_of }
 import ./mirror { Likeness, Measurement }
 import ./search { Reason, Search, find_zero }
@@ -156,19 +156,30 @@ fn float_at(task: Task, edit pose: Pose, trim: F64, measure: Geometry) -> F64 fa
   loading = load(task, heel, trim, pose.surfaces, measure)
 
   var lever = 0.0, excess = 0.0, surfaces = List<Vector>()
+  var last = pose.sinkage, is_under = false
   sinkage = find_zero(search, tried => {
     reading = read_hull(task, Pose { heel, trim, sinkage: tried }, loading, measure)
     surfaces = reading.surfaces()
     lever = reading.trimming_lever
+
+    // A hull that gains nothing from a step down is all under, and can't balance any better.
+    is_under = -task.settings.weight_tolerance <= reading.excess < 0.0
+      and tried - last >= search.first_step / 2.0
+      and reading.excess <= excess + negligible
     excess = reading.excess
-    excess
+    last = tried
+    if is_under { 0.0 } else { excess }
   }) catch reason {
     // A hull that's still too buoyant far above the water isn't sinking. It's been measured
     // wrongly.
     fail if reason is :sinks and excess > 0.0 { Reason.no_measurement } else { reason }
   }
 
-  pose = Pose { heel, trim, sinkage, surfaces }
+  // Any depth will do for a hull that's all under. One that has only just got there goes further,
+  // so that it stays under as it turns.
+  has_dived = is_under and sinkage > pose.sinkage + 2.0 * search.first_step
+  dive = if has_dived { 2.0 * task.scale() } else { 0.0 }
+  pose = Pose { heel, trim, sinkage: sinkage + dive, surfaces }
   lever
 }
 
@@ -217,8 +228,8 @@ fn correct_by(likeness: Likeness, task: Task, guess: Pose, measure: Geometry) ->
   if not slopes.spare_stiffness(task) >= doubt { fail :no_convergence }
 
   // An estimate is enough to step away from a guess, but never to accept one.
-  needs_step = not (estimate.is_close(task) and estimate.has_sharp_lever(task))
-  if needs_step and likeness.is_at(guess.heel) {
+  is_sharp = estimate.blur(slopes, task) <= task.settings.lever_tolerance
+  if not (estimate.is_close(task) and is_sharp) and likeness.is_at(guess.heel) {
     return converge(task, guess, estimate, none, slopes, doubt, measure)
   }
 
@@ -258,7 +269,8 @@ fn converge(
         is_balanced(point, task) and identical(point.position.heel, guess.heel)
       }
 
-    if best is not none and reading.has_sharp_lever(task) { break }
+    blur = reading.blur(slopes, task)
+    if best is not none and blur <= task.settings.lever_tolerance { break }
     step = slopes.step_to_zero(reading.errors())
     sinkage += step.x * task.scale()
     trim += step.y.to_degrees()
@@ -274,7 +286,7 @@ fn converge(
     }
 
     // Coarse geometry can't do much better than the tolerance that was chosen for it.
-    if best is not none and next.excess.abs() > reading.excess.abs() / 2.0 { break }
+    if best is not none and next.blur(slopes, task) > blur / 2.0 { break }
     reading = next
     if reading.accept(task) is some(point) { best = point }
     slopes.learn(step, reading.errors())
@@ -338,10 +350,13 @@ fn measure_slopes(
   (slopes, Likeness(pivot, here.measurement(), at_depth.measurement(), at_trim.measurement()))
 }
 
+// A hull that's all under water gains nothing by sinking, but for rounding.
+fn Slopes.is_under(self) -> Bool { @excess.x <= 1e-7 }
+
 // Returns the trimming lever that one more degree of trim would add, if the ship stayed afloat.
 fn Slopes.trim_stiffness(self) -> F64 {
   // A hull that's all under water doesn't change its depth as it trims.
-  per_radian = if @excess.x > 0.0 { @excess.cross(@moment) / @excess.x } else { @moment.y }
+  per_radian = if @is_under() { @moment.y } else { @excess.cross(@moment) / @excess.x }
   per_radian.to_radians()
 }
 
@@ -351,15 +366,17 @@ fn Slopes.spare_stiffness(self, task: Task) -> F64 {
   @trim_stiffness() + task.settings.lever_tolerance.to_radians()
 }
 
-// Returns the step that would cancel both errors. It isn't finite if there's no such step.
+// Returns the step that would cancel both errors, or just the moment of a hull that's all under.
+// It isn't finite if there's no such step.
 fn Slopes.step_to_zero(self, errors: Vec2<F64>) -> Vec2<F64> {
+  if @is_under() { return vec2(0.0, -errors.y / @moment.y) }
   vec2(errors.y * @excess.y - errors.x * @moment.y, errors.x * @moment.x - errors.y * @excess.x)
     / @excess.cross(@moment)
 }
 
 // Changes the slopes as little as it takes to explain the errors that the step left.
 fn Slopes.learn(edit self, step: Vec2<F64>, errors: Vec2<F64>) {
-  @excess += step * (errors.x / step.length_squared())
+  if not @is_under() { @excess += step * (errors.x / step.length_squared()) }
   @moment += step * (errors.y / step.length_squared())
 }
 
@@ -440,10 +457,11 @@ fn Reading.surfaces(self) -> List<Vector> { surfaces_of(@loading.liquids, @posit
 // Returns the excess and the trimming moment, which is closer to linear than its lever is.
 fn Reading.errors(self) -> Vec2<F64> { vec2(@excess, @trimming_lever * (1.0 + @excess)) }
 
-// An error in weight moves the center of buoyancy. Even within its own tolerance, it could change
+// Returns a generous estimate of how far out the righting lever is. An error in weight moves the
+// center of buoyancy, unless the hull is all under. Even within its own tolerance, it could change
 // the sign of a small righting lever from one angle to the next, and so invent a resting angle.
-fn Reading.has_sharp_lever(self, task: Task) -> Bool {
-  @excess.abs() * task.scale() <= task.settings.lever_tolerance / 4.0
+fn Reading.blur(self, slopes: Slopes, task: Task) -> F64 {
+  if slopes.is_under() { 0.0 } else { 4.0 * @excess.abs() * task.scale() }
 }
 
 fn Reading.is_close(self, task: Task) -> Bool {

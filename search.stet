@@ -5,7 +5,7 @@ pub type Reason =
   // The hull's geometry gave no answer, or an impossible one: a negative volume, a number that
   // isn't finite, or buoyancy far above the water.
   | no_measurement
-  // The hull can't displace the ship's weight at any depth.
+  // The hull can't displace the ship's weight at any depth, within the weight tolerance.
   | sinks
   // The ship trims until it stands on its bow or its stern.
   | upends
