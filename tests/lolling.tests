@@ -1,8 +1,9 @@
 // Runs whole calls on square and round hulls that loll. While its deck is dry and its bottom wet,
 // such a hull leans by the same amount in any direction, and so has no lever over a range of heel.
 
+import random
 import ../hull { Curve }
-import ../shapes { Barge, at }
+import ../shapes { Barge, at, between }
 import ../task { Settings, Weight }
 import ./model { Model, both_sides }
 
@@ -36,4 +37,41 @@ test "a pontoon floats upright with the symmetric setting off and on" {
   (curve, _) = ship.solve(both_sides, Settings { is_symmetric: each(false, true) })
   expect_to_lean(curve, lean)
   expect curve.rests.size == 1
+}
+
+// The wall-sided formula gives the height of the weight for a lean, from the metacentric radius.
+fn gravity_height_for(lean: F64, draft: F64, radius: F64) -> F64 {
+  draft / 2.0 + radius + radius / 2.0 * lean.to_radians().tan().powi(2)
+}
+
+// Returns a pontoon, and how far it leans.
+fn draw_pontoon(edit rng: random.Rng) -> (Model, F64) {
+  side = between(edit rng, 3.0, 14.0)
+  (draft, lean) = (between(edit rng, 0.4, 0.9) * side, between(edit rng, 3.0, 25.0))
+  (pontoon(side, 2.0 * draft, gravity_height_for(lean, draft, side * side / 12.0 / draft)), lean)
+}
+
+test "any pontoon that lolls has one neutral rest, as wide as its lean" (seed: u32) {
+  var rng = random.new(seed)
+  (ship, lean) = draw_pontoon(edit rng)
+  (curve, _) = ship.solve([-30.0, 30.0], Settings { is_symmetric: rng.below(2) == 0 })
+  expect_to_lean(curve, lean)
+}
+
+test "the symmetric setting moves no rest of a pontoon that lolls, either way up" (seed: u32) {
+  var rng = random.new(seed)
+  var ship = draw_pontoon(edit rng).0, heel = between(edit rng, 0.0, 30.0)
+  if rng.below(2) == 0 {
+    ship.fixed.center.z = ship.hull.height - ship.fixed.center.z
+    heel = 180.0 - heel
+  }
+
+  max_step = between(edit rng, 2.0, 5.0)
+  (plain, _) = ship.solve([-heel, heel], Settings { max_step })
+  (curve, _) = ship.solve([-heel, heel], Settings { max_step, is_symmetric: true })
+  expect curve.rests.map(rest => rest.stability) == plain.rests.map(rest => rest.stability)
+  for i, rest in curve.rests {
+    expect rest.at.position.heel.is_near(plain.rests[i].at.position.heel, 0.02)
+    expect (curve.floating == rest) == (plain.floating == plain.rests[i])
+  }
 }
