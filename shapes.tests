@@ -31,12 +31,33 @@ fn Barge.corner(self, bits: Int) -> Vector {
   at((F64(bits % 2) - 0.5) * @length, (F64(bits / 2 % 2) - 0.5) * @beam, F64(bits / 4) * @height)
 }
 
-// Adds up tetrahedra between each face's wet part and a point on the surface.
 pub fn Barge.measure(self, position: Position) -> Immersion? {
+  measure_solid(faces.map(face => face.map(bits => @corner(bits))), position)
+}
+
+// Returns the faces of an upright prism of equal sides, with one corner on the x axis.
+pub fn prism(sides: Size, radius: F64, height: F64) -> List<List<Vector>> {
+  bottom = List.filled_by(sides, i => {
+    angle = (360.0 * F64(i) / F64(sides)).to_radians()
+    at(radius * angle.cos(), radius * angle.sin(), 0.0)
+  })
+
+  top = bottom.map(corner => Vector { ..corner, z: height })
+  walls = List.filled_by(sides, i => {
+    next = (i + 1) % sides
+    wall: List<Vector> = [bottom[i], bottom[next], top[next], top[i]]
+    wall
+  })
+
+  walls + [bottom.reversed(), top]
+}
+
+// Adds up tetrahedra between each face's wet part and a point on the surface.
+pub fn measure_solid(solid: [List<Vector>], position: Position) -> Immersion? {
   apex = position.up * position.depth
   var volume = 0.0, moment = at(0.0, 0.0, 0.0)
-  for face in faces {
-    wet = wet_part(face.map(bits => @corner(bits)), position)
+  for face in solid {
+    wet = wet_part(face, position)
     for i in 2..wet.size {
       (a, b, c) = (wet[0], wet[i - 1], wet[i])
       part = cross(b - a, c - a).dot(a - apex) / 6.0

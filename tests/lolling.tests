@@ -2,9 +2,9 @@
 // such a hull leans by the same amount in any direction, and so has no lever over a range of heel.
 
 import random
-import ../hull { Curve }
-import ../shapes { Barge, at, between }
-import ../task { Settings, Weight }
+import ../hull { Curve, solve }
+import ../shapes { Barge, at, between, measure_solid, prism }
+import ../task { Settings, Ship, Weight }
 import ./model { Model, both_sides }
 
 // It draws half of its height.
@@ -29,6 +29,19 @@ test "a pontoon that lolls has only a neutral rest" {
   settings = Settings { max_step: each(2.0, 0.05), is_symmetric: each(false, true) }
   (curve, _) = pontoon(10.0, 8.0, 4.19).solve(both_sides, settings)
   expect_to_lean(curve, 17.74)
+  expect curve.rests.size == 1
+}
+
+test "so does a buoy" {
+  buoy = prism(32, 4.0, 16.0)
+  ship = Ship {
+    weights: [Weight { amount: 400.0, center: at(0.0, 0.0, 4.61) }],
+    water_density: 1.0,
+  }
+
+  settings = Settings { is_symmetric: each(false, true) }
+  curve = solve(ship, both_sides, settings, position => measure_solid(buoy, position))
+  expect_to_lean(curve, 33.56)
   expect curve.rests.size == 1
 }
 
