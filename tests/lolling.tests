@@ -71,6 +71,25 @@ test "any pontoon that lolls has one neutral rest, as wide as its lean" (seed: u
   expect_to_lean(curve, lean)
 }
 
+test "so has any buoy" (seed: u32) {
+  var rng = random.new(seed)
+  (sides, radius) = (5 + rng.below(8), between(edit rng, 1.0, 7.0))
+  (draft, lean) = (between(edit rng, 0.8, 1.8) * radius, between(edit rng, 3.0, 25.0))
+
+  // A regular polygon is as stiff about one axis as another.
+  angle = (360.0 / F64(sides)).to_radians()
+  area = F64(sides) * radius * radius * angle.sin() / 2.0
+  height = gravity_height_for(lean, draft, radius * radius * (2.0 + angle.cos()) / 12.0 / draft)
+  weights = [Weight { amount: area * draft, center: at(0.0, 0.0, height) }]
+  buoy = prism(sides, radius, 2.0 * draft)
+  settings = Settings { is_symmetric: rng.below(2) == 0 }
+  curve = solve(Ship { weights, water_density: 1.0 }, [-30.0, 30.0], settings, position => {
+    measure_solid(buoy, position)
+  })
+
+  expect_to_lean(curve, lean)
+}
+
 test "the symmetric setting moves no rest of a pontoon that lolls, either way up" (seed: u32) {
   var rng = random.new(seed)
   var ship = draw_pontoon(edit rng).0, heel = between(edit rng, 0.0, 30.0)

@@ -1,8 +1,10 @@
 // Runs whole calls on barges with water in the hold, which can have several trims at one heel.
 
+import random
 import ../balance { Equilibrium }
 import ../hull { Curve }
-import ../shapes { Barge, Space, at }
+import ../shapes { Barge, Space, at, between }
+import ../space { Position }
 import ../task { Settings, Tank, Weight }
 import ./model { Model, both_sides }
 
@@ -42,4 +44,38 @@ test "a barge that's upside down isn't left level, if it would fall from there" 
   heels = List.filled_by(19, i => F64(i) * 10.0)
   (curve, _) = ship.solve(heels, Settings { is_symmetric: each(false, true) })
   expect solved(curve, 180.0).position.trim.abs().is_near(0.75, 0.01)
+}
+
+// Draws a barge whose hold has anything from a film of water to a third of the ship's weight.
+fn draw_flooded(edit rng: random.Rng) -> Model {
+  hull = Barge {
+    length: between(edit rng, 25.0, 60.0),
+    beam: between(edit rng, 8.0, 14.0),
+    height: between(edit rng, 2.5, 6.0),
+  }
+
+  whole = between(edit rng, 0.2, 0.75) * hull.length * hull.beam * hull.height
+  water = whole * between(edit rng, 0.05, 0.6).powi(2)
+  ahead = if rng.below(3) == 0 { between(edit rng, -0.01, 0.01) } else { 0.0 }
+  center = at(ahead, 0.0, between(edit rng, 0.35, 0.7) * hull.height)
+  floor = between(edit rng, 0.0, 0.3) * hull.height
+  flooded(hull, Weight { amount: whole - water, center }, water, floor, hull.height)
+}
+
+test "a flooded barge is never left where it would fall by a hundredth of a degree" (seed: u32) {
+  var rng = random.new(seed)
+  ship = draw_flooded(edit rng)
+  settings = Settings { max_step: between(edit rng, 2.0, 10.0), is_symmetric: rng.below(2) == 0 }
+  (curve, _) = ship.solve([-10.0, 60.0], settings)
+  expect curve.track.all(point => point.outcome is :solved(_) | :failed(:upends))
+
+  for found in curve.track.filter_map(point => point.solution()) {
+    Position { heel, trim, .. } = found.position
+    for side in [1.0, -1.0] {
+      // The model's own error is less than this.
+      expect [0.01, 0.007, 0.004, 0.001].any(fall => {
+        ship.levers(heel, trim + fall * side).0 * side > -1e-8
+      })
+    }
+  }
 }
