@@ -5,7 +5,7 @@ import ./geometry { Geometry, immersion_at, was_measured }
 import ./level { Liquid, negligible }
 import ./loading { Loading, is_whole_weight, keeps_liquids, load, surfaces_of }
 import ./mirror { Likeness, Measurement }
-import ./search { Reason, Search, find_zero }
+import ./search { Focus, Reason, Search, find_zero }
 import ./space { Immersion, Position, Vector, distance_ahead, distance_to_starboard, has_true_up }
 import ./task { Task, Weight }
 
@@ -63,11 +63,29 @@ pub fn settle(task: Task, start: Pose, measure: Geometry) -> Equilibrium fails R
   claim if succeeds { identical(result.position.heel, start.heel) }
   claim every correct(_, _, _, _) returned done { succeeds and identical(result, done.found) }
 
-  found = fall_until_held(task, start, measure)
+  found = fall_until_held(task, start, measure) catch reason {
+    if reason is not :upends | :no_convergence { fail reason }
+    float_if_content(task, start, measure) else fail reason
+  }
+
   if read(task, found, measure).accept(task) is some(point) { return point }
 
   // Depth and trim were each found by themselves, and very fine tolerances can need them together.
   correct(task, found, measure).found
+}
+
+// Floats the ship at the trim that it has, if it has no trimming lever there or at any other trim.
+// What's left of such a lever may be just the geometry's error, and leads nowhere.
+fn float_if_content(task: Task, start: Pose, measure: Geometry) -> Pose? fails Reason {
+  claim if succeeds and result is some(floated) { identical(floated.heel, start.heel) }
+
+  var pose = copy start
+  for trim in List.filled_by(45, i => F64(i - 22) * 4.0) + [start.trim] {
+    lever = float_at(task, edit pose, trim, measure)
+    if lever.abs() > task.settings.lever_tolerance { return none }
+  }
+
+  pose
 }
 
 // How many times over a ship can come to a balance that doesn't hold it.
@@ -95,6 +113,13 @@ fn fall_until_held(task: Task, start: Pose, measure: Geometry) -> Pose fails Rea
 // In degrees. The first push in trim, and the first step of a fall.
 const trim_nudge = 0.1
 
+// In degrees. An error in trim that's too small to show in the righting lever. A ship that's
+// hardly held in trim has no trimming lever to speak of much further off than this.
+fn sharp_trim(task: Task) -> F64 { (task.settings.lever_tolerance / task.scale()).to_degrees() }
+
+// A trimming lever that's too short for its sign to mean anything.
+fn rounding(task: Task) -> F64 { min(task.scale() * 1e-14, task.settings.lever_tolerance) }
+
 // Follows the trimming lever from `start` to a pose that has none.
 fn fall(task: Task, start: Pose, measure: Geometry) -> Pose fails Reason {
   claim if succeeds { identical(result.heel, start.heel) }
@@ -106,6 +131,7 @@ fn fall(task: Task, start: Pose, measure: Geometry) -> Pose fails Reason {
     limit: max_trim,
     beyond_limit: :upends,
     tolerance: task.settings.lever_tolerance,
+    focus: Focus { accuracy: sharp_trim(task), rounding: rounding(task) },
   }
 
   var pose = copy start
@@ -457,11 +483,18 @@ fn Reading.surfaces(self) -> List<Vector> { surfaces_of(@loading.liquids, @posit
 // Returns the excess and the trimming moment, which is closer to linear than its lever is.
 fn Reading.errors(self) -> Vec2<F64> { vec2(@excess, @trimming_lever * (1.0 + @excess)) }
 
-// Returns a generous estimate of how far out the righting lever is. An error in weight moves the
-// center of buoyancy, unless the hull is all under. Even within its own tolerance, it could change
-// the sign of a small righting lever from one angle to the next, and so invent a resting angle.
+// Returns a generous estimate of how far out the righting lever is. An error in trim moves the
+// center of buoyancy, and so does one in weight unless the hull is all under. Even within the
+// tolerances, that could change the sign of a small righting lever, and so invent a resting angle.
 fn Reading.blur(self, slopes: Slopes, task: Task) -> F64 {
-  if slopes.is_under() { 0.0 } else { 4.0 * @excess.abs() * task.scale() }
+  by_weight = if slopes.is_under() { 0.0 } else { 4.0 * @excess.abs() }
+  max(by_weight, @trim_error(slopes, task).to_radians()) * task.scale()
+}
+
+// Returns about how many degrees away the trim is that balances exactly.
+fn Reading.trim_error(self, slopes: Slopes, task: Task) -> F64 {
+  if @trimming_lever.abs() <= rounding(task) { return 0.0 }
+  slopes.step_to_zero(@errors()).y.abs().to_degrees()
 }
 
 fn Reading.is_close(self, task: Task) -> Bool {

@@ -152,6 +152,12 @@ test "a hull that's content at any trim keeps the one that it has" {
     == 7.0
 }
 
+test "so does one whose lever would upend it, if that's never beyond the tolerance" {
+  (task, start) = (loaded(1.0, at(0.0, 0.0, 0.0)), Pose { heel: 30.0, trim: 7.0, sinkage: 0.0 })
+  expect settle(task, start, (_, p) => with_levers(p, 9e-6)).position.trim == 7.0
+  expect settle(task, start, (_, p) => with_levers(p, 9e-6 - p.trim * 1e-7)) fails :upends
+}
+
 test "a measurement that makes no sense is a failure" {
   center = at(0.0, 0.0, 0.0)
   answer: Immersion? = each(

@@ -26,9 +26,30 @@ pub data Search {
   limit: F64,
   beyond_limit: Reason,
   tolerance: F64,
+  focus: Focus? = none,
+}
+
+// Asks for the zero itself. An error that changes slowly is within the tolerance far from there.
+pub data Focus {
+  // How close the zero has to be, by the slope between the last two probes.
+  accuracy: F64,
+  // An error that's no larger than this is a zero, whatever the slope.
+  rounding: F64,
 }
 
 type Probe { at: F64, error: F64 }
+
+// Returns how far from this probe the line through both reaches zero.
+fn Probe.to_zero(self, other: Probe) -> F64 {
+  ((@at - other.at) * @error / (other.error - @error)).abs()
+}
+
+fn Search.is_done(self, last: Probe, before: Probe?) -> Bool {
+  if not last.error.abs() <= @tolerance { return false }
+  focus = @focus else return true
+  last.error.abs() <= focus.rounding
+    or (before is some(other) and last.to_zero(other) <= focus.accuracy)
+}
 
 const max_probes = 150
 const max_retreats = 6
@@ -38,7 +59,7 @@ const max_retreats = 6
 // the last number that `error_at` was given.
 pub fn find_zero(search: Search, error_at: fn(F64) -> F64 fails Reason) -> F64 fails Reason {
   var near = Probe { at: search.start, error: error_at(search.start) }
-  if near.error.abs() <= search.tolerance { return near.at }
+  if search.is_done(near, none) { return near.at }
 
   direction = -near.error.sign()
   var step = search.first_step, retreats = 0
@@ -54,18 +75,18 @@ pub fn find_zero(search: Search, error_at: fn(F64) -> F64 fails Reason) -> F64 f
       continue
     }
 
-    if error.abs() <= search.tolerance { return at }
-    if error * direction > 0.0 { return close_in(search, near, Probe { at, error }, error_at) }
+    next = Probe { at, error }
+    if search.is_done(next, near) { return at }
+    if error * direction > 0.0 { return close_in(search, near, next, error_at) }
     step = min(step * 2.0, search.longest_step)
 
     // An error that's shrinking may only just get past zero before it turns back. So the next step
     // goes no further than where it's heading.
     if error.abs() < near.error.abs() {
-      to_zero = ((at - near.at) * error / (near.error - error)).abs()
-      step = min(step, max(to_zero, search.first_step))
+      step = min(step, max(next.to_zero(near), search.first_step))
     }
 
-    near = Probe { at, error }
+    near = next
   }
 
   fail :no_convergence
@@ -87,7 +108,7 @@ fn close_in(
     share = if round % 4 == 3 { 0.5 } else { newer.error / (newer.error - older.error) }
     at = newer.at + width * share
     error = error_at(at)
-    if error.abs() <= search.tolerance { return at }
+    if search.is_done(Probe { at, error }, newer) { return at }
 
     if (error > 0.0) == (newer.error > 0.0) { older.error /= 2.0 } else { older = copy newer }
     newer = Probe { at, error }

@@ -68,3 +68,10 @@ test "so is a step at which a tank can't be measured" {
     2
   )
 }
+
+test "a focused search goes on to the zero, where the error is within tolerance long before" {
+  focus = Focus { accuracy: 1e-6, rounding: 0.0 }
+  loose = Search { ..from_zero, tolerance: 1.0 }
+  expect find_zero(loose, x => (x * x * x - 8.0) / 100.0) == 0.0
+  expect find_zero(Search { ..loose, focus }, x => (x * x * x - 8.0) / 100.0).is_near(2.0, 1e-5)
+}
