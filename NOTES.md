@@ -31,6 +31,7 @@ None.
 - A falling ship is followed in steps of 0.1° to 4° of trim, which shorten as its trimming lever does. It can fall through a range of trim that holds it only if that's narrower than the step.
 - A ship is marked `sinks` if it's still too heavy, by more than the weight tolerance, with its center of gravity a million times the cube root of its volume below the surface.
 - A step that gives trouble is halved, down to 0.01°, and a full search then decides the angle that it couldn't reach. Each such search makes that limit four times as long, for the rest of the step.
+- A range of heel with no lever is one rest. That's at upright if the range includes it, and otherwise at its point with the smallest lever. Levers under a sixteenth of the tolerance count as equal, and the point that's closest to upright then wins.
 - Two neighboring points with no lever may be different resting angles, so a point between them is solved. That's skipped if they're within 0.02°, or if both levers have the same sign and are over half the tolerance.
 - A lever that changes sign within 1e-11° and is never zero has jumped. That's a gap, and not a resting angle.
 - A liquid runs fore and aft as well as sideways, and a trim that it would tip the ship away from is a knife edge like any other.

@@ -126,7 +126,7 @@ fn rest_from(first: Size, track: [Point], tolerance: F64) -> Rest? {
 
     other = without_lever(track[last + 1], tolerance) else break
     last += 1
-    if rank(other) < rank(at) { at = other }
+    if rank(other, tolerance) < rank(at, tolerance) { at = other }
   }
 
   heel = at.position.heel
@@ -140,9 +140,11 @@ fn without_lever(point: Point, tolerance: F64) -> Equilibrium? {
   if found.lever.abs() <= tolerance { found } else { none }
 }
 
-// Upright comes first, so that rounding can't give a symmetric ship a list.
-fn rank(found: Equilibrium) -> F64 {
-  if found.position.heel == 0.0 { -1.0 } else { found.lever.abs() }
+// Upright comes first, so that rounding can't give a symmetric ship a list. Then comes the smallest
+// lever, or the smallest heel among levers that differ only by the solver's own error.
+fn rank(found: Equilibrium, tolerance: F64) -> (F64, F64) {
+  heel = found.position.heel
+  (if heel == 0.0 { -1.0 } else { max(found.lever.abs(), tolerance / 16.0) }, heel.abs())
 }
 
 // `side` is 1 for a neighbor to starboard, and -1 for one to port. A track only ends with no lever

@@ -28,6 +28,11 @@ test "a run of points with no lever is one rest, at the smallest lever" {
   expect rests_of(track) == [(1.2, :stable), (9.0, :unstable)]
 }
 
+test "levers that are all but zero don't decide, and the point that's closest to upright does" {
+  expect rests_of([(5.0, -1.0), (6.0, 0.002), (9.0, 0.0), (9.5, 1.0)]) == [(6.0, :neutral)]
+  expect rests_of([(-9.5, -1.0), (-9.0, 0.0), (-6.0, 0.002), (-5.0, 1.0)]) == [(-6.0, :neutral)]
+}
+
 test "upright stands for a run that includes it" {
   track = [(-0.2, -1.0), (-0.1, 0.0), (0.0, 0.05), (0.1, 0.0), (0.2, 1.0)]
   expect rests_of(track) == [(0.0, :stable)]
