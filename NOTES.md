@@ -6,12 +6,13 @@ None.
 ## Rules that must always hold
 1. Every point that I'm given balances weight and buoyancy within my tolerances, both vertically and fore and aft, by what my own geometry measured at that very position.
 2. Each angle that I ask for comes back exactly once, in my order, either solved or marked failed.
-3. A resting angle is called stable only if the leverage close by on both sides pushes back toward it.
+3. A resting angle is called stable only if the ship really is pushed back toward it, close by on both sides.
 4. An opening is never called dry through an angle at which it was found under water, or which couldn't be solved.
 5. Whatever my geometry answers, for the hull or a tank, the call ends, and doesn't crash my program.
 6. At every solved point, no liquid is gained or lost: what I measured in each tank, at that very heel and trim and the reported level, weighs what I listed, within the weight tolerance as a fraction of that amount.
 7. Every solved point balances the fixed weights plus each liquid's listed weight at its measured center, and its lever is taken from that same center of gravity.
 8. With `is_symmetric` off, nothing is borrowed from the other side.
+9. A ship is never left on a knife edge in trim, within the limits that README.md gives.
 
 ## Other rules
 - The hull heels about its own fore-and-aft axis, and then trims about the horizontal axis across it, freely at each angle.
@@ -27,8 +28,8 @@ None.
 - `floating` is for a ship that rolls slowly, and doesn't overshoot.
 - A ship that lolls, and could fall either way, is reported floating to starboard. If a gap is in the way there, `floating` is none, even if the ship has a rest to port.
 - Where a heel has several trims, the ship keeps the one that it came from, on the way out from upright, for as long as that one lasts.
-- A trim that the ship would fall away from isn't accepted, even if it balances. It may be kept if its lengthwise metacentric height is negative by less than the lever tolerance, or if the first lever beyond that tolerance pushes it back from both sides. A ship that falls past 89° of trim is marked `upends`, even if another trim that it didn't fall into would hold it. The next angle starts level.
-- A falling ship is followed in steps of 0.1° to 4° of trim, which shorten as its trimming lever does. It can fall through a range of trim that holds it only if that's narrower than the step.
+- A trim holds the ship if a push of 0.005° either way doesn't tip it further, however narrow the range that holds it. If that push meets no lever beyond the tolerance, a full search pushes harder, and the first such lever decides. A ship that falls past 89° of trim is marked `upends`, even if another trim that it didn't fall into would hold it. The next angle starts level.
+- A falling ship is followed in steps of 0.005° to 4° of trim, which shorten as its trimming lever does. It can fall through a range of trim that holds it only if that's narrower than the step.
 - A ship is marked `sinks` if it's still too heavy, by more than the weight tolerance, with its center of gravity a million times the cube root of its volume below the surface.
 - A step that gives trouble is halved, down to 0.01°, and a full search then decides the angle that it couldn't reach. Each such search makes that limit four times as long, for the rest of the step.
 - A range of heel with no lever is one rest. That's at upright if the range includes it, and otherwise at its point with the smallest lever. Levers under a sixteenth of the tolerance count as equal, and the point that's closest to upright then wins.

@@ -69,6 +69,12 @@ With `is_symmetric`, what's found on one side tells the library where to measure
 | `track` | Every point on the way, from port to starboard |
 | `total` | The sum of the fixed weights, and their center |
 
+## Which trim you get
+
+A ship can balance at several trims at one heel, above all if liquid runs its whole length. It's never left on a knife edge, which is a trim that balances but that it would fall away from. A square or round hull that lolls leans as far in any direction, so it has one neutral rest over a range of heel. If that includes upright, it floats at no heel, with its lean as trim. The limits are these:
+
+- **A knife edge may be kept** if the ship would fall from it by less than 0.01°, or if it has no trimming lever beyond `lever_tolerance` at any trim.
+
 ## Slack tanks
 
 List each tank's liquid by its weight and density, and call `hull_solve_with_tanks` with a second function. That's told which tank, and a position whose `depth` is a level. It measures the points p of that tank with `dot(up, p) <= depth`, in the hull's axes, so the code for your hull may well do for it. To give the buoy a tank, add this above `main`:
@@ -117,7 +123,7 @@ These hold whatever your geometry answers. The claims are on `solve_with_tanks`,
 What's proved of rests, gaps, floating and openings is about the points of the track, and not about the real ship:
 
 - **Between two points,** anything can be missed: a pair of rests, an opening that dips, or an angle that your geometry refuses.
-- **A point is only as exact as your tolerances.** At 1e-3, an opening's angle can be out by some hundredths of a degree, and a loll of several degrees can pass for a neutral rest upright. A point can also show a small lever where the ship has none. So a square or round hull that lolls can get a false stable rest, and `is_symmetric` can change where it floats. REVIEWS.md has examples.
+- **A point is only as exact as your tolerances.** At 1e-3, an opening's angle can be out by some hundredths of a degree, and a loll of several degrees can pass for a neutral rest upright. That a lever on the track is the real ship's, and not an error in its trim or depth, is only tested.
 - **A point has just one trim.** If the ship could as well fall by the bow as by the stern, an opening that's called dry may be under water at the other trim.
 
 The claims have their own formulas for the axes, and share only `sin`, `cos`, the conversion to radians, and the adding and scaling of vectors with the code. They see your geometry through `ask`, in geometry.stet, which makes every call to it.
@@ -128,7 +134,9 @@ The claims have their own formulas for the axes, and share only `sin`, `cos`, th
 - That a tank's level is found where there is one, that a failure names the right tank, that a full tank acts as a fixed weight, and how many measurements it all takes.
 - That each question goes to the right one of your two functions, and that an empty tank is never measured. The second is proved only of `load`, the function that levels the tanks.
 - That the formulas for the axes mean what this page says, and that a refusal names the right input.
-- Which trim is found: the one that the ship came from, up to 89°, and not a knife edge, with the liquids running. Knife edges are told by a slope, measured at the solution or at a guess close to it, or by tipping the ship until it has a lever. With `is_symmetric`, the hull's part of that slope may come from the other side, or from an angle close by, if it leaves stiffness to spare.
+- Which trim is found: the one that the ship came from, up to 89°, and not a knife edge, with the liquids running. Knife edges are told by a slope, measured at the solution or at a guess close to it, if the ship is stiff in trim. Otherwise it's let fall, and tipped each way. With `is_symmetric`, the hull's part of that slope may come from the other side, or from an angle close by, if it leaves stiffness to spare.
+- That a rest which is called stable really pushes the ship back, and that a hull that lolls in any direction has one neutral rest.
+- That a hull that's all under water is solved.
 - That no step is longer than `max_step`, that the track runs far enough, and that points are added to close in on each rest and opening.
 - That two rests at neighboring points are told apart, and that an angle which short steps can't get past leaves a gap if the ship doesn't float there.
 - That a report on an opening says all that the track shows. The claims would allow a wider span, or a smaller angle for staying dry.

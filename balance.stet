@@ -110,8 +110,9 @@ fn fall_until_held(task: Task, start: Pose, measure: Geometry) -> Pose fails Rea
   fail :no_convergence
 }
 
-// In degrees. The first push in trim, and the first step of a fall.
-const trim_nudge = 0.1
+// In degrees. The first push in trim, and the shortest step of a fall. A knife edge from which the
+// ship would fall by twice this much is noticed.
+const trim_nudge = 0.005
 
 // In degrees. An error in trim that's too small to show in the righting lever. A ship that's
 // hardly held in trim has no trimming lever to speak of much further off than this.
@@ -126,12 +127,17 @@ fn fall(task: Task, start: Pose, measure: Geometry) -> Pose fails Reason {
 
   search = Search {
     start: start.trim,
-    first_step: trim_nudge,
+    first_step: 0.1,
     longest_step: 4.0,
     limit: max_trim,
     beyond_limit: :upends,
     tolerance: task.settings.lever_tolerance,
-    focus: Focus { accuracy: sharp_trim(task), rounding: rounding(task) },
+    focus: Focus {
+      accuracy: min(sharp_trim(task), trim_nudge / 2.0),
+      rounding: rounding(task),
+      steepest: (10.0 * task.scale()).to_radians(),
+      shortest_step: trim_nudge,
+    },
   }
 
   var pose = copy start
@@ -139,23 +145,24 @@ fn fall(task: Task, start: Pose, measure: Geometry) -> Pose fails Reason {
   Pose { ..pose, heel: start.heel, trim }
 }
 
-// Each push is twice the last, so the longest is about a radian.
-const max_pushes = 10
+// In degrees. Each push after the first few is twice the last, up to most of a radian.
+const pushes: List<F64> = [trim_nudge, 0.025] + List.filled_by(10, i => 0.1 * 2.0.powi(i))
 
 // Tips a balanced ship by the bow (1) or the stern (-1) until it has a trimming lever, which takes
-// further the looser the tolerance is. Returns that pose if the lever tips it further still.
+// further the looser the tolerance is. Returns that pose if the lever tips it further still. At the
+// first push any lever will do that, since a short fall may never have one beyond the tolerance.
 fn upset(task: Task, balanced: Pose, side: F64, measure: Geometry) -> Pose? fails Reason {
   claim if succeeds and result is some(tipped) { identical(tipped.heel, balanced.heel) }
 
-  var pose = copy balanced, push = trim_nudge
-  for _ in 0..max_pushes {
+  var pose = copy balanced, least = rounding(task)
+  for push in pushes {
     trim = balanced.trim + push * side
     if trim.abs() > max_trim { break }
 
     restoring = float_at(task, edit pose, trim, measure) * side
     if restoring > task.settings.lever_tolerance { break }
-    if restoring < -task.settings.lever_tolerance { return pose }
-    push *= 2.0
+    if restoring < -least { return pose }
+    least = task.settings.lever_tolerance
   }
 
   none
@@ -324,11 +331,33 @@ fn converge(
   // once. The steps' own slopes then show it.
   has_surged =
     not slopes.spare_stiffness(task) >= spare / 2.0 and task.tanks.any(tank => tank.amount > 0.0)
-  if has_surged or spare - doubt < stiffness_at_risk(task, guess, found.pose()) {
-    check_steady(task, found.pose(), measure)
+  is_at_risk = has_surged or spare - doubt < stiffness_at_risk(task, guess, found.pose())
+  local = if is_at_risk { steady_slopes(task, found.pose(), measure) } else { first_slopes }
+
+  reach = reading.trim_error(local, task) + trim_nudge
+  if local.hold_over(reach, task) { return found }
+  confirm(task, found.pose(), measure) else found
+}
+
+// Lets the ship fall in trim, and fails unless it stays at `expected` and is held there. That takes
+// many more measurements than slopes do. Returns where it came to, if that meets the tolerances.
+fn confirm(task: Task, expected: Pose, measure: Geometry) -> Equilibrium? fails Reason {
+  claim if succeeds and result is some(point) {
+    is_balanced(point, task) and identical(point.position.heel, expected.heel)
   }
 
-  found
+  fallen = fall(task, expected, measure)
+  if not (fallen.trim - expected.trim).abs() <= trim_nudge + 2.0 * sharp_trim(task) {
+    fail :no_convergence
+  }
+
+  for side in [1.0, -1.0] {
+    var pushed = copy fallen
+    restoring = float_at(task, edit pushed, fallen.trim + trim_nudge * side, measure) * side
+    if restoring < -rounding(task) { fail :no_convergence }
+  }
+
+  read(task, fallen, measure).accept(task)
 }
 
 // The stiffness in trim is measured at the guess, and a short hull can lose all of it on the way
@@ -343,15 +372,17 @@ fn stiffness_at_risk(task: Task, guess: Pose, found: Pose) -> F64 {
 // Returns a generous estimate of the stiffness, per degree, that a hull can lose as it moves.
 fn stiffness_lost_over(distance: F64) -> F64 { (100.0 * distance).to_radians() }
 
-// Fails if the ship would fall away from this trim.
-fn check_steady(task: Task, pose: Pose, measure: Geometry) fails Reason {
+// Measures the slopes again, and fails if the ship would fall away from this trim.
+fn steady_slopes(task: Task, pose: Pose, measure: Geometry) -> Slopes fails Reason {
   (slopes, _) = measure_slopes(task, pose, read(task, pose, measure), measure)
   if not slopes.spare_stiffness(task) >= 0.0 { fail :no_convergence }
+  slopes
 }
 
 // How each error changes with a step, whose x is sinkage in units of the task's scale and whose y
-// is trim in radians.
-type Slopes { excess: Vec2<F64>, moment: Vec2<F64> }
+// is trim in radians. `running` is how far the liquids move the center of gravity ahead, per
+// radian.
+type Slopes { excess: Vec2<F64>, moment: Vec2<F64>, running: F64 }
 
 // The step by which slopes are measured. It's long enough for geometry in single precision.
 const slope_step = 1e-4
@@ -371,8 +402,13 @@ fn measure_slopes(
   at_trim = read_hull(task, tipped, shifted, measure, known)
   by_sinkage = (at_depth.errors() - here.errors()) / slope_step
   by_trim = (at_trim.errors() - here.errors()) / slope_step
-  slopes = Slopes { excess: vec2(by_sinkage.x, by_trim.x), moment: vec2(by_sinkage.y, by_trim.y) }
   pivot = here.loading.weight.center
+  slopes = Slopes {
+    excess: vec2(by_sinkage.x, by_trim.x),
+    moment: vec2(by_sinkage.y, by_trim.y),
+    running: (shifted.weight.center.x - pivot.x) / slope_step,
+  }
+
   (slopes, Likeness(pivot, here.measurement(), at_depth.measurement(), at_trim.measurement()))
 }
 
@@ -390,6 +426,13 @@ fn Slopes.trim_stiffness(self) -> F64 {
 // has none but for rounding, so it may lose what would take a radian of trim to give a lever.
 fn Slopes.spare_stiffness(self, task: Task) -> F64 {
   @trim_stiffness() + task.settings.lever_tolerance.to_radians()
+}
+
+// Says that the ship is held all through this many degrees of trim. Slopes can't tell that if the
+// hull could lose its stiffness on the way, or if running liquid already takes half of it.
+fn Slopes.hold_over(self, reach: F64, task: Task) -> Bool {
+  at_risk = stiffness_lost_over(reach.to_radians() * task.scale())
+  @spare_stiffness(task) >= max(at_risk, @running.to_radians())
 }
 
 // Returns the step that would cancel both errors, or just the moment of a hull that's all under.

@@ -89,7 +89,11 @@ test "a ship floats at up to 89 degrees of trim, and upends beyond that" {
 }
 
 test "a top-heavy ship that's awash upends at the least push" {
-  expect settled(loaded(9999.0, at(0.0, 0.0, 15.0))) fails :upends
+  expect settled(loaded(9999.99, at(0.0, 0.0, 15.0))) fails :upends
+}
+
+test "with a millimeter of freeboard it stays level, since that holds it for 0.03 degrees" {
+  expect settled(loaded(9999.0, at(0.0, 0.0, 15.0))).position.trim == 0.0
 }
 
 test "a ship doesn't stay on a knife edge in trim" {

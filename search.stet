@@ -35,6 +35,10 @@ pub data Focus {
   accuracy: F64,
   // An error that's no larger than this is a zero, whatever the slope.
   rounding: F64,
+  // A small error may be close to its zero. So a step is shorter than `first_step` if this slope
+  // would get there sooner, down to `shortest_step`.
+  steepest: F64,
+  shortest_step: F64,
 }
 
 type Probe { at: F64, error: F64 }
@@ -51,6 +55,11 @@ fn Search.is_done(self, last: Probe, before: Probe?) -> Bool {
     or (before is some(other) and last.to_zero(other) <= focus.accuracy)
 }
 
+fn Search.least_step(self, error: F64) -> F64 {
+  focus = @focus else return @first_step
+  min(max(error.abs() / focus.steepest, focus.shortest_step), @first_step)
+}
+
 const max_probes = 150
 const max_retreats = 6
 
@@ -62,7 +71,7 @@ pub fn find_zero(search: Search, error_at: fn(F64) -> F64 fails Reason) -> F64 f
   if search.is_done(near, none) { return near.at }
 
   direction = -near.error.sign()
-  var step = search.first_step, retreats = 0
+  var step = search.least_step(near.error), retreats = 0
   for _ in 0..max_probes {
     if near.at * direction >= search.limit { fail search.beyond_limit }
 
@@ -83,7 +92,7 @@ pub fn find_zero(search: Search, error_at: fn(F64) -> F64 fails Reason) -> F64 f
     // An error that's shrinking may only just get past zero before it turns back. So the next step
     // goes no further than where it's heading.
     if error.abs() < near.error.abs() {
-      step = min(step, max(next.to_zero(near), search.first_step))
+      step = min(max(step, search.first_step), max(next.to_zero(near), search.least_step(error)))
     }
 
     near = next

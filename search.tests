@@ -70,8 +70,14 @@ test "so is a step at which a tank can't be measured" {
 }
 
 test "a focused search goes on to the zero, where the error is within tolerance long before" {
-  focus = Focus { accuracy: 1e-6, rounding: 0.0 }
+  focus = Focus { accuracy: 1e-6, rounding: 0.0, steepest: 1.0, shortest_step: 0.01 }
   loose = Search { ..from_zero, tolerance: 1.0 }
   expect find_zero(loose, x => (x * x * x - 8.0) / 100.0) == 0.0
   expect find_zero(Search { ..loose, focus }, x => (x * x * x - 8.0) / 100.0).is_near(2.0, 1e-5)
+}
+
+test "a focused search starts with a short step if its error is small" {
+  focus = Focus { accuracy: 1e-6, rounding: 0.0, steepest: 1.0, shortest_step: 0.01 }
+  expect find_zero(Search { ..from_zero, focus }, x => 0.1 - (x - 0.2).abs()).is_near(0.1, 1e-9)
+  expect find_zero(from_zero, x => 0.1 - (x - 0.2).abs()) fails :upends
 }
