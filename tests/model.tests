@@ -10,20 +10,29 @@ pub data Model {
   fixed: Weight,
   tanks: List<Tank> = [],
   spaces: List<List<Space>> = [],
+  deckhouses: List<Space> = [],
+  openings: List<Vector> = [],
 }
 
 // The heels from -60 to 60 degrees, by tens.
 pub const both_sides = List.filled_by(13, i => F64(i - 6) * 10.0)
 
+fn Model.measure(self, position: Position) -> Immersion? {
+  if @deckhouses.is_empty() { return @hull.measure(position) }
+  (x, y) = (@hull.length / 2.0, @hull.beam / 2.0)
+  box = Space { from: at(-x, -y, 0.0), to: at(x, y, @hull.height) }
+  measure_spaces(@deckhouses + [box], position)
+}
+
 // Returns the curve, and how often each tank was measured.
 pub fn Model.solve(self, heels: [F64], settings: Settings) -> (Curve, List<Int>) {
-  ship = Ship { weights: [@fixed], water_density: 1.0, tanks: @tanks }
+  ship = Ship { weights: [@fixed], water_density: 1.0, tanks: @tanks, openings: @openings }
   var calls = List.filled(@tanks.size, 0)
   curve = solve_with_tanks(
     ship,
     heels,
     settings,
-    p => @hull.measure(p),
+    p => @measure(p),
     (index, position) => {
       calls[index] += 1
       measure_spaces(@spaces[index], position)
@@ -57,6 +66,6 @@ pub fn Model.levers(self, heel: F64, trim: F64) -> (F64, F64) {
       * tank.amount
   }
 
-  offset = center_of(amount, position, p => @hull.measure(p)) - moment / amount
+  offset = center_of(amount, position, p => @measure(p)) - moment / amount
   (position.ahead().dot(offset), -position.left().dot(offset))
 }

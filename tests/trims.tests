@@ -19,6 +19,63 @@ fn solved(curve: Curve, heel: F64) -> Equilibrium {
   curve.track.first_where(point => point.heel == heel)?.solution() else panic("{heel} failed")
 }
 
+// From `from` to 60 degrees to each side, the ship trims by one end, whose opening goes under at
+// `flooding`. The other end's stays dry. The bow's opening is listed first.
+fn expect_one_end_down(curve: Curve, from: F64, flooding: F64) {
+  for side in [1.0, -1.0] {
+    is_by_bow = solved(curve, from * side).position.trim > 0.0
+    for point in curve.track.filter(point => point.heel * side >= from) {
+      expect point.solution() is some(found) and (found.position.trim > 0.0) == is_by_bow
+    }
+
+    ends = curve.openings.map(end => if side > 0.0 { end.to_starboard } else { end.to_port })
+    (low, high) = if is_by_bow { (ends[0], ends[1]) } else { (ends[1], ends[0]) }
+    expect low is :goes_under_at(heel) and heel.is_near(flooding, 0.01)
+    expect high == :stays_dry_to(60.0)
+  }
+}
+
+fn expect_trims(curve: Curve, sizes: [(F64, F64)]) {
+  for (heel, size) in sizes {
+    for side in [1.0, -1.0] {
+      expect solved(curve, heel * side).position.trim.abs().is_near(size, 0.01)
+    }
+  }
+}
+
+test "a flooded barge keeps the trim that it fell to, and its low opening goes under" {
+  hull = Barge { length: 46.0, beam: 12.0, height: 3.0 }
+  ship = Model {
+    ..flooded(hull, Weight { amount: 975.0, center: at(0.0, 0.0, 2.3) }, 255.0, 0.0, 3.0),
+    deckhouses: [Space { from: at(-4.0, -5.0, 3.0), to: at(4.0, 5.0, 6.0) }],
+    openings: [at(23.0, 0.0, 4.0), at(-23.0, 0.0, 4.0)],
+  }
+
+  (curve, _) = ship.solve(both_sides, Settings { is_symmetric: each(false, true) })
+  expect_one_end_down(curve, 38.0, 40.50)
+  expect_trims(curve, [(38.0, 0.33), (40.0, 0.96), (60.0, 4.40)])
+}
+
+test "a flooded barge doesn't have both of its ends go under" {
+  hull = Barge { length: 30.0, beam: 10.0, height: 4.0 }
+  ship = Model {
+    ..flooded(hull, Weight { amount: 701.0, center: at(0.0, 0.0, 1.7) }, 209.0, 0.0, 4.0),
+    openings: [at(15.0, 0.0, 5.0), at(-15.0, 0.0, 5.0)],
+  }
+
+  (curve, _) = ship.solve(both_sides, Settings { is_symmetric: each(false, true) })
+  expect_one_end_down(curve, 50.0, 48.84)
+  expect_trims(curve, [(50.0, 0.58), (60.0, 3.53)])
+}
+
+test "a longer step doesn't move a flooded barge from the bow to the stern" {
+  hull = Barge { length: 48.0, beam: 8.0, height: 6.0 }
+  ship = flooded(hull, Weight { amount: 817.0, center: at(0.001, 0.0, 2.8) }, 1053.0, 0.0, 4.0)
+  (curve, _) = ship.solve(both_sides, Settings { max_step: 5.0, is_symmetric: each(false, true) })
+  found = solved(curve, 40.0)
+  expect found.position.trim.is_near(1.25, 0.01) and found.lever.is_near(0.2422, 1e-4)
+}
+
 test "a barge with a little water in its hold doesn't float level, and lolls" {
   hull = Barge { length: 56.0, beam: 12.0, height: 4.5 }
   var ship = flooded(hull, Weight { amount: 729.73, center: at(0.0, 0.0, 3.3) }, 23.52, 1.0, 4.5)
