@@ -2,10 +2,10 @@
 
 import random
 import ../balance { Equilibrium }
-import ../hull { Curve }
-import ../shapes { Barge, Space, at, between }
+import ../hull { Curve, solve }
+import ../shapes { Barge, Space, at, between, with_levers }
 import ../space { Position }
-import ../task { Settings, Tank, Weight }
+import ../task { Settings, Ship, Tank, Weight }
 import ./model { Model, both_sides }
 
 // A barge whose only tank is all of it between two heights.
@@ -103,16 +103,19 @@ test "a barge that's upside down isn't left level, if it would fall from there" 
   expect solved(curve, 180.0).position.trim.abs().is_near(0.75, 0.01)
 }
 
-// Draws a barge whose hold has anything from a film of water to a third of the ship's weight.
-fn draw_flooded(edit rng: random.Rng) -> Model {
+// Draws a barge whose hold has anything from a film of water to a third of the ship's weight. One
+// that's deep has little freeboard, and more water.
+fn draw_flooded(edit rng: random.Rng, is_deep: Bool) -> Model {
   hull = Barge {
     length: between(edit rng, 25.0, 60.0),
     beam: between(edit rng, 8.0, 14.0),
     height: between(edit rng, 2.5, 6.0),
   }
 
-  whole = between(edit rng, 0.2, 0.75) * hull.length * hull.beam * hull.height
-  water = whole * between(edit rng, 0.05, 0.6).powi(2)
+  fill = if is_deep { between(edit rng, 0.7, 0.8) } else { between(edit rng, 0.2, 0.7) }
+  share = if is_deep { between(edit rng, 0.2, 0.5) } else { between(edit rng, 0.05, 0.6).powi(2) }
+  whole = fill * hull.length * hull.beam * hull.height
+  water = whole * share
   ahead = if rng.below(3) == 0 { between(edit rng, -0.01, 0.01) } else { 0.0 }
   center = at(ahead, 0.0, between(edit rng, 0.35, 0.7) * hull.height)
   floor = between(edit rng, 0.0, 0.3) * hull.height
@@ -121,7 +124,8 @@ fn draw_flooded(edit rng: random.Rng) -> Model {
 
 test "a flooded barge is never left where it would fall by a hundredth of a degree" (seed: u32) {
   var rng = random.new(seed)
-  ship = draw_flooded(edit rng)
+  is_deep = rng.below(2) == 0
+  ship = draw_flooded(edit rng, is_deep)
   settings = Settings { max_step: between(edit rng, 2.0, 10.0), is_symmetric: rng.below(2) == 0 }
   (curve, _) = ship.solve([-10.0, 60.0], settings)
   expect curve.track.all(point => point.outcome is :solved(_) | :failed(:upends))
@@ -135,4 +139,83 @@ test "a flooded barge is never left where it would fall by a hundredth of a degr
       })
     }
   }
+}
+
+// Lets the model fall in trim, in small steps. Returns a trim just short of where it's held.
+fn fall(ship: Model, heel: F64, from: F64) -> F64 {
+  side = -ship.levers(heel, from).0.sign()
+  var trim = from, step = 0.002
+  while trim.abs() < 89.0 and ship.levers(heel, trim + step * side).0 * side < 0.0 {
+    trim += step * side
+    step = min(step * 1.5, 0.1)
+  }
+
+  trim
+}
+
+test "a flooded barge only goes from one end to the other once it has lost its trim" (seed: u32) {
+  expect_no_flip(seed)
+}
+
+fn expect_no_flip(seed: u32) {
+  var rng = random.new(seed)
+  ship = draw_flooded(edit rng, true)
+  settings = Settings { max_step: between(edit rng, 2.0, 10.0), is_symmetric: rng.below(2) == 0 }
+  (curve, _) = ship.solve([-60.0, 60.0], settings)
+
+  for i in 1..curve.track.size {
+    a = curve.track[i - 1].solution()?.position else continue
+    b = curve.track[i].solution()?.position else continue
+    (inner, outer) = if a.heel < 0.0 { (b, a) } else { (a, b) }
+    has_crossed = min(inner.trim, outer.trim) < -0.05 and max(inner.trim, outer.trim) > 0.05
+    expect not has_crossed or comes_level(ship, inner, outer.heel)
+  }
+}
+
+// Follows the model from a position to a little beyond `heel`, since the solver may let go of a
+// trim just before it's lost, where its lever is within the tolerance.
+fn comes_level(ship: Model, from: Position, heel: F64) -> Bool {
+  end = heel + 0.02 * heel.sign()
+  var trim = from.trim
+  for i in 1..=32 {
+    trim = fall(ship, from.heel + (end - from.heel) * F64(i) / 32.0, trim)
+    if trim * from.trim.sign() <= 0.05 { return true }
+  }
+
+  false
+}
+
+test "of two trims that both last, a ship keeps its own, however they move" (seed: u32) {
+  expect_own_trim(seed)
+}
+
+fn expect_own_trim(seed: u32) {
+  var rng = random.new(seed)
+
+  // A made-up hull is held this far to each side of a knife edge, at every ten degrees of heel.
+  spreads = List.filled_by(8, _ => between(edit rng, 0.4, 2.0).powi(2))
+  (edge, strength) = (between(edit rng, -0.1, 0.1), between(edit rng, 1e-3, 5e-3))
+  ship = Ship {
+    weights: [Weight { amount: 1.0, center: at(0.0, 0.0, 0.0) }],
+    water_density: 1.0,
+    openings: [at(0.0, between(edit rng, -3.0, 3.0), 1.0)],
+  }
+
+  settings = Settings { max_step: between(edit rng, 1.0, 15.0), is_symmetric: rng.below(2) == 0 }
+  curve = solve(ship, [-60.0, 60.0], settings, position => {
+    off = (position.trim - edge) / spread_at(spreads, position.heel)
+    with_levers(position, strength * (off.abs() - 1.0) * off, position.heel / 100.0)
+  })
+
+  side = (solved(curve, 0.0).position.trim - edge).sign()
+  for point in curve.track {
+    expected = edge + side * spread_at(spreads, point.heel)
+    expect point.solution() is some(found) and found.position.trim.is_near(expected, 0.01)
+  }
+}
+
+fn spread_at(spreads: [F64], heel: F64) -> F64 {
+  tens = heel.abs() / 10.0
+  i = tens.floor().to_int_clamped(0, spreads.size - 2)
+  spreads[i] + (spreads[i + 1] - spreads[i]) * (tens - F64(i))
 }
