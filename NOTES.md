@@ -12,7 +12,7 @@ None.
 6. At every solved point, no liquid is gained or lost: what I measured in each tank, at that very heel and trim and the reported level, weighs what I listed, within the weight tolerance as a fraction of that amount.
 7. Every solved point balances the fixed weights plus each liquid's listed weight at its measured center, and its lever is taken from that same center of gravity.
 8. With `is_symmetric` off, nothing is borrowed from the other side.
-9. A ship is never left on a knife edge in trim, within the limits that README.md gives.
+9. A ship keeps the trim that it came from while that one holds it, and is never left on a knife edge, within the limits that README.md gives.
 
 ## Other rules
 - The hull heels about its own fore-and-aft axis, and then trims about the horizontal axis across it, freely at each angle.
@@ -27,7 +27,6 @@ None.
 - The track goes past the requested angles until a ship that's let go upright would have stopped, and past a resting angle at either end. It stops once it's beyond 360°, and a rest at that very end isn't called stable. So the geometry is asked about negative heels even if none is requested, and with no heels at all the call still finds `floating`.
 - `floating` is for a ship that rolls slowly, and doesn't overshoot.
 - A ship that lolls, and could fall either way, is reported floating to starboard. If a gap is in the way there, `floating` is none, even if the ship has a rest to port.
-- Where a heel has several trims, the ship keeps the one that it came from, on the way out from upright, for as long as that one lasts.
 - A trim holds the ship if a push of 0.005° either way doesn't tip it further, however narrow the range that holds it. If that push meets no lever beyond the tolerance, a full search pushes harder, and the first such lever decides. A ship that falls past 89° of trim is marked `upends`, even if another trim that it didn't fall into would hold it. The next angle starts level.
 - A falling ship is followed in steps of 0.005° to 4° of trim, which shorten as its trimming lever does. It can fall through a range of trim that holds it only if that's narrower than the step.
 - A ship is marked `sinks` if it's still too heavy, by more than the weight tolerance, with its center of gravity a million times the cube root of its volume below the surface.

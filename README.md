@@ -57,7 +57,7 @@ It prints `15: 0.104`, `30: 0.200` and `60: 0.346`.
 | `max_step` | 2 | The longest step in heel. A pair of resting angles, or an opening that dips and comes up again, can be missed within one step |
 | `is_symmetric` | false | Set it if the hull is the same on both sides of the plane y = 0. An ordinary curve with the same angles to both sides then measures the hull about two thirds as often, and at most three quarters |
 
-With `is_symmetric`, what's found on one side tells the library where to measure on the other, so a step there takes about one measurement. Only the hull has to be symmetric: the weights, tanks and openings may be anywhere. The answers are the same within your tolerances, since each point is still measured where it lies. Tanks are measured about as often as before. You save little if you request one side, or different angles on each. You may save less than a quarter if the curve has only a few steps, the geometry is coarse, the hull is hardly longer than it's wide, or the load makes it trim very differently to each side.
+With `is_symmetric`, what's found on one side tells the library where to measure on the other, so a step there takes about one measurement. Only the hull has to be symmetric: the weights, tanks and openings may be anywhere. The answers are the same within your tolerances, since each point is still measured where it lies, but a ship that could fall by either end may take the other. Tanks are measured about as often as before. You save little if you request one side, or different angles on each. You may save less than a quarter if the curve has only a few steps, the geometry is coarse, the hull is hardly longer than it's wide, or the load makes it trim very differently to each side.
 
 | In the curve | What it is |
 |-|-|
@@ -71,8 +71,11 @@ With `is_symmetric`, what's found on one side tells the library where to measure
 
 ## Which trim you get
 
-A ship can balance at several trims at one heel, above all if liquid runs its whole length. It's never left on a knife edge, which is a trim that balances but that it would fall away from. A square or round hull that lolls leans as far in any direction, so it has one neutral rest over a range of heel. If that includes upright, it floats at no heel, with its lean as trim. The limits are these:
+A ship can balance at several trims at one heel, above all if liquid runs its whole length. On the way out from upright it keeps the trim that it came from, for as long as that one holds it, and its levers and openings follow that trim. It's never left on a knife edge, which is a trim that balances but that it would fall away from. A square or round hull that lolls leans as far in any direction, so it has one neutral rest over a range of heel. If that includes upright, it floats at no heel, with its lean as trim. The limits are these:
 
+- **Bow or stern.** Where a ship could as well fall by the bow as by the stern, you get either. The choice may differ between the two sides, or with `is_symmetric`.
+- **A fall in trim that comes and goes within one step** may be missed, and the levers after it are then those of the other trim. A shorter `max_step` is the remedy.
+- **A ship that has lost its trim** is followed in steps of up to 4° of trim, so it can fall past a narrower range that would have caught it.
 - **A knife edge may be kept** if the ship would fall from it by less than 0.01°, or if it has no trimming lever beyond `lever_tolerance` at any trim.
 
 ## Slack tanks

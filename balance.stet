@@ -61,7 +61,7 @@ const max_trim = 89.0
 pub fn settle(task: Task, start: Pose, measure: Geometry) -> Equilibrium fails Reason {
   claim if succeeds { is_balanced(result, task) }
   claim if succeeds { identical(result.position.heel, start.heel) }
-  claim every correct(_, _, _, _) returned done { succeeds and identical(result, done.found) }
+  claim every correct(_, _, _, _, _) returned done { succeeds and identical(result, done.found) }
 
   found = fall_until_held(task, start, measure) catch reason {
     if reason is not :upends | :no_convergence { fail reason }
@@ -112,7 +112,7 @@ fn fall_until_held(task: Task, start: Pose, measure: Geometry) -> Pose fails Rea
 
 // In degrees. The first push in trim, and the shortest step of a fall. A knife edge from which the
 // ship would fall by twice this much is noticed.
-const trim_nudge = 0.005
+pub const trim_nudge = 0.005
 
 // In degrees. An error in trim that's too small to show in the righting lever. A ship that's
 // hardly held in trim has no trimming lever to speak of much further off than this.
@@ -227,9 +227,14 @@ pub data Correction { found: Equilibrium, likeness: Likeness? }
 
 // Finds the equilibrium that's close to `guess` in a few measurements, or in about one if the hull
 // is `known` there. It fails at the first sign of trouble, so that its caller can try a better
-// guess.
-pub fn correct(task: Task, guess: Pose, measure: Geometry, known: Likeness? = none) -> Correction
-    fails Reason {
+// guess. It's trouble if the ship wouldn't get there `from` the trim that it had, or be held there.
+pub fn correct(
+  task: Task,
+  guess: Pose,
+  measure: Geometry,
+  known: Likeness? = none,
+  from: F64? = none,
+) -> Correction fails Reason {
   claim if succeeds { is_balanced(result.found, task) }
   claim if succeeds { identical(result.found.position.heel, guess.heel) }
 
@@ -237,20 +242,25 @@ pub fn correct(task: Task, guess: Pose, measure: Geometry, known: Likeness? = no
 
   // A likeness can mislead, so it never decides that a guess is trouble.
   if known is some(borrowed) {
-    quick: Equilibrium? = correct_by(borrowed, task, guess, measure) catch _ { none }
+    quick: Equilibrium? = correct_by(borrowed, task, guess, from, measure) catch _ { none }
     if quick is some(found) { return Correction { found, likeness: none } }
   }
 
   here = read(task, guess, measure)
   (slopes, likeness) = measure_slopes(task, guess, here, measure)
-  found = converge(task, guess, here, here.accept(task), slopes, 0.0, measure)
+  found = converge(task, guess, from, here, here.accept(task), slopes, 0.0, measure)
   Correction { found, likeness: likeness.through(found.position, found.immersion) }
 }
 
 // Takes the hull's slopes from a likeness, and the first step too if that's at the same heel. The
 // tanks are measured as always, since they may make this side less stiff than the other.
-fn correct_by(likeness: Likeness, task: Task, guess: Pose, measure: Geometry) -> Equilibrium
-    fails Reason {
+fn correct_by(
+  likeness: Likeness,
+  task: Task,
+  guess: Pose,
+  from: F64?,
+  measure: Geometry,
+) -> Equilibrium fails Reason {
   claim if succeeds { is_balanced(result, task) }
   claim if succeeds { identical(result.position.heel, guess.heel) }
 
@@ -263,11 +273,11 @@ fn correct_by(likeness: Likeness, task: Task, guess: Pose, measure: Geometry) ->
   // An estimate is enough to step away from a guess, but never to accept one.
   is_sharp = estimate.blur(slopes, task) <= task.settings.lever_tolerance
   if not (estimate.is_close(task) and is_sharp) and likeness.is_at(guess.heel) {
-    return converge(task, guess, estimate, none, slopes, doubt, measure)
+    return converge(task, guess, from, estimate, none, slopes, doubt, measure)
   }
 
   here = read_hull(task, guess, loading, measure)
-  converge(task, guess, here, here.accept(task), slopes, doubt, measure)
+  converge(task, guess, from, here, here.accept(task), slopes, doubt, measure)
 }
 
 // Goes from the reading at `guess` to the equilibrium, by Broyden's method. `accepted` is the
@@ -276,6 +286,7 @@ fn correct_by(likeness: Likeness, task: Task, guess: Pose, measure: Geometry) ->
 fn converge(
   task: Task,
   guess: Pose,
+  from: F64?,
   take first: Reading,
   accepted: Equilibrium?,
   first_slopes: Slopes,
@@ -331,22 +342,27 @@ fn converge(
   // once. The steps' own slopes then show it.
   has_surged =
     not slopes.spare_stiffness(task) >= spare / 2.0 and task.tanks.any(tank => tank.amount > 0.0)
-  is_at_risk = has_surged or spare - doubt < stiffness_at_risk(task, guess, found.pose())
+
+  // The ship has to be held all the way from its last trim to a little beyond this one.
+  last_trim = from else found.position.trim
+  reach = (last_trim - found.position.trim).abs() + reading.trim_error(slopes, task) + trim_nudge
+  needed = stiffness_lost_over(reach.to_radians() * task.scale())
+  is_at_risk = has_surged or spare - doubt - needed < stiffness_at_risk(task, guess, found.pose())
   local = if is_at_risk { steady_slopes(task, found.pose(), measure) } else { first_slopes }
 
-  reach = reading.trim_error(local, task) + trim_nudge
-  if local.hold_over(reach, task) { return found }
-  confirm(task, found.pose(), measure) else found
+  // Slopes can't tell that if running liquid already takes half of the hull's stiffness.
+  if local.spare_stiffness(task) >= max(needed, local.running.to_radians()) { return found }
+  confirm(task, found.pose(), last_trim, measure) else found
 }
 
-// Lets the ship fall in trim, and fails unless it stays at `expected` and is held there. That takes
-// many more measurements than slopes do. Returns where it came to, if that meets the tolerances.
-fn confirm(task: Task, expected: Pose, measure: Geometry) -> Equilibrium? fails Reason {
+// Lets the ship fall `from` a trim, and fails unless it comes to `expected` and is held there. That
+// takes many more measurements than slopes do. Returns where it came to, if that's in tolerance.
+fn confirm(task: Task, expected: Pose, from: F64, measure: Geometry) -> Equilibrium? fails Reason {
   claim if succeeds and result is some(point) {
     is_balanced(point, task) and identical(point.position.heel, expected.heel)
   }
 
-  fallen = fall(task, expected, measure)
+  fallen = fall(task, Pose { ..expected, trim: from }, measure)
   if not (fallen.trim - expected.trim).abs() <= trim_nudge + 2.0 * sharp_trim(task) {
     fail :no_convergence
   }
@@ -426,13 +442,6 @@ fn Slopes.trim_stiffness(self) -> F64 {
 // has none but for rounding, so it may lose what would take a radian of trim to give a lever.
 fn Slopes.spare_stiffness(self, task: Task) -> F64 {
   @trim_stiffness() + task.settings.lever_tolerance.to_radians()
-}
-
-// Says that the ship is held all through this many degrees of trim. Slopes can't tell that if the
-// hull could lose its stiffness on the way, or if running liquid already takes half of it.
-fn Slopes.hold_over(self, reach: F64, task: Task) -> Bool {
-  at_risk = stiffness_lost_over(reach.to_radians() * task.scale())
-  @spare_stiffness(task) >= max(at_risk, @running.to_radians())
 }
 
 // Returns the step that would cancel both errors, or just the moment of a hull that's all under.

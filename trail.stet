@@ -2,7 +2,7 @@
 
 part proofs/steps
 
-import ./balance { Correction, Equilibrium, Pose, correct, is_balanced, settle }
+import ./balance { Correction, Equilibrium, Pose, correct, is_balanced, settle, trim_nudge }
 import ./geometry { Geometry }
 import ./mirror { Mirror }
 import ./search { Reason }
@@ -50,7 +50,7 @@ pub spec fn holds(points: [Point], point: Point) -> Bool {
 // Every balance that was found is among the points, and so is every angle that a full search gave
 // up on. A correction that fails only leads to a shorter step, or to a full search.
 pub spec fn holds_every_answer(points: [Point]) -> Bool {
-  (every correct(_, _, _, _) returned done { holds(points, solved_point(done.found)) })
+  (every correct(_, _, _, _, _) returned done { holds(points, solved_point(done.found)) })
     and (every settle(_, _, _) returned found { holds(points, solved_point(found)) })
     and (every settle(_, start, _) failed reason {
       holds(points, Point { heel: start.heel, outcome: :failed(reason) })
@@ -196,7 +196,10 @@ fn Trail.step_to(edit self, heel: F64, task: Task, edit mirror: Mirror, measure:
     next = if (heel - from).abs() <= step.abs() * 1.25 { heel } else { from + step }
     proof short_step_falls_short(from, heel, step, next)
     guess = @predict(next) else break
-    corrected: Correction? = correct(task, guess, measure, mirror.at(next)) catch _ { none }
+    corrected: Correction? = correct(task, guess, measure, mirror.at(next), @anchor.trim) catch _ {
+      none
+    }
+
     half = (next - from) / 2.0
     if corrected is some(done) {
       @add(Point { heel: next, outcome: :solved(done.found) }, some(copy @anchor))
@@ -237,7 +240,10 @@ fn Trail.predict(self, heel: F64) -> Pose? {
 
   // Two points that are very close give a slope that's mostly rounding.
   if (heel - last.heel).abs() > 4.0 * (last.heel - before.heel).abs() { return unchanged }
-  on_line(before, last, heel)
+  guess = on_line(before, last, heel)
+
+  // Beyond level there may be an opposite trim, which holds the ship just as well as its own.
+  if guess.trim * last.trim < 0.0 { Pose { ..guess, trim: last.trim } } else { guess }
 }
 
 // Solves an angle between two solutions, of which the ship passed through `inner` first.
@@ -257,8 +263,11 @@ pub fn solve_between(
 
   // Both ends hold in trim, so a likeness that's only close by is enough here.
   known = mirror.nearest(heel)
-  found = correct(task, on_line(start, outer.pose(), heel), measure, known).found catch _ {
-    return search_from(Pose { ..start, heel }, task, measure)
+  guess = on_line(start, outer.pose(), heel)
+  found = correct(task, guess, measure, known, start.trim).found catch _ {
+    // If the ship could as well fall by either end, it has to go the way that it went to `outer`.
+    lean = (outer.position.trim - start.trim).clamp(-trim_nudge, trim_nudge)
+    return search_from(Pose { ..start, heel, trim: start.trim + lean }, task, measure)
   }
 
   Point { heel, outcome: :solved(found) }

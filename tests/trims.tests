@@ -189,6 +189,10 @@ test "of two trims that both last, a ship keeps its own, however they move" (see
   expect_own_trim(seed)
 }
 
+test "it does so where a stiff guess is beyond level" {
+  expect_own_trim(each(1_284_372_982, 2_568_745_964))
+}
+
 fn expect_own_trim(seed: u32) {
   var rng = random.new(seed)
 
