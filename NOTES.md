@@ -27,8 +27,8 @@ None.
 - The track goes past the requested angles until a ship that's let go upright would have stopped, and past a resting angle at either end. It stops once it's beyond 360°, and a rest at that very end isn't called stable. So the geometry is asked about negative heels even if none is requested, and with no heels at all the call still finds `floating`.
 - `floating` is for a ship that rolls slowly, and doesn't overshoot.
 - A ship that lolls, and could fall either way, is reported floating to starboard. If a gap is in the way there, `floating` is none, even if the ship has a rest to port.
-- A trim holds the ship if a push of 0.005° either way doesn't tip it further, however narrow the range that holds it. If that push meets no lever beyond the tolerance, a full search pushes harder, and the first such lever decides. A ship that falls past 89° of trim is marked `upends`, even if another trim that it didn't fall into would hold it. The next angle starts level.
-- A falling ship is followed in steps of 0.005° to 4° of trim, which shorten as its trimming lever does. It can fall through a range of trim that holds it only if that's narrower than the step.
+- A trim holds the ship if a push of 0.005° either way doesn't tip it further, however narrow the range that holds it. If the lever that pushes it back is within the tolerance, and hasn't doubled by 0.025°, a full search pushes harder, and the first lever beyond the tolerance decides. A ship that falls past 89° of trim is marked `upends`, even if another trim that it didn't fall into would hold it. The next angle starts level.
+- A falling ship is followed in steps of 0.005° to 4° of trim, which shorten as its trimming lever does, and as it nears level. It can fall through a range of trim that holds it only if that's narrower than the step.
 - A ship is marked `sinks` if it's still too heavy, by more than the weight tolerance, with its center of gravity a million times the cube root of its volume below the surface.
 - A step that gives trouble is halved, down to 0.01°, and a full search then decides the angle that it couldn't reach. Each such search makes that limit four times as long, for the rest of the step.
 - A range of heel with no lever is one rest. That's at upright if the range includes it, and otherwise at its point with the smallest lever. Levers under a sixteenth of the tolerance count as equal, and the point that's closest to upright then wins.

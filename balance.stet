@@ -99,7 +99,10 @@ fn fall_until_held(task: Task, start: Pose, measure: Geometry) -> Pose fails Rea
 
   // A search that ends on a knife edge has passed a trim that holds, so that side is tried first.
   first_side = if pose.trim > start.trim { -1.0 } else { 1.0 }
-  var tipped = upset(task, pose, first_side, measure) else upset(task, pose, -first_side, measure)
+
+  // The other is pushed a little less, so that rounding can't choose between ends that are alike.
+  var tipped =
+    upset(task, pose, first_side, measure) else upset(task, pose, -0.9 * first_side, measure)
   for _ in 0..max_falls {
     falling = tipped else return pose
     side = (falling.trim - pose.trim).sign()
@@ -149,20 +152,22 @@ fn fall(task: Task, start: Pose, measure: Geometry) -> Pose fails Reason {
 const pushes: List<F64> = [trim_nudge, 0.025] + List.filled_by(10, i => 0.1 * 2.0.powi(i))
 
 // Tips a balanced ship by the bow (1) or the stern (-1) until it has a trimming lever, which takes
-// further the looser the tolerance is. Returns that pose if the lever tips it further still. At the
-// first push any lever will do that, since a short fall may never have one beyond the tolerance.
+// further the looser the tolerance is. Returns that pose if the lever tips it further still.
 fn upset(task: Task, balanced: Pose, side: F64, measure: Geometry) -> Pose? fails Reason {
   claim if succeeds and result is some(tipped) { identical(tipped.heel, balanced.heel) }
 
-  var pose = copy balanced, least = rounding(task)
-  for push in pushes {
+  tolerance = task.settings.lever_tolerance
+  var pose = copy balanced, last = 0.0
+  for count, push in pushes {
     trim = balanced.trim + push * side
     if trim.abs() > max_trim { break }
 
-    restoring = float_at(task, edit pose, trim, measure) * side
-    if restoring > task.settings.lever_tolerance { break }
-    if restoring < -least { return pose }
-    least = task.settings.lever_tolerance
+    // Trims that are close together may have no lever beyond the tolerance between them. So any
+    // lever upsets the ship at the first push, and holds it if it has grown well by the second.
+    restoring = float_at(task, edit pose, trim, measure) / side
+    if restoring < -(if count == 0 { rounding(task) } else { tolerance }) { return pose }
+    if restoring > tolerance or (count == 1 and rounding(task) < last < restoring / 2.0) { break }
+    last = restoring
   }
 
   none

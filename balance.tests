@@ -143,6 +143,26 @@ test "a falling ship is caught by a range of trim that's only 5 degrees wide" {
   expect point.position.trim.is_near(from, 1e-4)
 }
 
+test "a ship that falls toward level is caught on its own side, and not by the opposite trim" {
+  side = each(1.0, -1.0)
+  start = Pose { heel: 0.0, trim: F64(each(10..20)) * side, sinkage: 0.0 }
+  point = settle(loaded(1.0, at(0.0, 0.0, 0.0)), start, (_, position) => {
+    with_levers(position, (position.trim * (position.trim.abs() - 0.5)).clamp(-0.1, 0.1))
+  })
+
+  expect point.position.trim.is_near(0.5 * side, 1e-4)
+}
+
+test "a ship isn't pushed to the opposite trim just because its own is held by a small lever" {
+  side = each(1.0, -1.0)
+  start = Pose { heel: 0.0, trim: 0.06 * side, sinkage: 0.0 }
+  point = settle(loaded(1.0, at(0.0, 0.0, 0.0)), start, (_, position) => {
+    with_levers(position, 0.015 * position.trim * (position.trim.powi(2) - 0.127 * 0.127))
+  })
+
+  expect point.position.trim.is_near(0.127 * side, 1e-3)
+}
+
 test "a deeply loaded barge doesn't upend if it's held with little trim to spare" {
   hull = Barge { length: 91.834, beam: 21.4108, height: 5.77 }
   side = each(1.0, -1.0)

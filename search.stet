@@ -75,6 +75,12 @@ pub fn find_zero(search: Search, error_at: fn(F64) -> F64 fails Reason) -> F64 f
   for _ in 0..max_probes {
     if near.at * direction >= search.limit { fail search.beyond_limit }
 
+    // A ship that's alike at both ends can have a knife edge at 0, and be held just short of it.
+    left = -near.at * direction
+    if search.focus is not none and left > 0.0 {
+      step = min(step, max(left / 2.0, search.first_step))
+    }
+
     at = direction * min(near.at * direction + step, search.limit)
     error = error_at(at) catch reason {
       is_unmeasured = reason is :no_measurement | :tank_not_measured(_)

@@ -157,6 +157,10 @@ test "a flooded barge only goes from one end to the other once it has lost its t
   expect_no_flip(seed)
 }
 
+test "so does one that's on the brink of falling by either end, or has only just left level" {
+  expect_no_flip(each(1_231_355_865, 3_774_843_420))
+}
+
 fn expect_no_flip(seed: u32) {
   var rng = random.new(seed)
   ship = draw_flooded(edit rng, true)
