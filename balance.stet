@@ -357,18 +357,17 @@ fn converge(
 
   // Slopes can't tell that if running liquid already takes half of the hull's stiffness.
   if local.spare_stiffness(task) >= max(needed, local.running.to_radians()) { return found }
-  confirm(task, found.pose(), last_trim, measure) else found
+  start = Pose { ..found.pose(), heel: guess.heel, trim: last_trim }
+  read(task, fall_to(task, start, found.position.trim, measure), measure).accept(task) else found
 }
 
-// Lets the ship fall `from` a trim, and fails unless it comes to `expected` and is held there. That
-// takes many more measurements than slopes do. Returns where it came to, if that's in tolerance.
-fn confirm(task: Task, expected: Pose, from: F64, measure: Geometry) -> Equilibrium? fails Reason {
-  claim if succeeds and result is some(point) {
-    is_balanced(point, task) and identical(point.position.heel, expected.heel)
-  }
+// Lets the ship fall from `start`, and fails unless it comes to the `expected` trim and is held
+// there. That takes many more measurements than slopes do.
+fn fall_to(task: Task, start: Pose, expected: F64, measure: Geometry) -> Pose fails Reason {
+  claim if succeeds { identical(result.heel, start.heel) }
 
-  fallen = fall(task, Pose { ..expected, trim: from }, measure)
-  if not (fallen.trim - expected.trim).abs() <= trim_nudge + 2.0 * sharp_trim(task) {
+  fallen = fall(task, start, measure)
+  if not (fallen.trim - expected).abs() <= trim_nudge + 2.0 * sharp_trim(task) {
     fail :no_convergence
   }
 
@@ -378,7 +377,7 @@ fn confirm(task: Task, expected: Pose, from: F64, measure: Geometry) -> Equilibr
     if restoring < -rounding(task) { fail :no_convergence }
   }
 
-  read(task, fallen, measure).accept(task)
+  fallen
 }
 
 // The stiffness in trim is measured at the guess, and a short hull can lose all of it on the way
