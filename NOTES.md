@@ -1,7 +1,8 @@
 # Notes
 
 ## Open questions about the spec
-None.
+- The ticket allows three exceptions to rule 9. Two more remain, and README.md gives them: a ship that has lost its trim can fall past a narrow range that would catch it, and a hull with no trimming lever beyond the tolerance at any trim keeps the one that it has. Both were rules before. Should they stay?
+- The ticket doesn't say which ships are ordinary, for its budget of a tenth more measurements. I took it to mean one that's stiff in trim, with geometry that's exact or only rounded.
 
 ## Rules that must always hold
 1. Every point that I'm given balances weight and buoyancy within my tolerances, both vertically and fore and aft, by what my own geometry measured at that very position.
@@ -26,7 +27,7 @@ None.
 - A fixed weight may be negative, for an item that's removed, if the fixed weights' total is positive. An opening that goes under doesn't change the curve.
 - The track goes past the requested angles until a ship that's let go upright would have stopped, and past a resting angle at either end. It stops once it's beyond 360°, and a rest at that very end isn't called stable. So the geometry is asked about negative heels even if none is requested, and with no heels at all the call still finds `floating`.
 - `floating` is for a ship that rolls slowly, and doesn't overshoot.
-- A ship that lolls, and could fall either way, is reported floating to starboard. If a gap is in the way there, `floating` is none, even if the ship has a rest to port.
+- A ship that lolls, and could fall either way, is reported floating to starboard, unless the trim that it fell to upright gives it a lever to port. If a gap is in the way there, `floating` is none, even if the ship has a rest to port.
 - A trim holds the ship if a push of 0.005° either way doesn't tip it further, however narrow the range that holds it. If the lever that pushes it back is within the tolerance, and hasn't doubled by 0.025°, a full search pushes harder, and the first lever beyond the tolerance decides. A ship that falls past 89° of trim is marked `upends`, even if another trim that it didn't fall into would hold it. The next angle starts level.
 - A falling ship is followed in steps of 0.005° to 4° of trim, which shorten as its trimming lever does, and as it nears level. It can fall through a range of trim that holds it only if that's narrower than the step.
 - A ship is marked `sinks` if it's still too heavy, by more than the weight tolerance, with its center of gravity a million times the cube root of its volume below the surface.

@@ -76,7 +76,9 @@ A ship can balance at several trims at one heel, above all if liquid runs its wh
 - **Bow or stern.** Where a ship could as well fall by the bow as by the stern, you get either. The choice may differ between the two sides, or with `is_symmetric`.
 - **A fall in trim that comes and goes within one step** may be missed, and the levers after it are then those of the other trim. A shorter `max_step` is the remedy.
 - **A ship that has lost its trim** is followed in steps of up to 4° of trim, so it can fall past a narrower range that would have caught it.
-- **A knife edge may be kept** if the ship would fall from it by less than 0.01°, or if it has no trimming lever beyond `lever_tolerance` at any trim.
+- **A knife edge may be kept** if the ship would fall from it by less than 0.01°, or if it has no trimming lever beyond `lever_tolerance` at any trim. One whose lever is smaller than your geometry's own error can't be seen.
+
+A ship that's soft in trim, such as a flooded barge or a short pontoon, is let fall and tipped at each point. Each can then take 10 to 60 measurements of the hull.
 
 ## Slack tanks
 
@@ -139,11 +141,11 @@ The claims have their own formulas for the axes, and share only `sin`, `cos`, th
 - That the formulas for the axes mean what this page says, and that a refusal names the right input.
 - Which trim is found: the one that the ship came from, up to 89°, and not a knife edge, with the liquids running. Knife edges are told by a slope, measured at the solution or at a guess close to it, if the ship is stiff in trim. Otherwise it's let fall, and tipped each way. With `is_symmetric`, the hull's part of that slope may come from the other side, or from an angle close by, if it leaves stiffness to spare.
 - That a rest which is called stable really pushes the ship back, and that a hull that lolls in any direction has one neutral rest.
-- That a hull that's all under water is solved.
+- That a hull that's all under water is solved, and that an ordinary curve keeps to its number of measurements.
 - That no step is longer than `max_step`, that the track runs far enough, and that points are added to close in on each rest and opening.
 - That two rests at neighboring points are told apart, and that an angle which short steps can't get past leaves a gap if the ship doesn't float there.
 - That a report on an opening says all that the track shows. The claims would allow a wider span, or a smaller angle for staying dry.
 - That there's a floating position wherever no gap is in the way.
 - What `is_symmetric` saves, and that it gives the same answers.
 
-The tests use the wall-sided formula, a square log, generated barges, and geometry that's coarse, lies or has several trims. Generated ships with tanks are compared with a slow model that only uses bisection, and with themselves when they're called symmetric. `floating` is compared with a plain model on every track of seven points. test/caller.c measures the answers again in C, calls from several threads at once, and runs 20,000 tanks, and a million angles, which take a few seconds and 740 MB. test/hosts.sh builds and runs it.
+The tests use the wall-sided formula, a square log, generated barges, and geometry that's coarse, lies or has several trims. Generated ships with tanks are compared with a slow model that only uses bisection, and with themselves when they're called symmetric. The same model tips generated barges with flooded holds, and follows their trim. `floating` is compared with a plain model on every track of seven points. test/caller.c measures the answers again in C, calls from several threads at once, and runs 20,000 tanks, and a million angles, which take a few seconds and 740 MB. test/hosts.sh builds and runs it.
