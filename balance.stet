@@ -76,12 +76,12 @@ pub fn settle(task: Task, start: Pose, measure: Geometry) -> Equilibrium fails R
 
 // Floats the ship at the trim that it has, if it has no trimming lever there or at any other trim.
 // What's left of such a lever may be just the geometry's error, and leads nowhere.
-fn float_if_content(task: Task, start: Pose, measure: Geometry) -> Pose? fails Reason {
-  claim if succeeds and result is some(floated) { identical(floated.heel, start.heel) }
+fn float_if_content(task: Task, start: Pose, measure: Geometry) -> Pose? {
+  claim if result is some(floated) { identical(floated.heel, start.heel) }
 
   var pose = copy start
   for trim in List.filled_by(45, i => F64(i - 22) * 4.0) + [start.trim] {
-    lever = float_at(task, edit pose, trim, measure)
+    lever = float_at(task, edit pose, trim, measure) catch _ { return none }
     if lever.abs() > task.settings.lever_tolerance { return none }
   }
 
@@ -138,6 +138,7 @@ fn fall(task: Task, start: Pose, measure: Geometry) -> Pose fails Reason {
     focus: Focus {
       accuracy: min(sharp_trim(task), trim_nudge / 2.0),
       rounding: rounding(task),
+      // Few ships are stiffer in trim than this, per degree.
       steepest: (10.0 * task.scale()).to_radians(),
       shortest_step: trim_nudge,
     },

@@ -182,6 +182,13 @@ test "so does one whose lever would upend it, if that's never beyond the toleran
   expect settle(task, start, (_, p) => with_levers(p, 9e-6 - p.trim * 1e-7)) fails :upends
 }
 
+test "a ship that upends by the bow is said to, even if it can't be measured far by the stern" {
+  start = Pose { heel: 0.0, trim: 0.0, sinkage: 0.0 }
+  expect settle(loaded(1.0, at(0.0, 0.0, 0.0)), start, (_, position) => {
+    if position.trim < -45.0 { none } else { with_levers(position, -1.0) }
+  }) fails :upends
+}
+
 test "a measurement that makes no sense is a failure" {
   center = at(0.0, 0.0, 0.0)
   answer: Immersion? = each(
