@@ -1,9 +1,5 @@
 # Notes
 
-## Open questions about the spec
-- The ticket allows three exceptions to rule 9. Two more remain, and README.md gives them: a ship that has lost its trim can fall past a narrow range that would catch it, and a hull with no trimming lever beyond the tolerance at any trim keeps the one that it has. Both were rules before. Should they stay?
-- The ticket doesn't say which ships are ordinary, for its budget of a tenth more measurements. I took it to mean one that's stiff in trim, with geometry that's exact or only rounded.
-
 ## Rules that must always hold
 1. Every point that I'm given balances weight and buoyancy within my tolerances, both vertically and fore and aft, by what my own geometry measured at that very position.
 2. Each angle that I ask for comes back exactly once, in my order, either solved or marked failed.
@@ -43,3 +39,4 @@
 - `is_symmetric` is only about the hull's shape. The weights, tanks and openings may be anywhere, and the two sides of the curve then differ as they do with it off.
 - With `is_symmetric` on, rules 1 and 6 still hold, so no point is copied from the other side. The mirror image only says where to measure, and how stiff the hull is in trim. So the two sides agree within the tolerances, and not bit for bit, and an angle that the geometry refuses on one side fails on just that side.
 - A hull that's wrongly called symmetric still gets points that balance. But a knife edge in trim may be missed, if the mirror image is stiff there.
+- An ordinary ship, for the budgets of measurements, is one that's stiff in trim, with exact or finely rounded geometry.
