@@ -1,6 +1,7 @@
 import ./rests { Stability }
 import ./shapes { Barge, at, barge, measure_ball, wall_sided_lever, with_levers }
 import ./space { Vector }
+import ./tests/curves { has_rests }
 
 fn curve_of(
   amount: F64,
@@ -49,12 +50,6 @@ test "a refused call measures nothing" {
 
 // The height of the barge's metacenter at a draft of 5.
 const metacenter = 2.5 + 5.0 / 3.0
-
-fn has_rests(curve: Curve, expected: [(F64, Stability)], accuracy: F64 = 1e-3) -> Bool {
-  curve.rests.size == expected.size and every i, rest in curve.rests {
-    rest.at.position.heel.is_near(expected[i].0, accuracy) and rest.stability == expected[i].1
-  }
-}
 
 test "rests at the ends of the requested range are judged from both sides" {
   curve = curve_of(5000.0, at(0.0, 0.0, 3.0), [0.0, 180.0])

@@ -8,6 +8,10 @@ import ./trail { Point }
 
 pub fn at(x: F64, y: F64, z: F64) -> Vector { Vector { x, y, z } }
 
+pub fn is_at(place: Vector, x: F64, y: F64, z: F64) -> Bool {
+  place.x.is_near(x, 1e-4) and place.y.is_near(y, 1e-4) and place.z.is_near(z, 1e-4)
+}
+
 // A box whose origin is in the middle of its bottom.
 pub data Barge { length: F64, beam: F64, height: F64 }
 

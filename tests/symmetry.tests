@@ -1,10 +1,10 @@
 // Runs whole calls on a hull that's the same to port as to starboard.
 
-import ../balance { Equilibrium }
 import ../hull { Curve, default_settings, solve, solve_with_tanks }
-import ../shapes { Space, at, lighter, measure_spaces, tank_a }
+import ../shapes { Space, at, is_at, lighter, measure_spaces, tank_a }
 import ../space { Position, Vector }
 import ../task { Settings, Ship, Tank, Weight }
+import ./curves { solved }
 import ./model { both_sides }
 
 // A row ends with the owner's baseline: how often the hull and the tank were once measured.
@@ -74,14 +74,6 @@ fn saving_curve(ship: Ship, heels: [F64] = both_sides, plain: Settings = Setting
   (curve, calls) = follow(ship, heels, Settings { ..plain, is_symmetric: true })
   expect calls * 4 <= follow(ship, heels, plain).1 * 3
   curve
-}
-
-fn solved(curve: Curve, heel: F64) -> Equilibrium {
-  curve.points.first_where(point => point.heel == heel)?.solution() else panic("{heel} failed")
-}
-
-fn is_at(place: Vector, x: F64, y: F64, z: F64) -> Bool {
-  place.x.is_near(x, 1e-4) and place.y.is_near(y, 1e-4) and place.z.is_near(z, 1e-4)
 }
 
 fn expect_plain_levers(curve: Curve) {

@@ -1,11 +1,11 @@
 // Runs whole calls on ships with tanks, whose answers are known.
 
-import ../balance { Equilibrium }
 import ../hull { Curve, solve, solve_with_tanks }
 import ../search { Reason }
-import ../shapes { Barge, Space, at, lighter, measure_spaces, tank_a }
+import ../shapes { Barge, Space, at, is_at, lighter, measure_spaces, tank_a }
 import ../space { Immersion, Position, Vector }
 import ../task { Problem, Settings, Ship, Tank, Weight }
+import ./curves { solved }
 
 fn oil(amount: F64) -> Tank { Tank { amount, density: 0.9 } }
 
@@ -25,21 +25,14 @@ fn curve_of(
 
 fn measure_a(_tank: Size, position: Position) -> Immersion? { measure_spaces([tank_a], position) }
 
-fn solved(curve: Curve, index: Size) -> Equilibrium {
-  curve.points[index].solution() else panic("point {index} failed")
-}
-
-fn is_at(place: Vector, x: F64, y: F64, z: F64) -> Bool {
-  place.x.is_near(x, 1e-4) and place.y.is_near(y, 1e-4) and place.z.is_near(z, 1e-4)
-}
-
 test "a slack tank shortens the levers" {
-  curve = curve_of(fixed, [oil(288.0)], [-20.0, 10.0, 20.0, 40.0, 90.0], measure_a)
+  heels = [-20.0, 10.0, 20.0, 40.0, 90.0]
+  curve = curve_of(fixed, [oil(288.0)], heels, measure_a)
   for i, lever in [-0.2256, 0.1004, 0.2256, 0.8155, 0.7700] {
-    expect solved(curve, i).lever.is_near(lever, 1e-4)
+    expect solved(curve, heels[i]).lever.is_near(lever, 1e-4)
   }
 
-  point = solved(curve, 2)
+  point = solved(curve, 20.0)
   expect point.tanks is [liquid]
     and liquid.level.is_near(1.8794, 1e-4)
     and liquid.volume.is_near(320.0, 1e-4)
@@ -51,7 +44,7 @@ test "a slack tank shortens the levers" {
 test "a ship with no tanks has its fixed weights at every point" {
   weights = [fixed, Weight { amount: 288.0, center: at(0.0, 0.0, 1.0) }]
   curve = solve(Ship { weights, water_density: 1.0 }, [20.0], Settings {}, p => lighter.measure(p))
-  point = solved(curve, 0)
+  point = solved(curve, 20.0)
   expect point.lever.is_near(0.4006, 1e-4)
     and point.weight == curve.total
     and point.tanks.is_empty()
@@ -70,13 +63,13 @@ test "turned sideways, that ship lolls in trim" {
   hull = Barge { length: 10.0, beam: 40.0, height: 8.0 }
   tank = Space { from: at(-4.0, -10.0, 0.0), to: at(4.0, 10.0, 4.0) }
   curve = curve_of(high, [oil(288.0)], [0.0], (_, p) => measure_spaces([tank], p), [], hull)
-  expect solved(curve, 0).position.trim.abs().is_near(19.69, 0.01)
+  expect solved(curve, 0.0).position.trim.abs().is_near(19.69, 0.01)
 }
 
 test "liquid runs forward, and an opening goes under sooner" {
   forward = Weight { ..fixed, center: at(2.0, 0.0, 3.5) }
   curve = curve_of(forward, [oil(288.0)], [0.0, 30.0], measure_a, [at(18.0, -5.0, 7.0)])
-  upright = solved(curve, 0)
+  upright = solved(curve, 0.0)
   expect upright.position.trim.is_near(3.20, 0.01)
   expect is_at(upright.tanks[0].center, 0.9319, 0.0, 1.0261)
   expect curve.openings[0].to_starboard is :goes_under_at(heel) and heel.is_near(21.75, 0.01)
@@ -87,12 +80,13 @@ test "wing tanks cost more of the lever if they're joined" {
   wings = [3.0, -5.0].map(y => Space { from: at(-10.0, y, 0.0), to: at(10.0, y + 2.0, 6.0) })
   half = Tank { amount: 120.0, density: 1.0 }
   apart = curve_of(weight, [half, half], [10.0], (i, p) => measure_spaces([wings[i]], p))
-  expect solved(apart, 0).lever.is_near(0.2299, 1e-4)
-  expect solved(apart, 0).tanks[0].center.y > 3.0 and solved(apart, 0).tanks[1].center.y < -3.0
+  expect solved(apart, 10.0).lever.is_near(0.2299, 1e-4)
+  expect solved(apart, 10.0).tanks[0].center.y > 3.0
+    and solved(apart, 10.0).tanks[1].center.y < -3.0
 
   all = Tank { amount: 240.0, density: 1.0 }
   joined = curve_of(weight, [all], [10.0], (_, p) => measure_spaces(wings, p))
-  expect solved(joined, 0).lever.is_near(0.0888, 1e-4)
+  expect solved(joined, 10.0).lever.is_near(0.0888, 1e-4)
 }
 
 fn with_second_tank(amount: F64) -> Curve {
@@ -103,7 +97,7 @@ fn with_second_tank(amount: F64) -> Curve {
 }
 
 test "a full tank is a fixed weight, and an empty one is never measured" {
-  point = solved(with_second_tank(576.0), 0)
+  point = solved(with_second_tank(576.0), 20.0)
   expect point.lever.is_near(0.4314, 1e-4)
   expect point.tanks[0].volume == 0.0 and is_at(point.tanks[1].center, 0.0, 0.0, 2.0)
 }
@@ -126,7 +120,7 @@ test "a tank whose volume jumps past its amount can't be leveled" {
   })
 
   expect curve.points[1].outcome == :failed(:tank_not_leveled(1))
-  expect solved(curve, 0).lever.is_near(0.1004, 1e-4) and curve.points[2].outcome is :solved(_)
+  expect solved(curve, 10.0).lever.is_near(0.1004, 1e-4) and curve.points[2].outcome is :solved(_)
 }
 
 test "a tank that's too small fails every angle" {
@@ -147,8 +141,8 @@ test "a tank that can't be measured leaves a gap, and spares the other angles" {
     [at(0.0, -5.0, 7.0)],
   )
 
-  expect solved(curve, 0).lever.is_near(0.2256, 1e-4)
-    and solved(curve, 2).lever.is_near(0.8155, 1e-4)
+  expect solved(curve, 20.0).lever.is_near(0.2256, 1e-4)
+    and solved(curve, 40.0).lever.is_near(0.8155, 1e-4)
   expect curve.points[1].outcome == :failed(:tank_not_measured(0))
   expect curve.gaps is [gap] and gap.from <= 25.0 and 35.0 <= gap.to
   expect curve.openings[0].to_starboard is :goes_under_within(span)
@@ -198,7 +192,7 @@ test "twenty tanks take a few measurements each, and few more of the hull" {
     },
   )
 
-  expect solved(curve, 2).lever.is_near(0.3569, 1e-4)
+  expect solved(curve, 20.0).lever.is_near(0.3569, 1e-4)
   expect tank_calls.all(calls => calls <= 30 * curve.track.size)
 
   var frozen_calls = 0

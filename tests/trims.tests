@@ -1,11 +1,11 @@
 // Runs whole calls on barges with water in the hold, which can have several trims at one heel.
 
 import random
-import ../balance { Equilibrium }
 import ../hull { Curve, solve }
 import ../shapes { Barge, Space, at, between, with_levers }
 import ../space { Position }
 import ../task { Settings, Ship, Tank, Weight }
+import ./curves { solved }
 import ./model { Model, both_sides }
 
 // A barge whose only tank is all of it between two heights.
@@ -13,10 +13,6 @@ fn flooded(hull: Barge, fixed: Weight, water: F64, floor: F64, top: F64) -> Mode
   (x, y) = (hull.length / 2.0, hull.beam / 2.0)
   hold = Space { from: at(-x, -y, floor), to: at(x, y, top) }
   Model { hull, fixed, tanks: [Tank { amount: water, density: 1.0 }], spaces: [[hold]] }
-}
-
-fn solved(curve: Curve, heel: F64) -> Equilibrium {
-  curve.track.first_where(point => point.heel == heel)?.solution() else panic("{heel} failed")
 }
 
 // From `from` to 60 degrees to each side, the ship trims by one end, whose opening goes under at
