@@ -14,14 +14,14 @@ fn pontoon(side: F64, height: F64, gravity_height: F64) -> Model {
 }
 
 // The ship floats at no heel, with its lean as trim, and has one neutral rest as far as it leans.
-fn expect_to_lean(curve: Curve, lean: F64) {
+fn expect_to_lean(curve: Curve, lean: F64, lever_tolerance: F64 = 1e-5) {
   expect curve.floating is some(rest)
     and rest.stability is :neutral
     and rest.at.position.heel == 0.0
     and rest.at.position.trim.abs().is_near(lean, 0.01)
   expect curve.rests.count(rest => rest.at.position.heel.abs() < lean + 1.0) == 1
   for point in curve.track.filter(point => point.heel.abs() <= lean) {
-    expect point.solution() is some(found) and found.lever.abs() <= 1e-5
+    expect point.solution() is some(found) and found.lever.abs() <= lever_tolerance
   }
 }
 
@@ -29,6 +29,13 @@ test "a pontoon that lolls has only a neutral rest" {
   settings = Settings { max_step: each(2.0, 0.05), is_symmetric: each(false, true) }
   (curve, _) = pontoon(10.0, 8.0, 4.19).solve(both_sides, settings)
   expect_to_lean(curve, 17.74)
+  expect curve.rests.size == 1
+}
+
+test "a pontoon that lolls has only a neutral rest when it's measured in millimeters" {
+  settings = Settings { lever_tolerance: 0.01, is_symmetric: each(false, true) }
+  (curve, _) = pontoon(10_000.0, 8000.0, 4190.0).solve(both_sides, settings)
+  expect_to_lean(curve, 17.74, settings.lever_tolerance)
   expect curve.rests.size == 1
 }
 

@@ -1,8 +1,9 @@
 // Runs whole calls on hulls that are all under water.
 
 import random
-import ../shapes { Barge, at, between, lighter }
-import ../task { Settings, Weight }
+import ../shapes { Barge, Space, at, between, lighter }
+import ../task { Settings, Tank, Weight }
+import ./curves { solved }
 import ./model { Model, both_sides }
 
 // It displaces 3200.
@@ -26,6 +27,30 @@ test "a submarine that's too heavy by less than the tolerance floats upright" {
 test "one that's too heavy by more sinks" {
   (curve, _) = submarine(3200.004).solve(both_sides, Settings { is_symmetric: each(false, true) })
   expect curve.points.all(point => point.outcome == :failed(:sinks))
+}
+
+// The tank is amidships on the bottom, 8 wide and 4 high.
+fn with_tank(ship: Model, length: F64, water: F64) -> Model {
+  tank = Space { from: at(-length / 2.0, -4.0, 0.0), to: at(length / 2.0, 4.0, 4.0) }
+  Model { ..ship, tanks: [Tank { amount: water, density: 1.0 }], spaces: [[tank]] }
+}
+
+test "a submarine with a short slack tank floats upright and level" {
+  ship = with_tank(submarine(3136.001), length: 4.0, water: 64.0)
+  (curve, _) = ship.solve(both_sides, Settings { is_symmetric: each(false, true) })
+  expect curve.floating is some(rest)
+    and rest.at.position.heel == 0.0
+    and rest.at.position.trim.is_near(0.0, 0.01)
+  expect solved(curve, 20.0).lever.is_near(0.3363, 1e-4)
+}
+
+test "a long slack tank tips a submarine by the bow or the stern" {
+  ship = with_tank(submarine(2880.001), length: 20.0, water: 320.0)
+  (curve, _) = ship.solve(both_sides, Settings { is_symmetric: each(false, true) })
+  expect curve.floating is some(rest)
+    and rest.at.position.heel == 0.0
+    and rest.at.position.trim.abs().is_near(22.08, 0.01)
+  expect solved(curve, 20.0).lever.is_near(0.3453, 1e-4)
 }
 
 test "a hull that's all under is solved just when it balances within the tolerance" (seed: u32) {
