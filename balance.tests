@@ -1,13 +1,13 @@
 import ./geometry { Shape }
 import ./mirror { Mirror }
 import ./shapes {
-  Barge, Space, at, barge, lighter, loaded, measure_ball, measure_spaces, tank_a, wall_sided_lever,
-  with_levers,
+  Barge, Space, at, barge, level_pose, lighter, loaded, measure_ball, measure_spaces, tank_a,
+  unit_load, wall_sided_lever, with_levers,
 }
 import ./task { Settings, Tank }
 
 fn settled(task: Task, heel: F64 = 0.0, hull: Barge = barge) -> Equilibrium fails Reason {
-  settle(task, Pose { heel, trim: 0.0, sinkage: 0.0 }, (_, position) => hull.measure(position))
+  settle(task, Pose { ..level_pose, heel }, (_, position) => hull.measure(position))
 }
 
 test "a barge floats level at the draft that its weight calls for" {
@@ -46,10 +46,9 @@ test "a ship that's too heavy sinks" {
 
 test "a ship only sinks once it's a million lengths down" {
   task = loaded(8.0, at(0.0, 0.0, 0.0))
-  start = Pose { heel: 0.0, trim: 0.0, sinkage: 0.0 }
-  expect settle(task, start, (_, p) => floating_from(1.99e6, p)).position.depth
+  expect settle(task, level_pose, (_, p) => floating_from(1.99e6, p)).position.depth
     .is_near(1.99e6 + 8.0, 1e-3)
-  expect settle(task, start, (_, p) => floating_from(2.01e6, p)) fails :sinks
+  expect settle(task, level_pose, (_, p) => floating_from(2.01e6, p)) fails :sinks
 }
 
 fn floating_from(depth: F64, position: Position) -> Immersion? {
@@ -58,8 +57,7 @@ fn floating_from(depth: F64, position: Position) -> Immersion? {
 
 test "geometry that never leaves the water is at fault, and the ship isn't said to sink" {
   center = at(0.0, 0.0, 0.0)
-  start = Pose { heel: 0.0, trim: 0.0, sinkage: 0.0 }
-  expect settle(loaded(1.0, center), start, (_, _) => Immersion {
+  expect settle(unit_load(), level_pose, (_, _) => Immersion {
     volume: 2.0,
     center,
   }) fails :no_measurement
@@ -71,20 +69,19 @@ test "a ship with its weight in the bow upends" {
 
 test "a ship floats at up to 89 degrees of trim, and upends beyond that" {
   side = each(1.0, -1.0)
-  task = loaded(1.0, at(0.0, 0.0, 0.0))
+  task = unit_load()
   (within, beyond) = (88.99 * side, 89.01 * side)
 
-  level = Pose { heel: 0.0, trim: 0.0, sinkage: 0.0 }
-  expect settle(task, level, (_, p) => with_levers(p, p.trim - within)).position.trim
+  expect settle(task, level_pose, (_, p) => with_levers(p, p.trim - within)).position.trim
     .is_near(within, 1e-5)
-  expect settle(task, level, (_, p) => with_levers(p, p.trim - beyond)) fails :upends
+  expect settle(task, level_pose, (_, p) => with_levers(p, p.trim - beyond)) fails :upends
 
-  guess = Pose { ..level, trim: 88.5 * side }
+  guess = Pose { ..level_pose, trim: 88.5 * side }
   expect correct(task, guess, (_, p) => with_levers(p, p.trim - within)).found.position.trim
     .is_near(within, 1e-5)
   expect correct(task, guess, (_, p) => with_levers(p, p.trim - beyond)) fails :no_convergence
 
-  too_far = Pose { ..level, trim: beyond }
+  too_far = Pose { ..level_pose, trim: beyond }
   expect correct(task, too_far, (_, p) => with_levers(p, p.trim - beyond)) fails :upends
 }
 
@@ -108,15 +105,14 @@ test "a tolerance of a millimeter doesn't leave a ship level that would fall to 
   task = loaded(5000.0, at(0.0, 0.0, 2.5 + 5.0 / 3.0 + 0.3), Settings { lever_tolerance: 1e-3 })
   expect settled(task, 0.0, sideways).position.trim.is_near(0.6.atan().to_degrees(), 0.1)
 
-  level = Pose { heel: 0.0, trim: 0.0, sinkage: 0.5 - 1.0 / 30.0 }
+  level = Pose { ..level_pose, sinkage: 0.5 - 1.0 / 30.0 }
   expect correct(task, level, (_, position) => sideways.measure(position)) fails :no_convergence
 }
 
 test "a search that happens to land on a knife edge doesn't stop there" {
   // Steps that double from 0.1 degrees come to 3.1, and the ship is held at 2.
   side = each(1.0, -1.0)
-  start = Pose { heel: 0.0, trim: 0.0, sinkage: 0.0 }
-  point = settle(loaded(1.0, at(0.0, 0.0, 0.0)), start, (_, position) => {
+  point = settle(unit_load(), level_pose, (_, position) => {
     with_levers(position, side * max(0.55 - (position.trim * side - 2.55).abs(), -0.1))
   })
 
@@ -124,19 +120,13 @@ test "a search that happens to land on a knife edge doesn't stop there" {
 }
 
 test "a ship falls off a knife edge even if that's only by half a degree" {
-  start = Pose { heel: 0.0, trim: 0.0, sinkage: 0.0 }
-  point = settle(
-    loaded(1.0, at(0.0, 0.0, 0.0)),
-    start,
-    (_, p) => with_levers(p, p.trim.powi(3) - p.trim / 4.0),
-  )
+  point = settle(unit_load(), level_pose, (_, p) => with_levers(p, p.trim.powi(3) - p.trim / 4.0))
   expect point.position.trim.is_near(0.5, 1e-4)
 }
 
 test "a falling ship is caught by a range of trim that's only 5 degrees wide" {
   from = F64(each(20..40))
-  start = Pose { heel: 0.0, trim: 0.0, sinkage: 0.0 }
-  point = settle(loaded(1.0, at(0.0, 0.0, 0.0)), start, (_, position) => {
+  point = settle(unit_load(), level_pose, (_, position) => {
     with_levers(position, 2.5 - (position.trim - from - 2.5).abs())
   })
 
@@ -145,8 +135,8 @@ test "a falling ship is caught by a range of trim that's only 5 degrees wide" {
 
 test "a ship that falls toward level is caught on its own side, and not by the opposite trim" {
   side = each(1.0, -1.0)
-  start = Pose { heel: 0.0, trim: F64(each(10..20)) * side, sinkage: 0.0 }
-  point = settle(loaded(1.0, at(0.0, 0.0, 0.0)), start, (_, position) => {
+  start = Pose { ..level_pose, trim: F64(each(10..20)) * side }
+  point = settle(unit_load(), start, (_, position) => {
     with_levers(position, (position.trim * (position.trim.abs() - 0.5)).clamp(-0.1, 0.1))
   })
 
@@ -155,8 +145,8 @@ test "a ship that falls toward level is caught on its own side, and not by the o
 
 test "a ship isn't pushed to the opposite trim just because its own is held by a small lever" {
   side = each(1.0, -1.0)
-  start = Pose { heel: 0.0, trim: 0.06 * side, sinkage: 0.0 }
-  point = settle(loaded(1.0, at(0.0, 0.0, 0.0)), start, (_, position) => {
+  start = Pose { ..level_pose, trim: 0.06 * side }
+  point = settle(unit_load(), start, (_, position) => {
     with_levers(position, 0.015 * position.trim * (position.trim.powi(2) - 0.127 * 0.127))
   })
 
@@ -172,19 +162,17 @@ test "a deeply loaded barge doesn't upend if it's held with little trim to spare
 
 test "a hull that's content at any trim keeps the one that it has" {
   start = Pose { heel: 30.0, trim: 7.0, sinkage: 0.0 }
-  expect settle(loaded(1.0, at(0.0, 0.0, 0.0)), start, (_, p) => measure_ball(p)).position.trim
-    == 7.0
+  expect settle(unit_load(), start, (_, p) => measure_ball(p)).position.trim == 7.0
 }
 
 test "so does one whose lever would upend it, if that's never beyond the tolerance" {
-  (task, start) = (loaded(1.0, at(0.0, 0.0, 0.0)), Pose { heel: 30.0, trim: 7.0, sinkage: 0.0 })
+  (task, start) = (unit_load(), Pose { heel: 30.0, trim: 7.0, sinkage: 0.0 })
   expect settle(task, start, (_, p) => with_levers(p, 9e-6)).position.trim == 7.0
   expect settle(task, start, (_, p) => with_levers(p, 9e-6 - p.trim * 1e-7)) fails :upends
 }
 
 test "a ship that upends by the bow is said to, even if it can't be measured far by the stern" {
-  start = Pose { heel: 0.0, trim: 0.0, sinkage: 0.0 }
-  expect settle(loaded(1.0, at(0.0, 0.0, 0.0)), start, (_, position) => {
+  expect settle(unit_load(), level_pose, (_, position) => {
     if position.trim < -45.0 { none } else { with_levers(position, -1.0) }
   }) fails :upends
 }
@@ -199,8 +187,7 @@ test "a measurement that makes no sense is a failure" {
     some(Immersion { volume: 1.0, center: at(0.0, F64.nan(), 0.0) }),
   )
 
-  start = Pose { heel: 0.0, trim: 0.0, sinkage: 0.0 }
-  expect settle(loaded(1.0, center), start, (_, _) => answer) fails :no_measurement
+  expect settle(unit_load(), level_pose, (_, _) => answer) fails :no_measurement
 }
 
 test "a close guess is corrected in a few measurements, to where the search ends" {
@@ -222,8 +209,7 @@ test "a close guess is corrected in a few measurements, to where the search ends
 }
 
 test "a guess that's far off in trim, or out of the water, isn't corrected" {
-  guess =
-    each(Pose { heel: 0.0, trim: 3.0, sinkage: 2.0 }, Pose { heel: 0.0, trim: 0.0, sinkage: -9.0 })
+  guess = each(Pose { heel: 0.0, trim: 3.0, sinkage: 2.0 }, Pose { ..level_pose, sinkage: -9.0 })
   expect correct(
     loaded(5000.0, at(0.0, 0.0, 3.0)),
     guess,
@@ -233,7 +219,7 @@ test "a guess that's far off in trim, or out of the water, isn't corrected" {
 
 test "a guess on a knife edge in trim isn't accepted" {
   sideways = Barge { length: 10.0, beam: 100.0, height: 10.0 }
-  guess = Pose { heel: 0.0, trim: 0.0, sinkage: 0.5 }
+  guess = Pose { ..level_pose, sinkage: 0.5 }
   expect correct(
     loaded(5000.0, at(0.0, 0.0, 4.5)),
     guess,
@@ -243,8 +229,7 @@ test "a guess on a knife edge in trim isn't accepted" {
 
 test "a trim that's only steady while the depth is held isn't accepted" {
   // This hull rises as its bow goes down, which moves its buoyancy aft by more than the trim gains.
-  guess = Pose { heel: 0.0, trim: 0.0, sinkage: 0.0 }
-  expect correct(loaded(1.0, at(0.0, 0.0, 0.0)), guess, (_, position) => Immersion {
+  expect correct(unit_load(), level_pose, (_, position) => Immersion {
     volume: 1.0 + position.depth + position.trim / 10.0,
     center: position.ahead() * (position.trim / 100.0 + position.depth),
   }) fails :no_convergence
@@ -270,7 +255,7 @@ fn measure_with_tank(hull: Barge, tank: Space, shape: Shape, position: Position)
 
 test "a slack tank takes off the lever that the wall-sided formula gives for its liquid" {
   heel = each(-25.0, 0.0, 10.0)
-  start = Pose { heel, trim: 0.0, sinkage: 0.0 }
+  start = Pose { ..level_pose, heel }
   point = settle(
     with_liquid(at(0.0, 0.0, 3.5)),
     start,
@@ -287,7 +272,7 @@ test "a trim that only the running liquid would upset is a knife edge" {
   sideways = Barge { length: 10.0, beam: 40.0, height: 8.0 }
   tank = Space { from: at(-4.0, -10.0, 0.0), to: at(4.0, 10.0, 4.0) }
   task = with_liquid(at(0.0, 0.0, 4.3), Settings { weight_tolerance: each(1e-6, 0.01) })
-  level = Pose { heel: 0.0, trim: 0.0, sinkage: 4.0 - 3.706 }
+  level = Pose { ..level_pose, sinkage: 4.0 - 3.706 }
   expect correct(
     task,
     level,
@@ -300,7 +285,7 @@ test "a trim that only the running liquid would upset is a knife edge" {
 
 test "very fine tolerances are met with a slack tank too" {
   task = with_liquid(at(2.0, 0.3, 3.0), Settings { weight_tolerance: 1e-3, lever_tolerance: 1e-12 })
-  start = Pose { heel: each(0.0, 35.0, 100.0), trim: 0.0, sinkage: 0.0 }
+  start = Pose { ..level_pose, heel: each(0.0, 35.0, 100.0) }
   point = settle(task, start, (s, p) => measure_with_tank(lighter, tank_a, s, p))
   expect point.position.ahead().dot(point.immersion.center - point.weight.center).abs() <= 1e-12
 }
@@ -316,9 +301,8 @@ fn measure_surging(shape: Shape, position: Position) -> Immersion? {
 test "a stiff guess isn't corrected to a knife edge where liquid has started to run" {
   tanks = [Tank { amount: 0.5, density: 1.0 }]
   task = Task { ..loaded(0.5, at(0.0, 0.0, 0.0)), tanks, whole_amount: 1.0 }
-  level = Pose { heel: 0.0, trim: 0.0, sinkage: 0.0 }
-  expect correct(task, level, measure_surging) fails :no_convergence
-  expect settle(task, level, measure_surging).position.trim.is_near(0.3, 1e-4)
+  expect correct(task, level_pose, measure_surging) fails :no_convergence
+  expect settle(task, level_pose, measure_surging).position.trim.is_near(0.3, 1e-4)
 }
 
 // Corrects a guess, and returns what that says of the hull at the opposite heel.
@@ -375,7 +359,7 @@ fn measure_lopsided(shape: Shape, position: Position) -> Immersion? {
 test "nor is it accepted where a tank makes it one" {
   tanks = [Tank { amount: 0.5, density: 0.5 }]
   task = Task { ..loaded(0.5, at(0.0, 0.0, 0.0)), tanks, whole_amount: 1.0 }
-  known = mirrored(task, Pose { heel: 20.0, trim: 0.0, sinkage: 0.0 }, measure_lopsided)
-  guess = Pose { heel: -20.0, trim: 0.0, sinkage: 0.0 }
+  known = mirrored(task, Pose { ..level_pose, heel: 20.0 }, measure_lopsided)
+  guess = Pose { ..level_pose, heel: -20.0 }
   expect known is not none and correct(task, guess, measure_lopsided, known) fails :no_convergence
 }

@@ -1,5 +1,5 @@
 import ./balance { Pose, settle }
-import ./shapes { at, loaded, with_levers }
+import ./shapes { unit_load, with_levers }
 
 // A made-up hull that floats 10 degrees by the bow or the stern, with opposite levers at the two.
 fn measure_two_trims(position: Position) -> Immersion? {
@@ -14,7 +14,7 @@ fn point_at(heel: F64, trim: F64, task: Task) -> Point {
 
 test "between two trims, the ship keeps the one that's closer to upright" {
   (side, trim) = (each(1.0, -1.0), each(10.0, -10.0))
-  task = loaded(1.0, at(0.0, 0.0, 0.0))
+  task = unit_load()
   ends = [point_at(10.0 * side, trim, task), point_at(12.0 * side, -trim, task)]
   added =
     refine(ends.sorted_by(point => point.heel), [], task, Mirror(), (_, p) => measure_two_trims(p))

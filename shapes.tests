@@ -1,7 +1,7 @@
 // Hulls for the tests, and the textbook answers for them.
 
 import random
-import ./balance { Equilibrium }
+import ./balance { Equilibrium, Pose }
 import ./space { Immersion, Position, Vector }
 import ./task { Settings, Task, Weight }
 import ./trail { Point }
@@ -27,6 +27,12 @@ pub fn loaded(amount: F64, center: Vector, settings: Settings = Settings {}) -> 
     settings,
   }
 }
+
+// The load for a hull that's made up by `with_levers`.
+pub fn unit_load() -> Task { loaded(1.0, at(0.0, 0.0, 0.0)) }
+
+// Upright and level, with the center of gravity at the surface.
+pub const level_pose = Pose { heel: 0.0, trim: 0.0, sinkage: 0.0 }
 
 // Each face's corners, counterclockwise from outside. A corner's bits are its x, y and z.
 const faces = [[0, 2, 3, 1], [4, 5, 7, 6], [0, 1, 5, 4], [2, 6, 7, 3], [0, 4, 6, 2], [1, 3, 7, 5]]

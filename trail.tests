@@ -1,4 +1,6 @@
-import ./shapes { at, barge, loaded, measure_ball, with_levers, with_many_trims }
+import ./shapes {
+  at, barge, level_pose, loaded, measure_ball, unit_load, with_levers, with_many_trims,
+}
 import ./task { Settings }
 
 fn followed(task: Task, heel: F64, measure: fn(Position) -> Immersion?) -> List<Point> {
@@ -25,7 +27,7 @@ test "following gives what a fresh search gives at each angle" {
   task = loaded(each(800.0, 3500.0, 9000.0), at(each(0.0, 2.0), 0.3, 3.0))
   for point in followed(task, 360.0, position => barge.measure(position)) {
     found = point.solution() else panic("every angle floats")
-    start = Pose { heel: point.heel, trim: 0.0, sinkage: 0.0 }
+    start = Pose { ..level_pose, heel: point.heel }
     fresh = settle(task, start, (_, position) => barge.measure(position))
     expect found.lever.is_near(fresh.lever, 1e-4)
     expect found.position.trim.is_near(fresh.position.trim, 1e-3)
@@ -53,7 +55,7 @@ test "the trail creeps up to where the geometry fails, and carries on beyond it"
 
 test "on either side, a step is halved down to 0.01 degrees and no further" {
   (side, edge) = (each(1.0, -1.0), each(11.3, 11.97))
-  points = followed(loaded(1.0, at(0.0, 0.0, 0.0)), 12.0 * side, position => {
+  points = followed(unit_load(), 12.0 * side, position => {
     if position.heel * side > edge { none } else { with_levers(position, position.trim) }
   })
 
@@ -74,7 +76,7 @@ test "a failure upright doesn't stop the rest" {
 }
 
 test "a hull with no preferred trim doesn't drift" {
-  points = followed(loaded(1.0, at(0.0, 0.0, 0.0)), 360.0, measure_ball)
+  points = followed(unit_load(), 360.0, measure_ball)
   expect points.all(point => point.solution()?.position.trim == 0.0)
 }
 
@@ -87,7 +89,7 @@ fn measure_upending(position: Position) -> Immersion? {
 }
 
 test "after upending, the ship is tried level again" {
-  points = followed(loaded(1.0, at(0.0, 0.0, 0.0)), 60.0, measure_upending)
+  points = followed(unit_load(), 60.0, measure_upending)
   failures = points.filter(point => point.outcome is :failed(_))
   expect failures
     == [41.0, 42.0, 44.0, 46.0, 48.0].map(heel => Point { heel, outcome: :failed(:upends) })
@@ -102,7 +104,7 @@ fn measure_drifting(position: Position) -> Immersion? {
 }
 
 test "beyond an angle that failed, the ship has the trim that it came from" {
-  points = followed(loaded(1.0, at(0.0, 0.0, 0.0)), 50.0, position => {
+  points = followed(unit_load(), 50.0, position => {
     if 39.0 < position.heel < 41.0 { none } else { measure_drifting(position) }
   })
 
@@ -114,7 +116,7 @@ test "beyond an angle that failed, the ship has the trim that it came from" {
 }
 
 test "a ship that has fallen to another trim stays there, and isn't carried on to a third" {
-  points = followed(loaded(1.0, at(0.0, 0.0, 0.0)), 20.0, p => with_many_trims(p, 10.0, 11.0))
+  points = followed(unit_load(), 20.0, p => with_many_trims(p, 10.0, 11.0))
   for point in points {
     expected = if point.heel < 11.0 { 0.0 } else { 10.0 }
     expect point.solution() is some(found) and found.position.trim.is_near(expected, 1e-3)
@@ -123,7 +125,7 @@ test "a ship that has fallen to another trim stays there, and isn't carried on t
 
 test "where no correction works, a step takes only a few full searches" {
   // The lever pushes away from level, but never by as much as the tolerance.
-  points = followed(loaded(1.0, at(0.0, 0.0, 0.0)), 2.0, position => {
+  points = followed(unit_load(), 2.0, position => {
     with_levers(position, (-position.trim).clamp(-5e-6, 5e-6))
   })
 
