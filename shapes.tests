@@ -1,7 +1,8 @@
 // Hulls for the tests, and the textbook answers for them.
 
 import random
-import ./balance { Equilibrium, Pose }
+import ./balance { Equilibrium, Pose, settle }
+import ./search { Reason }
 import ./space { Immersion, Position, Vector }
 import ./task { Settings, Task, Weight }
 import ./trail { Point }
@@ -33,6 +34,10 @@ pub fn unit_load() -> Task { loaded(1.0, at(0.0, 0.0, 0.0)) }
 
 // Upright and level, with the center of gravity at the surface.
 pub const level_pose = Pose { heel: 0.0, trim: 0.0, sinkage: 0.0 }
+
+pub fn settled(task: Task, heel: F64 = 0.0, hull: Barge = barge) -> Equilibrium fails Reason {
+  settle(task, Pose { ..level_pose, heel }, (_, position) => hull.measure(position))
+}
 
 // Each face's corners, counterclockwise from outside. A corner's bits are its x, y and z.
 const faces = [[0, 2, 3, 1], [4, 5, 7, 6], [0, 1, 5, 4], [2, 6, 7, 3], [0, 4, 6, 2], [1, 3, 7, 5]]

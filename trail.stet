@@ -2,11 +2,11 @@
 
 part proofs/steps
 
-import ./balance { Correction, Equilibrium, Pose, correct, is_balanced, settle, trim_nudge }
+import ./balance { Equilibrium, Pose, is_balanced, settle, trim_nudge }
+import ./correction { Correction, correct }
 import ./geometry { Geometry }
 import ./mirror { Mirror }
 import ./search { Reason }
-import ./space { Immersion, Position }
 import ./task { Task, full_turn }
 
 pub type Outcome = solved(Equilibrium) | failed(Reason)

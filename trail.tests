@@ -1,6 +1,7 @@
 import ./shapes {
   at, barge, level_pose, loaded, measure_ball, unit_load, with_levers, with_many_trims,
 }
+import ./space { Immersion, Position }
 import ./task { Settings }
 
 fn followed(task: Task, heel: F64, measure: fn(Position) -> Immersion?) -> List<Point> {

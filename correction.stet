@@ -1,0 +1,167 @@
+// Finds the equilibrium that's close to a good guess, at one angle of heel.
+
+import ./balance {
+  Equilibrium, Pose, Reading, fall_to, is_balanced, max_trim, read, read_hull, trim_nudge,
+}
+import ./geometry { Geometry }
+import ./loading { load }
+import ./mirror { Likeness }
+import ./search { Reason }
+import ./slopes { Slopes, measure_slopes, stiffness_lost_over }
+import ./task { Task }
+
+const max_corrections = 10
+
+// In degrees. An equilibrium that's further than this from its guess may not be the one that the
+// ship would reach, since a hull can have several at one heel.
+const max_trim_correction = 2.0
+
+// An equilibrium, and the hull's likeness there if its slopes were measured and not borrowed.
+pub data Correction { found: Equilibrium, likeness: Likeness? }
+
+// Finds the equilibrium that's close to `guess` in a few measurements, or in about one if the hull
+// is `known` there. It fails at the first sign of trouble, so that its caller can try a better
+// guess. It's trouble if the ship wouldn't get there `from` the trim that it had, or be held there.
+pub fn correct(
+  task: Task,
+  guess: Pose,
+  measure: Geometry,
+  known: Likeness? = none,
+  from: F64? = none,
+) -> Correction fails Reason {
+  claim if succeeds { is_balanced(result.found, task) }
+  claim if succeeds { identical(result.found.position.heel, guess.heel) }
+
+  if not guess.trim.abs() <= max_trim { fail :upends }
+
+  // A likeness can mislead, so it never decides that a guess is trouble.
+  if known is some(borrowed) {
+    quick: Equilibrium? = correct_by(borrowed, task, guess, from, measure) catch _ { none }
+    if quick is some(found) { return Correction { found, likeness: none } }
+  }
+
+  here = read(task, guess, measure)
+  (slopes, likeness) = measure_slopes(task, guess, here, measure)
+  found = converge(task, guess, from, here, here.accept(task), slopes, 0.0, measure)
+  Correction { found, likeness: likeness.through(found.position, found.immersion) }
+}
+
+// Takes the hull's slopes from a likeness, and the first step too if that's at the same heel. The
+// tanks are measured as always, since they may make this side less stiff than the other.
+fn correct_by(
+  likeness: Likeness,
+  task: Task,
+  guess: Pose,
+  from: F64?,
+  measure: Geometry,
+) -> Equilibrium fails Reason {
+  claim if succeeds { is_balanced(result, task) }
+  claim if succeeds { identical(result.position.heel, guess.heel) }
+
+  loading = load(task, guess.heel, guess.trim, guess.surfaces, measure)
+  estimate = read_hull(task, guess, loading, measure, likeness)
+  (slopes, _) = measure_slopes(task, guess, estimate, measure, likeness)
+  doubt = stiffness_lost_over(likeness.distance_to(estimate.position, task.scale()))
+  if not slopes.spare_stiffness(task) >= doubt { fail :no_convergence }
+
+  // An estimate is enough to step away from a guess, but never to accept one.
+  is_sharp = slopes.blur(estimate, task) <= task.settings.lever_tolerance
+  if not (estimate.is_close(task) and is_sharp) and likeness.is_at(guess.heel) {
+    return converge(task, guess, from, estimate, none, slopes, doubt, measure)
+  }
+
+  here = read_hull(task, guess, loading, measure)
+  converge(task, guess, from, here, here.accept(task), slopes, doubt, measure)
+}
+
+// Goes from the reading at `guess` to the equilibrium, by Broyden's method. `accepted` is the
+// guess itself, if it was measured and balances. `doubt` is how much less stiff in trim the ship
+// could be there than the slopes say.
+fn converge(
+  task: Task,
+  guess: Pose,
+  from: F64?,
+  take first: Reading,
+  accepted: Equilibrium?,
+  first_slopes: Slopes,
+  doubt: F64,
+  measure: Geometry,
+) -> Equilibrium fails Reason {
+  // A claim only knows of its own function's measurements, so the caller vouches for the guess.
+  claim if succeeds {
+    is_balanced(result, task) or identical(accepted, some(result))
+  }
+
+  claim if succeeds {
+    identical(result.position.heel, guess.heel) or identical(accepted, some(result))
+  }
+
+  var reading = first, slopes = first_slopes
+  spare = slopes.spare_stiffness(task)
+  if not spare >= 0.0 { fail :no_convergence }
+
+  var trim = guess.trim, sinkage = guess.sinkage, best = accepted
+  for _ in 0..max_corrections {
+    invariant identical(best, accepted)
+      or if best is some(point) {
+        is_balanced(point, task) and identical(point.position.heel, guess.heel)
+      }
+
+    blur = slopes.blur(reading, task)
+    if best is not none and blur <= task.settings.lever_tolerance { break }
+    step = slopes.step_to_zero(reading)
+    sinkage += step.x * task.scale()
+    trim += step.y.to_degrees()
+    is_near = (sinkage - guess.sinkage).abs() <= task.scale()
+      and (trim - guess.trim).abs() <= max_trim_correction
+      and trim.abs() <= max_trim
+
+    if not is_near { break }
+    pose = Pose { heel: guess.heel, trim, sinkage, surfaces: reading.surfaces() }
+    next = read(task, pose, measure) catch reason {
+      if best is none { fail reason }
+      break
+    }
+
+    // Coarse geometry can't do much better than the tolerance that was chosen for it.
+    if best is not none and slopes.blur(next, task) > blur / 2.0 { break }
+    reading = next
+    if reading.accept(task) is some(point) { best = point }
+    slopes.learn(step, reading)
+  }
+
+  found = best else fail :no_convergence
+
+  // Liquid that starts to run, as from one space into another, can take any amount of stiffness at
+  // once. The steps' own slopes then show it.
+  has_surged =
+    not slopes.spare_stiffness(task) >= spare / 2.0 and task.tanks.any(tank => tank.amount > 0.0)
+
+  // The ship has to be held all the way from its last trim to a little beyond this one.
+  last_trim = from else found.position.trim
+  reach = (last_trim - found.position.trim).abs() + slopes.trim_error(reading, task) + trim_nudge
+  needed = stiffness_lost_over(reach.to_radians() * task.scale())
+  is_at_risk = has_surged or spare - doubt - needed < stiffness_at_risk(task, guess, found.pose())
+  local = if is_at_risk { steady_slopes(task, found.pose(), measure) } else { first_slopes }
+
+  // Slopes can't tell that if running liquid already takes half of the hull's stiffness.
+  if local.spare_stiffness(task) >= max(needed, local.running.to_radians()) { return found }
+  start = Pose { ..found.pose(), heel: guess.heel, trim: last_trim }
+  read(task, fall_to(task, start, found.position.trim, measure), measure).accept(task) else found
+}
+
+// The stiffness in trim is measured at the guess, and a short hull can lose all of it on the way
+// to the equilibrium. A long hull with a close guess has far more to spare, and so needn't be
+// measured again.
+fn stiffness_at_risk(task: Task, guess: Pose, found: Pose) -> F64 {
+  distance = (found.sinkage - guess.sinkage).abs()
+    + (found.trim - guess.trim).abs().to_radians() * task.scale()
+  stiffness_lost_over(distance)
+}
+
+// Measures the slopes again, and fails if the ship would fall away from this trim.
+fn steady_slopes(task: Task, pose: Pose, measure: Geometry) -> Slopes fails Reason {
+  (slopes, _) = measure_slopes(task, pose, read(task, pose, measure), measure)
+  if not slopes.spare_stiffness(task) >= 0.0 { fail :no_convergence }
+  slopes
+}
