@@ -1,8 +1,7 @@
 // Finds the equilibrium that's close to a good guess, at one angle of heel.
 
-import ./balance {
-  Equilibrium, Pose, Reading, fall_to, is_balanced, max_trim, read, read_hull, trim_nudge,
-}
+import ./balance { Equilibrium, Pose, Reading, is_balanced, read, read_hull }
+import ./fall { fall_to, max_trim, trim_nudge }
 import ./geometry { Geometry }
 import ./loading { load }
 import ./mirror { Likeness }

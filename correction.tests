@@ -1,6 +1,6 @@
-import ./balance { settle }
 import ./geometry { Shape }
 import ./mirror { Mirror }
+import ./settle { settle }
 import ./shapes {
   Barge, at, barge, level_pose, loaded, measure_ball, settled, unit_load, with_levers,
 }

@@ -1,4 +1,5 @@
-import ./balance { Pose, settle }
+import ./balance { Pose }
+import ./settle { settle }
 import ./shapes { unit_load, with_levers }
 
 // A made-up hull that floats 10 degrees by the bow or the stern, with opposite levers at the two.

@@ -1,8 +1,9 @@
 // Hulls for the tests, and the textbook answers for them.
 
 import random
-import ./balance { Equilibrium, Pose, settle }
+import ./balance { Equilibrium, Pose }
 import ./search { Reason }
+import ./settle { settle }
 import ./space { Immersion, Position, Vector }
 import ./task { Settings, Task, Weight }
 import ./trail { Point }

@@ -2,11 +2,13 @@
 
 part proofs/steps
 
-import ./balance { Equilibrium, Pose, is_balanced, settle, trim_nudge }
+import ./balance { Equilibrium, Pose, is_balanced }
 import ./correction { Correction, correct }
+import ./fall { trim_nudge }
 import ./geometry { Geometry }
 import ./mirror { Mirror }
 import ./search { Reason }
+import ./settle { settle }
 import ./task { Task, full_turn }
 
 pub type Outcome = solved(Equilibrium) | failed(Reason)

@@ -3,6 +3,7 @@ import ./shapes {
   Barge, Space, at, level_pose, lighter, loaded, measure_ball, measure_spaces, settled, tank_a,
   unit_load, wall_sided_lever, with_levers,
 }
+import ./space { Immersion, Position, Vector }
 import ./task { Settings, Tank }
 
 test "a barge floats level at the draft that its weight calls for" {
