@@ -33,13 +33,13 @@ pub fn float_at(task: Task, edit pose: Pose, trim: F64, measure: Geometry) -> F6
   sinkage = find_zero(search, tried => {
     reading = read_hull(task, Pose { heel, trim, sinkage: tried }, loading, measure)
     surfaces = reading.surfaces()
-    lever = reading.trimming_lever
+    lever = reading.imbalance.trimming_lever
 
     // A hull that gains nothing from a step down is all under, and can't balance any better.
-    is_under = -task.settings.weight_tolerance <= reading.excess < 0.0
+    is_under = -task.settings.weight_tolerance <= reading.imbalance.excess < 0.0
       and tried - last >= search.first_step / 2.0
-      and reading.excess <= excess + negligible
-    excess = reading.excess
+      and reading.imbalance.excess <= excess + negligible
+    excess = reading.imbalance.excess
     last = tried
     if is_under { 0.0 } else { excess }
   }) catch reason {

@@ -3,7 +3,7 @@
 import ./geometry { Geometry, immersion_at, was_measured }
 import ./level { Liquid }
 import ./loading { Loading, is_whole_weight, keeps_liquids, load, surfaces_of }
-import ./mirror { Likeness, Measurement }
+import ./mirror { Measurement }
 import ./search { Reason }
 import ./space { Immersion, Position, Vector, distance_ahead, distance_to_starboard, has_true_up }
 import ./task { Task, Weight }
@@ -52,31 +52,62 @@ pub fn Equilibrium.pose(self) -> Pose {
   Pose { heel: @position.heel, trim: @position.trim, sinkage, surfaces }
 }
 
+// Returns the position that this pose gives a ship with this whole weight.
+pub fn Pose.position(self, weight: Weight) -> Position {
+  Position.holding(weight.center, @sinkage, @heel, @trim)
+}
+
 // A trimming lever that's too short for its sign to mean anything.
 pub fn rounding(task: Task) -> F64 { min(task.scale() * 1e-14, task.settings.lever_tolerance) }
 
-// One measurement, and how far out of balance it is.
+// How far out of balance a position is. It may be measured or estimated.
+pub data Imbalance {
+  // How much buoyancy exceeds weight, as a fraction of the weight.
+  excess: F64,
+  // How far ahead of the weight the buoyancy acts. A positive lever lifts the bow.
+  trimming_lever: F64,
+}
+
+pub fn Imbalance.new(
+  task: Task,
+  weight: Weight,
+  position: Position,
+  immersion: Immersion,
+) -> Imbalance {
+  offset = immersion.center - weight.center
+  Imbalance {
+    excess: immersion.volume * task.water_density / weight.amount - 1.0,
+    trimming_lever: if immersion.volume > 0.0 { position.ahead().dot(offset) } else { 0.0 },
+  }
+}
+
+pub fn Imbalance.is_close(self, task: Task) -> Bool {
+  @excess.abs() <= task.settings.weight_tolerance
+    and @trimming_lever.abs() <= task.settings.lever_tolerance
+}
+
+// One measurement by the caller's geometry. Only `read_hull` makes a reading, and only a reading
+// can be accepted, so an estimate never becomes an answer.
 pub type Reading {
   pub readonly position: Position,
   pub readonly immersion: Immersion,
   pub readonly loading: Loading,
-  // How much buoyancy exceeds weight, as a fraction of the weight.
-  pub readonly excess: F64,
-  // How far ahead of the weight the buoyancy acts. A positive lever lifts the bow.
-  pub readonly trimming_lever: F64,
+  pub readonly imbalance: Imbalance,
 }
 
 spec fn is_true_reading(reading: Reading, task: Task) -> Bool {
   opaque
   Immersion { volume, center } = reading.immersion
+  Imbalance { excess, trimming_lever } = reading.imbalance
   weight = reading.loading.weight
   has_true_up(reading.position)
-    and identical(reading.excess, volume * task.water_density / weight.amount - 1.0)
+    and identical(excess, volume * task.water_density / weight.amount - 1.0)
     and if volume > 0.0 {
-      identical(reading.trimming_lever, distance_ahead(reading.position, weight.center, center))
+      identical(trimming_lever, distance_ahead(reading.position, weight.center, center))
     }
 }
 
+// Levels the tanks in this pose, and measures the hull.
 pub fn read(task: Task, pose: Pose, measure: Geometry) -> Reading fails Reason {
   claim if succeeds {
     is_true_reading(result, task) and identical(result.position.heel, pose.heel)
@@ -92,35 +123,22 @@ pub fn read(task: Task, pose: Pose, measure: Geometry) -> Reading fails Reason {
   read_hull(task, pose, load(task, pose.heel, pose.trim, pose.surfaces, measure), measure)
 }
 
-// Measures just the hull, given the loading at this pose's heel and trim. If the hull is `known`,
-// it's only estimated.
-pub fn read_hull(
-  task: Task,
-  pose: Pose,
-  take loading: Loading,
-  measure: Geometry,
-  known: Likeness? = none,
-) -> Reading fails Reason {
+// Measures just the hull, given the loading at this pose's heel and trim.
+pub fn read_hull(task: Task, pose: Pose, take loading: Loading, measure: Geometry) -> Reading
+    fails Reason {
   claim if succeeds {
     is_true_reading(result, task) and identical(result.position.heel, pose.heel)
   }
 
-  claim if succeeds and known is none { was_measured(:hull, result.position, result.immersion) }
+  claim if succeeds { was_measured(:hull, result.position, result.immersion) }
   claim if succeeds {
     identical((result.position.trim, result.loading), (pose.trim, loading))
   }
 
-  weight = loading.weight
-  position = Position.holding(weight.center, pose.sinkage, pose.heel, pose.trim)
-  immersion = known?.estimate(position) else immersion_at(:hull, position, measure)
-  offset = immersion.center - weight.center
-  Reading {
-    position,
-    immersion,
-    loading,
-    excess: immersion.volume * task.water_density / weight.amount - 1.0,
-    trimming_lever: if immersion.volume > 0.0 { position.ahead().dot(offset) } else { 0.0 },
-  }
+  position = pose.position(loading.weight)
+  immersion = immersion_at(:hull, position, measure)
+  imbalance = Imbalance(task, loading.weight, position, immersion)
+  Reading { position, immersion, loading, imbalance }
 }
 
 pub fn Reading.measurement(self) -> Measurement {
@@ -128,12 +146,6 @@ pub fn Reading.measurement(self) -> Measurement {
 }
 
 pub fn Reading.surfaces(self) -> List<Vector> { surfaces_of(@loading.liquids, @position.up) }
-
-pub fn Reading.is_close(self, task: Task) -> Bool {
-  @immersion.volume > 0.0
-    and @excess.abs() <= task.settings.weight_tolerance
-    and @trimming_lever.abs() <= task.settings.lever_tolerance
-}
 
 pub fn Reading.accept(self, task: Task) -> Equilibrium? {
   claim if result is some(point) {
@@ -145,7 +157,7 @@ pub fn Reading.accept(self, task: Task) -> Equilibrium? {
       and if is_true_reading(self, task) { forces_balance(point, task) }
   }
 
-  if not @is_close(task) { return none }
+  if not (@immersion.volume > 0.0 and @imbalance.is_close(task)) { return none }
   Loading { weight, liquids } = @loading
   lever = -@position.left().dot(@immersion.center - weight.center)
   Equilibrium { position: @position, immersion: @immersion, lever, weight, tanks: liquids }

@@ -1,12 +1,13 @@
 // Finds the equilibrium that's close to a good guess, at one angle of heel.
 
-import ./balance { Equilibrium, Pose, Reading, is_balanced, read, read_hull }
+import ./balance { Equilibrium, Pose, is_balanced, read, read_hull }
 import ./fall { fall_to, max_trim, trim_nudge }
 import ./geometry { Geometry }
 import ./loading { load }
 import ./mirror { Likeness }
 import ./search { Reason }
-import ./slopes { Slopes, measure_slopes, stiffness_lost_over }
+import ./slopes { Slopes, stiffness_lost_over }
+import ./tangent { Tangent, estimate_tangent, survey_at }
 import ./task { Task }
 
 const max_corrections = 10
@@ -39,14 +40,12 @@ pub fn correct(
     if quick is some(found) { return Correction { found, likeness: none } }
   }
 
-  here = read(task, guess, measure)
-  (slopes, likeness) = measure_slopes(task, guess, here, measure)
-  found = converge(task, guess, from, here, here.accept(task), slopes, 0.0, measure)
-  Correction { found, likeness: likeness.through(found.position, found.immersion) }
+  survey = survey_at(task, guess, measure)
+  found = converge(task, survey.tangent(), from, survey.here.accept(task), measure)
+  Correction { found, likeness: survey.likeness().through(found.position, found.immersion) }
 }
 
-// Takes the hull's slopes from a likeness, and the first step too if that's at the same heel. The
-// tanks are measured as always, since they may make this side less stiff than the other.
+// Takes the hull's slopes from a likeness, and the first step too if that's at the same heel.
 fn correct_by(
   likeness: Likeness,
   task: Task,
@@ -58,32 +57,29 @@ fn correct_by(
   claim if succeeds { identical(result.position.heel, guess.heel) }
 
   loading = load(task, guess.heel, guess.trim, guess.surfaces, measure)
-  estimate = read_hull(task, guess, loading, measure, likeness)
-  (slopes, _) = measure_slopes(task, guess, estimate, measure, likeness)
-  doubt = stiffness_lost_over(likeness.distance_to(estimate.position, task.scale()))
-  if not slopes.spare_stiffness(task) >= doubt { fail :no_convergence }
+  var tangent = estimate_tangent(likeness, task, guess, loading, measure)
+  if not tangent.is_steady(task) { fail :no_convergence }
 
-  // An estimate is enough to step away from a guess, but never to accept one.
-  is_sharp = slopes.blur(estimate, task) <= task.settings.lever_tolerance
-  if not (estimate.is_close(task) and is_sharp) and likeness.is_at(guess.heel) {
-    return converge(task, guess, from, estimate, none, slopes, doubt, measure)
+  // An estimate is enough to step away from a guess, but it takes a reading to accept one.
+  looks_right = tangent.imbalance.is_close(task)
+    and tangent.slopes.blur(tangent.imbalance, task) <= task.settings.lever_tolerance
+  var accepted: Equilibrium? = none
+  if looks_right or not likeness.is_at(guess.heel) {
+    here = read_hull(task, guess, loading, measure)
+    tangent.imbalance = here.imbalance
+    accepted = here.accept(task)
   }
 
-  here = read_hull(task, guess, loading, measure)
-  converge(task, guess, from, here, here.accept(task), slopes, doubt, measure)
+  converge(task, tangent, from, accepted, measure)
 }
 
-// Goes from the reading at `guess` to the equilibrium, by Broyden's method. `accepted` is the
-// guess itself, if it was measured and balances. `doubt` is how much less stiff in trim the ship
-// could be there than the slopes say.
+// Goes from a guess to the equilibrium, by Broyden's method. `accepted` is the guess itself, if it
+// was measured and balances.
 fn converge(
   task: Task,
-  guess: Pose,
+  tangent: Tangent,
   from: F64?,
-  take first: Reading,
   accepted: Equilibrium?,
-  first_slopes: Slopes,
-  doubt: F64,
   measure: Geometry,
 ) -> Equilibrium fails Reason {
   // A claim only knows of its own function's measurements, so the caller vouches for the guess.
@@ -92,12 +88,13 @@ fn converge(
   }
 
   claim if succeeds {
-    identical(result.position.heel, guess.heel) or identical(accepted, some(result))
+    identical(result.position.heel, tangent.pose.heel) or identical(accepted, some(result))
   }
 
-  var reading = first, slopes = first_slopes
+  guess = tangent.pose
+  var imbalance = tangent.imbalance, slopes = tangent.slopes, surfaces = guess.surfaces
   spare = slopes.spare_stiffness(task)
-  if not spare >= 0.0 { fail :no_convergence }
+  if not tangent.is_steady(task) { fail :no_convergence }
 
   var trim = guess.trim, sinkage = guess.sinkage, best = accepted
   for _ in 0..max_corrections {
@@ -106,9 +103,9 @@ fn converge(
         is_balanced(point, task) and identical(point.position.heel, guess.heel)
       }
 
-    blur = slopes.blur(reading, task)
+    blur = slopes.blur(imbalance, task)
     if best is not none and blur <= task.settings.lever_tolerance { break }
-    step = slopes.step_to_zero(reading)
+    step = slopes.step_to_zero(imbalance)
     sinkage += step.x * task.scale()
     trim += step.y.to_degrees()
     is_near = (sinkage - guess.sinkage).abs() <= task.scale()
@@ -116,17 +113,18 @@ fn converge(
       and trim.abs() <= max_trim
 
     if not is_near { break }
-    pose = Pose { heel: guess.heel, trim, sinkage, surfaces: reading.surfaces() }
+    pose = Pose { heel: guess.heel, trim, sinkage, surfaces }
     next = read(task, pose, measure) catch reason {
       if best is none { fail reason }
       break
     }
 
     // Coarse geometry can't do much better than the tolerance that was chosen for it.
-    if best is not none and slopes.blur(next, task) > blur / 2.0 { break }
-    reading = next
-    if reading.accept(task) is some(point) { best = point }
-    slopes.learn(step, reading)
+    if best is not none and slopes.blur(next.imbalance, task) > blur / 2.0 { break }
+    imbalance = next.imbalance
+    surfaces = next.surfaces()
+    if next.accept(task) is some(point) { best = point }
+    slopes.learn(step, imbalance)
   }
 
   found = best else fail :no_convergence
@@ -138,10 +136,11 @@ fn converge(
 
   // The ship has to be held all the way from its last trim to a little beyond this one.
   last_trim = from else found.position.trim
-  reach = (last_trim - found.position.trim).abs() + slopes.trim_error(reading, task) + trim_nudge
+  reach = (last_trim - found.position.trim).abs() + slopes.trim_error(imbalance, task) + trim_nudge
   needed = stiffness_lost_over(reach.to_radians() * task.scale())
-  is_at_risk = has_surged or spare - doubt - needed < stiffness_at_risk(task, guess, found.pose())
-  local = if is_at_risk { steady_slopes(task, found.pose(), measure) } else { first_slopes }
+  is_at_risk =
+    has_surged or spare - tangent.doubt - needed < stiffness_at_risk(task, guess, found.pose())
+  local = if is_at_risk { steady_slopes(task, found.pose(), measure) } else { tangent.slopes }
 
   // Slopes can't tell that if running liquid already takes half of the hull's stiffness.
   if local.spare_stiffness(task) >= max(needed, local.running.to_radians()) { return found }
@@ -160,7 +159,7 @@ fn stiffness_at_risk(task: Task, guess: Pose, found: Pose) -> F64 {
 
 // Measures the slopes again, and fails if the ship would fall away from this trim.
 fn steady_slopes(task: Task, pose: Pose, measure: Geometry) -> Slopes fails Reason {
-  (slopes, _) = measure_slopes(task, pose, read(task, pose, measure), measure)
+  slopes = survey_at(task, pose, measure).slopes()
   if not slopes.spare_stiffness(task) >= 0.0 { fail :no_convergence }
   slopes
 }
