@@ -52,10 +52,13 @@ pub fn fall_to(task: Task, start: Pose, expected: F64, measure: Geometry) -> Pos
     fail :no_convergence
   }
 
+  // Unlike `upset`, this stops at the nudge. The caller's slopes have ruled out a broad knife edge,
+  // which is what harder pushes find. And the ship doesn't fall on from the pushed pose, so that
+  // isn't kept, and may be beyond `max_trim`.
   for side in [1.0, -1.0] {
     var pushed = copy fallen
     restoring = float_at(task, edit pushed, fallen.trim + trim_nudge * side, measure) * side
-    if restoring < -rounding(task) { fail :no_convergence }
+    if Push.nudge.upsets(restoring, task) { fail :no_convergence }
   }
 
   fallen
@@ -86,26 +89,58 @@ fn fall(task: Task, start: Pose, measure: Geometry) -> Pose fails Reason {
   Pose { ..pose, heel: start.heel, trim }
 }
 
-// In degrees. Each push after the first few is twice the last, up to most of a radian.
-const pushes: List<F64> = [trim_nudge, 0.025] + List.filled_by(10, i => 0.1 * 2.0.powi(i))
+// A push in trim away from a balance. A lever beyond the tolerance always decides whether the ship
+// is held. But trims that are close together may have no such lever between them, so the first two
+// pushes each have a rule for smaller ones.
+type Push =
+  // Any lever that tips the ship further upsets it.
+  | nudge
+  // A lever that pushes back holds the ship if it has more than doubled since the nudge.
+  | follow_up
+  // It's this many degrees, and only a lever beyond the tolerance counts.
+  | shove(F64)
 
-// Tips a balanced ship by the bow (1) or the stern (-1) until it has a trimming lever, which takes
-// further the looser the tolerance is. Returns that pose if the lever tips it further still.
+// Each shove is twice the last, up to most of a radian.
+const pushes: List<Push> =
+  [Push.nudge, :follow_up] + List.filled_by(10, i => Push.shove(0.1 * 2.0.powi(i)))
+
+fn Push.degrees(self) -> F64 {
+  match self {
+    :nudge => trim_nudge
+    :follow_up => 0.025
+    :shove(degrees) => degrees
+  }
+}
+
+// `restoring` is the trimming lever after the push, which is positive if it pushes back.
+fn Push.upsets(self, restoring: F64, task: Task) -> Bool {
+  least = if self is :nudge { rounding(task) } else { task.settings.lever_tolerance }
+  restoring < -least
+}
+
+// `earlier` is that lever after the push before this one.
+fn Push.is_resisted(self, restoring: F64, earlier: F64, task: Task) -> Bool {
+  restoring > task.settings.lever_tolerance
+    or (self is :follow_up and rounding(task) < earlier < restoring / 2.0)
+}
+
+// Tips a balanced ship until it has a trimming lever, which takes further the looser the tolerance
+// is. Returns that pose if the lever tips it further still. A full search has no slopes to go by,
+// so these pushes are all that can show it a knife edge.
+// `side` is positive for the bow and negative for the stern. Its size scales each push, and the
+// lever is scaled back to match.
 fn upset(task: Task, balanced: Pose, side: F64, measure: Geometry) -> Pose? fails Reason {
   claim if succeeds and result is some(tipped) { identical(tipped.heel, balanced.heel) }
 
-  tolerance = task.settings.lever_tolerance
-  var pose = copy balanced, last = 0.0
-  for count, push in pushes {
-    trim = balanced.trim + push * side
+  var pose = copy balanced, earlier = 0.0
+  for push in pushes {
+    trim = balanced.trim + push.degrees() * side
     if trim.abs() > max_trim { break }
 
-    // Trims that are close together may have no lever beyond the tolerance between them. So any
-    // lever upsets the ship at the first push, and holds it if it has grown well by the second.
     restoring = float_at(task, edit pose, trim, measure) / side
-    if restoring < -(if count == 0 { rounding(task) } else { tolerance }) { return pose }
-    if restoring > tolerance or (count == 1 and rounding(task) < last < restoring / 2.0) { break }
-    last = restoring
+    if push.upsets(restoring, task) { return pose }
+    if push.is_resisted(restoring, earlier, task) { break }
+    earlier = restoring
   }
 
   none
