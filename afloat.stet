@@ -4,7 +4,8 @@ import ./balance { Pose, read_hull }
 import ./geometry { Geometry }
 import ./level { negligible }
 import ./loading { load }
-import ./search { Reason, Search, find_zero }
+import ./reason { Reason }
+import ./search { Search, find_zero }
 import ./space { Vector }
 import ./task { Task }
 

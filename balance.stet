@@ -4,7 +4,7 @@ import ./geometry { Geometry, immersion_at, was_measured }
 import ./level { Liquid }
 import ./loading { Loading, is_whole_weight, keeps_liquids, load, surfaces_of }
 import ./mirror { Measurement }
-import ./search { Reason }
+import ./reason { Reason }
 import ./space { Immersion, Position, Vector, distance_ahead, distance_to_starboard, has_true_up }
 import ./task { Task, Weight }
 

@@ -3,7 +3,7 @@
 import ./balance { Equilibrium, Pose, is_balanced, read }
 import ./fall { max_trim }
 import ./geometry { Geometry }
-import ./search { Reason }
+import ./reason { Reason }
 import ./slopes { Slopes }
 import ./tangent { Tangent }
 import ./task { Task }

@@ -7,7 +7,7 @@ import ./geometry { Geometry }
 import ./hold { confirm_trim }
 import ./loading { load }
 import ./mirror { Likeness }
-import ./search { Reason }
+import ./reason { Reason }
 import ./tangent { estimate_tangent, survey_at }
 import ./task { Task }
 

@@ -3,7 +3,8 @@
 import ./afloat { float_at }
 import ./balance { Pose, rounding }
 import ./geometry { Geometry }
-import ./search { Focus, Reason, Search, find_zero }
+import ./reason { Reason }
+import ./search { Focus, Search, find_zero }
 import ./task { Task }
 
 // In degrees. At 90 the ship stands on end, and heeling it only turns it on the spot.

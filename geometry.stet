@@ -1,6 +1,6 @@
 // The one place where the caller's geometry is asked anything.
 
-import ./search { Reason }
+import ./reason { Reason }
 import ./space { Immersion, Position, has_true_up }
 
 // A shape that the caller can measure. A number is an index into the ship's tanks.

@@ -4,7 +4,7 @@ import ./balance { Equilibrium, Pose, is_balanced, read }
 import ./converge { Arrival }
 import ./fall { fall_to, trim_nudge }
 import ./geometry { Geometry }
-import ./search { Reason }
+import ./reason { Reason }
 import ./slopes { Slopes, stiffness_lost_over }
 import ./tangent { Tangent, survey_at }
 import ./task { Task }

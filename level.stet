@@ -1,7 +1,7 @@
 // Finds the level at which one tank holds its liquid, at one heel and trim.
 
 import ./geometry { Geometry, ask, immersion_at }
-import ./search { Reason }
+import ./reason { Reason }
 import ./space { Immersion, Position, Vector, has_true_up }
 import ./task { Tank, Task }
 

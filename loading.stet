@@ -2,7 +2,7 @@
 
 import ./geometry { Geometry, ask }
 import ./level { Liquid, excess_of, find_level, was_sounded }
-import ./search { Reason }
+import ./reason { Reason }
 import ./space { Position, Vector }
 import ./task { Task, Weight }
 

@@ -1,22 +1,6 @@
 // Finds where a function of one number rises through zero, with no need for a good first guess.
 
-// Why there's no floating position at some heel. A number is an index into the ship's tanks.
-pub type Reason =
-  // The hull's geometry gave no answer, or an impossible one: a negative volume, a number that
-  // isn't finite, or buoyancy far above the water.
-  | no_measurement
-  // The hull can't displace the ship's weight at any depth, within the weight tolerance.
-  | sinks
-  // The ship trims until it stands on its bow or its stern.
-  | upends
-  // No position met the tolerances, as happens if they're finer than the geometry's own accuracy.
-  | no_convergence
-  // The tank can't hold its liquid.
-  | tank_too_small(Size)
-  // The tank's geometry gave no answer, or an impossible one, as for the hull.
-  | tank_not_measured(Size)
-  // No level gave the tank's liquid its weight, within the tolerance.
-  | tank_not_leveled(Size)
+import ./reason { Reason }
 
 pub data Search {
   start: F64,
@@ -65,7 +49,8 @@ const max_retreats = 6
 
 // Goes up from a negative error, or down from a positive one, until the error is within tolerance.
 // If it jumps past zero instead, this returns the place of the jump. Either way, the result is
-// the last number that `error_at` was given.
+// the last number that `error_at` was given. On the way out, a step that can't be measured is
+// halved and tried again, a few times in all.
 pub fn find_zero(search: Search, error_at: fn(F64) -> F64 fails Reason) -> F64 fails Reason {
   var near = Probe { at: search.start, error: error_at(search.start) }
   if search.is_done(near, none) { return near.at }
@@ -83,8 +68,7 @@ pub fn find_zero(search: Search, error_at: fn(F64) -> F64 fails Reason) -> F64 f
 
     at = direction * min(near.at * direction + step, search.limit)
     error = error_at(at) catch reason {
-      is_unmeasured = reason is :no_measurement | :tank_not_measured(_)
-      if not is_unmeasured or retreats >= max_retreats { fail reason }
+      if not reason.is_unmeasured() or retreats >= max_retreats { fail reason }
       retreats += 1
       step /= 2.0
       continue

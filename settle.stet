@@ -5,7 +5,7 @@ import ./balance { Equilibrium, Pose, is_balanced, read }
 import ./correction { correct }
 import ./fall { fall_until_held }
 import ./geometry { Geometry }
-import ./search { Reason }
+import ./reason { Reason }
 import ./task { Task }
 
 // Finds the equilibrium that the ship falls into from `start`, however far away that is. It floats

@@ -2,7 +2,7 @@
 
 import random
 import ./balance { Equilibrium, Pose }
-import ./search { Reason }
+import ./reason { Reason }
 import ./settle { settle }
 import ./space { Immersion, Position, Vector }
 import ./task { Settings, Task, Weight }

@@ -5,7 +5,7 @@ import ./balance { Imbalance, Pose, Reading, read, read_hull }
 import ./geometry { Geometry }
 import ./loading { Loading, load, surfaces_of }
 import ./mirror { Likeness }
-import ./search { Reason }
+import ./reason { Reason }
 import ./slopes { Slopes, poses_beside, stiffness_lost_over }
 import ./space { Position }
 import ./task { Task, Weight }

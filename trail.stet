@@ -7,7 +7,7 @@ import ./correction { Correction, correct }
 import ./fall { trim_nudge }
 import ./geometry { Geometry }
 import ./mirror { Mirror }
-import ./search { Reason }
+import ./reason { Reason }
 import ./settle { settle }
 import ./task { Task, full_turn }
 

@@ -1,7 +1,7 @@
 // Runs whole calls on ships with tanks, whose answers are known.
 
 import ../hull { Curve, solve, solve_with_tanks }
-import ../search { Reason }
+import ../reason { Reason }
 import ../shapes { Barge, Space, at, is_at, lighter, measure_spaces, tank_a }
 import ../space { Immersion, Position, Vector }
 import ../task { Problem, Settings, Ship, Tank, Weight }
