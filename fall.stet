@@ -83,6 +83,8 @@ fn fall(task: Task, start: Pose, measure: Geometry) -> Pose fails Reason {
       steepest: (10.0 * task.scale()).to_radians(),
       shortest_step: trim_nudge,
     },
+    // A ship that's alike at both ends can have a knife edge at 0, and be held just short of it.
+    slows_toward: 0.0,
   }
 
   var pose = copy start

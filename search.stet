@@ -11,6 +11,9 @@ pub data Search {
   beyond_limit: Reason,
   tolerance: F64,
   focus: Focus? = none,
+  // A place with zeros that may be close by on both sides. A step toward it goes at most half of
+  // the way, or `first_step` if that's more, so that the nearer zero is met first.
+  slows_toward: F64? = none,
 }
 
 // Asks for the zero itself. An error that changes slowly is within the tolerance far from there.
@@ -44,6 +47,12 @@ fn Search.least_step(self, error: F64) -> F64 {
   min(max(error.abs() / focus.steepest, focus.shortest_step), @first_step)
 }
 
+fn Search.slowed(self, step: F64, from: F64, direction: F64) -> F64 {
+  place = @slows_toward else return step
+  left = (place - from) * direction
+  if left > 0.0 { min(step, max(left / 2.0, @first_step)) } else { step }
+}
+
 const max_probes = 150
 const max_retreats = 6
 
@@ -60,12 +69,7 @@ pub fn find_zero(search: Search, error_at: fn(F64) -> F64 fails Reason) -> F64 f
   for _ in 0..max_probes {
     if near.at * direction >= search.limit { fail search.beyond_limit }
 
-    // A ship that's alike at both ends can have a knife edge at 0, and be held just short of it.
-    left = -near.at * direction
-    if search.focus is not none and left > 0.0 {
-      step = min(step, max(left / 2.0, search.first_step))
-    }
-
+    step = search.slowed(step, near.at, direction)
     at = direction * min(near.at * direction + step, search.limit)
     error = error_at(at) catch reason {
       if not reason.is_unmeasured() or retreats >= max_retreats { fail reason }

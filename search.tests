@@ -81,3 +81,16 @@ test "a focused search starts with a short step if its error is small" {
   expect find_zero(Search { ..from_zero, focus }, x => 0.1 - (x - 0.2).abs()).is_near(0.1, 1e-9)
   expect find_zero(from_zero, x => 0.1 - (x - 0.2).abs()) fails :upends
 }
+
+test "a search that slows toward a place finds the zero on its own side of it" {
+  (place, side) = (each(0.0, 30.0), each(1.0, -1.0))
+  search = Search { ..from_zero, start: place + 20.0 * side }
+  slow = Search { ..search, slows_toward: place }
+  expect find_zero(slow, x => rising_at_two(x - place)).is_near(place + 2.0 * side, 1e-9)
+
+  passed = find_zero(search, x => rising_at_two(x - place))
+  expect (passed - place) * side < 1.0
+}
+
+// It rises through zero at -2 and 2, and is flat further out.
+fn rising_at_two(x: F64) -> F64 { (x * (x.abs() - 2.0)).clamp(-1.0, 1.0) }
