@@ -74,7 +74,8 @@ fn fall(task: Task, start: Pose, measure: Geometry) -> Pose fails Reason {
     first_step: 0.1,
     longest_step: 4.0,
     limit: max_trim,
-    beyond_limit: :upends,
+    below_limit: :upends,
+    above_limit: :upends,
     tolerance: task.settings.lever_tolerance,
     focus: Focus {
       accuracy: min(sharp_trim(task), trim_nudge / 2.0),
@@ -88,7 +89,7 @@ fn fall(task: Task, start: Pose, measure: Geometry) -> Pose fails Reason {
   }
 
   var pose = copy start
-  trim = find_zero(search, tried => float_at(task, edit pose, tried, measure))
+  trim = find_zero(search, tried => float_at(task, edit pose, tried, measure)).at
   Pose { ..pose, heel: start.heel, trim }
 }
 

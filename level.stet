@@ -92,7 +92,7 @@ pub fn find_level(index: Size, tank: Tank, start: Position, task: Task, measure:
 }
 
 // A change in volume that's too small to matter, as a fraction.
-pub const negligible = 1e-9
+const negligible = 1e-9
 
 // An error in volume moves the liquid's center. Even within its own tolerance, it could invent a
 // resting angle, or swamp the slope that tells a knife edge. So the search tries for this much.

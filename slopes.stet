@@ -33,8 +33,11 @@ pub fn Slopes.new(here: Imbalance, deeper: Imbalance, tipped: Imbalance, shift: 
   }
 }
 
-// A hull that's all under water gains nothing by sinking, but for rounding.
-fn Slopes.is_under(self) -> Bool { @excess.x <= 1e-7 }
+// A hull that's all under water gains nothing by sinking, but for rounding, which gives it a slope
+// of up to this much. The search for depth has its own limit, on the gain over a far longer step.
+const max_submerged_slope = 1e-7
+
+fn Slopes.is_under(self) -> Bool { @excess.x <= max_submerged_slope }
 
 // Returns the trimming lever that one more degree of trim would add, if the ship stayed afloat.
 fn Slopes.trim_stiffness(self) -> F64 {
