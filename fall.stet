@@ -14,6 +14,9 @@ pub const max_trim = 89.0
 // ship would fall by twice this much is noticed.
 pub const trim_nudge = 0.005
 
+// In degrees. A fall can pass a narrower range of trim that would hold the ship.
+pub const longest_fall_step = 4.0
+
 // In degrees. An error in trim that's too small to show in the righting lever. A ship that's
 // hardly held in trim has no trimming lever to speak of much further off than this.
 fn sharp_trim(task: Task) -> F64 { (task.settings.lever_tolerance / task.scale()).to_degrees() }
@@ -72,7 +75,7 @@ fn fall(task: Task, start: Pose, measure: Geometry) -> Pose fails Reason {
   search = Search {
     start: start.trim,
     first_step: 0.1,
-    longest_step: 4.0,
+    longest_step: longest_fall_step,
     limit: max_trim,
     below_limit: :upends,
     above_limit: :upends,

@@ -3,7 +3,7 @@
 import ./afloat { float_at }
 import ./balance { Equilibrium, Pose, is_balanced, read }
 import ./correction { correct }
-import ./fall { fall_until_held }
+import ./fall { fall_until_held, longest_fall_step, max_trim }
 import ./geometry { Geometry }
 import ./reason { Reason }
 import ./task { Task }
@@ -26,13 +26,19 @@ pub fn settle(task: Task, start: Pose, measure: Geometry) -> Equilibrium fails R
   correct(task, found, measure).found
 }
 
+// These stand for every trim: level, and as many of a fall's longest steps as fit to each side.
+const steps_each_way = (max_trim / longest_fall_step).floor().to_int() else panic("it's finite")
+
+const sampled_trims =
+  List.filled_by(2 * steps_each_way + 1, i => F64(i - steps_each_way) * longest_fall_step)
+
 // Floats the ship at the trim that it has, if it has no trimming lever there or at any other trim.
 // What's left of such a lever may be just the geometry's error, and leads nowhere.
 fn float_if_content(task: Task, start: Pose, measure: Geometry) -> Pose? {
   claim if result is some(floated) { identical(floated.heel, start.heel) }
 
   var pose = copy start
-  for trim in List.filled_by(45, i => F64(i - 22) * 4.0) + [start.trim] {
+  for trim in sampled_trims + [start.trim] {
     lever = float_at(task, edit pose, trim, measure) catch _ { return none }
     if lever.abs() > task.settings.lever_tolerance { return none }
   }
