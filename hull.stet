@@ -72,6 +72,12 @@ export fn solve_with_tanks(
   measure: fn(Position) -> Immersion?,
   measure_tank: fn(Size, Position) -> Immersion?,
 ) -> Curve fails Problem {
+  // Only bad input is refused, and then the geometry isn't asked anything. So trouble at one angle
+  // never costs the caller the others.
+  claim succeeds
+    == (is_valid_task(ship, settings) and every heel in heels { -360.0 <= heel <= 360.0 })
+  claim if fails { ask never called }
+
   // Each requested angle has one answer, in its own place.
   claim if succeeds {
     result.points.size == heels.size and every i, heel in heels { result.points[i].heel == heel }
@@ -99,6 +105,31 @@ export fn solve_with_tanks(
   claim if succeeds {
     asked = task_for(ship, settings)
     are_sound(result.points, asked) and are_sound(result.track, asked)
+  }
+
+  // The next two claims each rule out a harm in the caller's own terms, without `are_sound` or
+  // `task_for`. So they would still catch a slip that weakened one of those along with the code.
+
+  // A ship is never reported afloat where the caller measured nothing in the water, however loose
+  // the tolerances are.
+  claim if succeeds {
+    every point in result.points {
+      if point.outcome is :solved(found) {
+        was_measured(:hull, found.position, found.immersion) and found.immersion.volume > 0.0
+      }
+    }
+  }
+
+  // No answer leaves out a liquid, or has one from another position, which would look too safe.
+  claim if succeeds {
+    every point in result.points {
+      if point.outcome is :solved(found) {
+        found.tanks.size == ship.tanks.size and every i, tank in ship.tanks {
+          tank.amount == 0.0
+            or was_sounded(found.tanks[i], i, found.position.heel, found.position.trim)
+        }
+      }
+    }
   }
 
   // A resting angle has no lever, and is stable just when the levers beside it push back.
@@ -129,41 +160,11 @@ export fn solve_with_tanks(
     }
   }
 
-  // Trouble at one angle never costs the caller the others.
-  claim fails == (Task.new failed _ or check_heels failed _)
-
-  // Only bad input is refused, and then the geometry isn't asked anything.
-  claim succeeds
-    == (is_valid_task(ship, settings) and every heel in heels { -360.0 <= heel <= 360.0 })
-  claim if fails { ask never called }
-
   // The caller's code is never given a surface that isn't finite.
   claim before ask(_, position, _) { position.depth.is_finite() and has_finite_parts(position.up) }
 
   // Nothing is kept for the other side unless the caller said that the hull is symmetric.
   claim if not settings.is_symmetric { Mirror.offer never called }
-
-  // A ship is never reported afloat where the caller measured nothing in the water, however loose
-  // the tolerances are.
-  claim if succeeds {
-    every point in result.points {
-      if point.outcome is :solved(found) {
-        was_measured(:hull, found.position, found.immersion) and found.immersion.volume > 0.0
-      }
-    }
-  }
-
-  // No answer leaves out a liquid, or has one from another position, which would look too safe.
-  claim if succeeds {
-    every point in result.points {
-      if point.outcome is :solved(found) {
-        found.tanks.size == ship.tanks.size and every i, tank in ship.tanks {
-          tank.amount == 0.0
-            or was_sounded(found.tanks[i], i, found.position.heel, found.position.trim)
-        }
-      }
-    }
-  }
 
   task = Task.new(ship, settings)
   check_heels(heels)
