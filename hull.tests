@@ -1,22 +1,11 @@
 import ./rests { Stability }
 import ./shapes { Barge, at, barge, measure_ball, wall_sided_lever, with_levers }
-import ./space { Vector }
 import ./tests/curves { has_rests }
-
-fn curve_of(
-  amount: F64,
-  center: Vector,
-  heels: [F64],
-  hull: Barge = barge,
-  settings: Settings = Settings {},
-) -> Curve {
-  ship = Ship { weights: [Weight { amount, center }], water_density: 1.0 }
-  solve(ship, heels, settings, position => hull.measure(position))
-}
+import ./tests/model { laden }
 
 test "angles come back in the caller's order, once for each request" {
   heels = [30.0, -10.0, 0.0, 30.0, 5.0, -45.0, -0.0, 5.000000000000001, 5e-324]
-  curve = curve_of(5000.0, at(0.0, 0.0, 3.0), heels)
+  curve = laden(barge, 5000.0, at(0.0, 0.0, 3.0)).solve(heels)
   expect curve.points.map(point => point.heel) == heels
   for point in curve.points {
     expect (point.solution()?.lever else F64.nan()).is_near(wall_sided_lever(3.0, point.heel), 1e-5)
@@ -37,7 +26,7 @@ test "sea water floats a ship higher" {
 }
 
 test "a ship that sinks has every angle marked failed" {
-  curve = curve_of(20_000.0, at(0.0, 0.0, 3.0), [0.0, 10.0, -5.0])
+  curve = laden(barge, 20_000.0, at(0.0, 0.0, 3.0)).solve([0.0, 10.0, -5.0])
   expect curve.points == [0.0, 10.0, -5.0].map(heel => Point { heel, outcome: :failed(:sinks) })
   expect curve.floating is none and curve.gaps == [Span { from: -5.0, to: 10.0 }]
 }
@@ -52,7 +41,7 @@ test "a refused call measures nothing" {
 const metacenter = 2.5 + 5.0 / 3.0
 
 test "rests at the ends of the requested range are judged from both sides" {
-  curve = curve_of(5000.0, at(0.0, 0.0, 3.0), [0.0, 180.0])
+  curve = laden(barge, 5000.0, at(0.0, 0.0, 3.0)).solve([0.0, 180.0])
   expect has_rests(curve, [(0.0, :stable), (180.0, :unstable)])
 }
 
@@ -65,20 +54,20 @@ test "a ship that lolls by less than a step isn't stable upright" {
     max_step: each(0.7, 2.0, 40.0),
   }
 
-  curve = curve_of(5000.0, at(0.0, 0.0, height), [0.0, 40.0], barge, settings)
+  curve = laden(barge, 5000.0, at(0.0, 0.0, height)).solve([0.0, 40.0], settings)
   expect has_rests(curve, [(-loll, :stable), (0.0, :unstable), (loll, :stable)])
   expect curve.floating == curve.rests[2] and curve.gaps.is_empty()
 }
 
 test "a list is found even if it's away from the requested angles" {
   to_port = wall_sided_lever(3.0, 13.0) / 13.0.to_radians().cos()
-  curve = curve_of(5000.0, at(0.0, to_port, 3.0), each(List<F64>(), [10.0, 30.0]))
+  curve = laden(barge, 5000.0, at(0.0, to_port, 3.0)).solve(each(List<F64>(), [10.0, 30.0]))
   expect has_rests(curve, [(-13.0, :stable)])
   expect curve.floating == curve.rests[0]
 }
 
 test "a square log has eight rests, and is stable on its corners" {
-  curve = curve_of(5000.0, at(0.0, 0.0, 5.0), [350.0])
+  curve = laden(barge, 5000.0, at(0.0, 0.0, 5.0)).solve([350.0])
   rests = List.filled_by(
     9,
     i => (F64(i - 1) * 45.0, if i % 2 == 0 { Stability.stable } else { :unstable }),
@@ -88,14 +77,14 @@ test "a square log has eight rests, and is stable on its corners" {
 
 test "a square log isn't said to float upright because every step lands on a rest" {
   settings = Settings { max_step: each(45.0, 90.0) }
-  curve = curve_of(5000.0, at(0.0, 0.0, 5.0), [], barge, settings)
+  curve = laden(barge, 5000.0, at(0.0, 0.0, 5.0)).solve([], settings)
   expect curve.floating is some(rest) and rest.at.position.heel.is_near(45.0, 0.01)
 }
 
 test "a ship that lolls to a requested angle isn't stable upright" {
   height = metacenter + 5.0 / 6.0 * 0.5.to_radians().tan().powi(2)
   settings = Settings { weight_tolerance: 1e-10, lever_tolerance: 1e-10 }
-  curve = curve_of(5000.0, at(0.0, 0.0, height), [-0.5, 0.0, 0.5], barge, settings)
+  curve = laden(barge, 5000.0, at(0.0, 0.0, height)).solve([-0.5, 0.0, 0.5], settings)
   expect has_rests(curve, [(-0.5, :stable), (0.0, :unstable), (0.5, :stable)])
 }
 
@@ -131,7 +120,7 @@ test "a ship that lolls isn't said to float to port because starboard has a gap"
 }
 
 test "a top-heavy ship floats upside down" {
-  curve = curve_of(5000.0, at(0.0, 0.0, 8.0), [])
+  curve = laden(barge, 5000.0, at(0.0, 0.0, 8.0)).solve([])
   expect has_rests(curve, [(-180.0, :stable), (0.0, :unstable), (180.0, :stable)])
   expect curve.floating == curve.rests[2]
 }
@@ -151,7 +140,7 @@ test "a step that's stopped by the ship upending leaves a gap, even if its far e
   // With steps of 1 degree, this pontoon upends from 71 to 75 degrees.
   hull = Barge { length: 22.0531, beam: 22.0638, height: 7.2601 }
   settings = Settings { max_step: each(1.0, 10.0) }
-  curve = curve_of(1216.098, at(-0.9788, 0.0, 4.9196), [80.0], hull, settings)
+  curve = laden(hull, 1216.098, at(-0.9788, 0.0, 4.9196)).solve([80.0], settings)
   expect curve.points[0].outcome is :solved(_)
   expect curve.gaps.any(gap => gap.from < 71.0 and 75.0 < gap.to)
 }
@@ -173,10 +162,11 @@ test "openings go under where the barge's waterline reaches them" {
 
 test "a loose weight tolerance doesn't move or invent rests" {
   (amount, center) = (each(2000.0, 3000.0, 7000.0), at(0.0, 0.2, each(4.0, 4.8)))
-  exact =
-    curve_of(amount, center, [170.0]).rests.map(rest => (rest.at.position.heel, rest.stability))
+  exact = laden(barge, amount, center)
+    .solve([170.0]).rests
+    .map(rest => (rest.at.position.heel, rest.stability))
   loose =
-    curve_of(amount, center, [170.0], barge, Settings { weight_tolerance: 0.01, max_step: 0.25 })
+    laden(barge, amount, center).solve([170.0], Settings { weight_tolerance: 0.01, max_step: 0.25 })
   expect has_rests(loose, exact, 0.01) and loose.gaps.is_empty()
 }
 

@@ -1,6 +1,5 @@
 import random
-import ./shapes { Space, at, between, loaded, measure_spaces, tank_a }
-import ./space { Immersion }
+import ./shapes { Space, at, between, loaded, measure_a, measure_spaces, tank_a }
 import ./task { Settings }
 
 // Levels the fourth tank of a ship that weighs 1600, starting from the level `from`.
@@ -20,8 +19,6 @@ fn level_with(
     measure(position)
   })
 }
-
-fn measure_a(position: Position) -> Immersion? { measure_spaces([tank_a], position) }
 
 test "a half full tank is leveled from anywhere, and closely however loose the tolerance is" {
   liquid = level_with(320.0, each(-500.0, 0.0, 1.8, 1.9, 500.0), measure_a, each(1e-12, 1e-6, 0.3))

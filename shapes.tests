@@ -109,6 +109,8 @@ pub fn measure_spaces(spaces: [Space], position: Position) -> Immersion? {
   Immersion { volume, center: moment / volume }
 }
 
+pub fn measure_a(position: Position) -> Immersion? { measure_spaces([tank_a], position) }
+
 fn wet_part(corners: [Vector], position: Position) -> List<Vector> {
   var wet = List<Vector>()
   for i, a in corners {

@@ -50,7 +50,7 @@ test "each point keeps its liquids, has the model's levers, and is held in trim"
   var rng = random.new(seed)
   length = between(edit rng, 8.0, 60.0)
   ship = draw(edit rng, length)
-  (curve, _) = ship.solve([between(edit rng, -120.0, 120.0)], Settings { max_step: 30.0 })
+  curve = ship.solve([between(edit rng, -120.0, 120.0)], Settings { max_step: 30.0 })
   expect curve.track.all(point => point.outcome is :solved(_) | :failed(:upends))
 
   for found in curve.track.filter_map(point => point.solution()) {
@@ -76,8 +76,8 @@ test "an ordinary curve measures a tank at most thirty times a point" (seed: u32
   var rng = random.new(seed)
   length = between(edit rng, 60.0, 150.0)
   ship = draw(edit rng, length)
-  (curve, calls) = ship.solve([[0.0, 60.0][rng.below(2)]], Settings {})
-  expect curve.gaps.is_empty() and calls.all(count => count <= 30 * curve.track.size)
+  (curve, log) = ship.solve_logged([[0.0, 60.0][rng.below(2)]])
+  expect curve.gaps.is_empty() and log.tanks.all(count => count <= 30 * curve.track.size)
 }
 
 test "a tank that sometimes fails or lies gets finite questions, and never loses liquid" (
@@ -139,8 +139,8 @@ test "calling a hull symmetric changes no answer, however it's loaded" (seed: u3
   heel = between(edit rng, -120.0, 120.0)
   heels = [heel, -heel, [0.0, between(edit rng, -120.0, 120.0)][rng.below(2)]]
   max_step = [2.0, 10.0][rng.below(2)]
-  (plain, _) = ship.solve(heels, Settings { max_step })
-  (curve, _) = ship.solve(heels, Settings { max_step, is_symmetric: true })
+  plain = ship.solve(heels, Settings { max_step })
+  curve = ship.solve(heels, Settings { max_step, is_symmetric: true })
 
   for i, point in curve.points {
     if plain.points[i].solution() is some(expected) {

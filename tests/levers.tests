@@ -31,7 +31,7 @@ test "a heel that's reached the long way round has the same lever and trim" {
   }
 
   heels = [30.0, -330.0]
-  (curve, _) = ship.solve(heels, Settings { is_symmetric: each(false, true) })
+  curve = ship.solve(heels, Settings { is_symmetric: each(false, true) })
   for heel in heels {
     found = solved(curve, heel)
     expect found.lever.is_near(0.7578, 1e-4) and found.position.trim.is_near(3.11, 0.01)

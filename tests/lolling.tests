@@ -27,14 +27,14 @@ fn expect_to_lean(curve: Curve, lean: F64, lever_tolerance: F64 = 1e-5) {
 
 test "a pontoon that lolls has only a neutral rest" {
   settings = Settings { max_step: each(2.0, 0.05), is_symmetric: each(false, true) }
-  (curve, _) = pontoon(10.0, 8.0, 4.19).solve(both_sides, settings)
+  curve = pontoon(10.0, 8.0, 4.19).solve(both_sides, settings)
   expect_to_lean(curve, 17.74)
   expect curve.rests.size == 1
 }
 
 test "a pontoon that lolls has only a neutral rest when it's measured in millimeters" {
   settings = Settings { lever_tolerance: 0.01, is_symmetric: each(false, true) }
-  (curve, _) = pontoon(10_000.0, 8000.0, 4190.0).solve(both_sides, settings)
+  curve = pontoon(10_000.0, 8000.0, 4190.0).solve(both_sides, settings)
   expect_to_lean(curve, 17.74, settings.lever_tolerance)
   expect curve.rests.size == 1
 }
@@ -54,7 +54,7 @@ test "so does a buoy" {
 
 test "a pontoon floats upright with the symmetric setting off and on" {
   (ship, lean) = each((pontoon(4.0, 6.0, 2.09), 38.98), (pontoon(12.0, 10.0, 4.96), 12.60))
-  (curve, _) = ship.solve(both_sides, Settings { is_symmetric: each(false, true) })
+  curve = ship.solve(both_sides, Settings { is_symmetric: each(false, true) })
   expect_to_lean(curve, lean)
   expect curve.rests.size == 1
 }
@@ -74,7 +74,7 @@ fn draw_pontoon(edit rng: random.Rng) -> (Model, F64) {
 test "any pontoon that lolls has one neutral rest, as wide as its lean" (seed: u32) {
   var rng = random.new(seed)
   (ship, lean) = draw_pontoon(edit rng)
-  (curve, _) = ship.solve([-30.0, 30.0], Settings { is_symmetric: rng.below(2) == 0 })
+  curve = ship.solve([-30.0, 30.0], Settings { is_symmetric: rng.below(2) == 0 })
   expect_to_lean(curve, lean)
 }
 
@@ -106,8 +106,8 @@ test "the symmetric setting moves no rest of a pontoon that lolls, either way up
   }
 
   max_step = between(edit rng, 2.0, 5.0)
-  (plain, _) = ship.solve([-heel, heel], Settings { max_step })
-  (curve, _) = ship.solve([-heel, heel], Settings { max_step, is_symmetric: true })
+  plain = ship.solve([-heel, heel], Settings { max_step })
+  curve = ship.solve([-heel, heel], Settings { max_step, is_symmetric: true })
   expect curve.rests.map(rest => rest.stability) == plain.rests.map(rest => rest.stability)
   for i, rest in curve.rests {
     expect rest.at.position.heel.is_near(plain.rests[i].at.position.heel, 0.02)

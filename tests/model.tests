@@ -14,6 +14,19 @@ pub data Model {
   openings: List<Vector> = [],
 }
 
+pub fn laden(hull: Barge, amount: F64, center: Vector) -> Model {
+  Model { hull, fixed: Weight { amount, center } }
+}
+
+// Adds a tank whose spaces are joined by pipes.
+pub fn Model.with_tank(self, liquid: Tank, spaces: List<Space>) -> Model {
+  Model { ..self, tanks: @tanks + [liquid], spaces: @spaces + [spaces] }
+}
+
+pub fn oil(amount: F64) -> Tank { Tank { amount, density: 0.9 } }
+
+pub fn water(amount: F64) -> Tank { Tank { amount, density: 1.0 } }
+
 // The heels from -60 to 60 degrees, by tens.
 pub const both_sides = List.filled_by(13, i => F64(i - 6) * 10.0)
 
@@ -24,22 +37,35 @@ fn Model.measure(self, position: Position) -> Immersion? {
   measure_spaces(@deckhouses + [box], position)
 }
 
-// Returns the curve, and how often each tank was measured.
-pub fn Model.solve(self, heels: [F64], settings: Settings) -> (Curve, List<Int>) {
-  ship = Ship { weights: [@fixed], water_density: 1.0, tanks: @tanks, openings: @openings }
-  var calls = List.filled(@tanks.size, 0)
+pub fn Model.solve(self, heels: [F64], settings: Settings = Settings {}) -> Curve {
+  @solve_logged(heels, settings).0
+}
+
+// Where the hull was measured, and how often each tank was.
+pub data Measurements { hull: List<Position>, tanks: List<Int> }
+
+pub fn Model.solve_logged(
+  self,
+  heels: [F64],
+  settings: Settings = Settings {},
+) -> (Curve, Measurements) {
+  var log = Measurements { hull: [], tanks: List.filled(@tanks.size, 0) }
   curve = solve_with_tanks(
-    ship,
+    Ship { weights: [@fixed], water_density: 1.0, tanks: @tanks, openings: @openings },
     heels,
     settings,
-    p => @measure(p),
+    position => {
+      log.hull.push(position)
+      @measure(position)
+    },
     (index, position) => {
-      calls[index] += 1
+      log.tanks[index] += 1
       measure_spaces(@spaces[index], position)
     },
   )
 
-  (curve, calls)
+  expect curve.points.map(point => point.heel) == heels
+  (curve, log)
 }
 
 // Returns the center of `volume`, when it fills a shape from the bottom.

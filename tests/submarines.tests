@@ -2,14 +2,12 @@
 
 import random
 import ../shapes { Barge, Space, at, between, lighter }
-import ../task { Settings, Tank, Weight }
+import ../task { Settings, Weight }
 import ./curves { solved }
-import ./model { Model, both_sides }
+import ./model { Model, both_sides, laden, water }
 
 // It displaces 3200.
-fn submarine(amount: F64) -> Model {
-  Model { hull: lighter, fixed: Weight { amount, center: at(0.0, 0.0, 3.0) } }
-}
+fn submarine(amount: F64) -> Model { laden(lighter, amount, at(0.0, 0.0, 3.0)) }
 
 test "a submarine that's too heavy by less than the tolerance floats upright" {
   (amount, settings) = each(
@@ -18,26 +16,25 @@ test "a submarine that's too heavy by less than the tolerance floats upright" {
   )
 
   is_symmetric = each(false, true)
-  (curve, _) = submarine(amount).solve(both_sides, Settings { ..settings, is_symmetric })
+  curve = submarine(amount).solve(both_sides, Settings { ..settings, is_symmetric })
   expect curve.points.all(point => point.outcome is :solved(_))
   expect curve.points[9].solution() is some(found) and found.lever.is_near(0.5, 1e-4)
   expect curve.floating?.at.position.heel == 0.0 and curve.floating?.stability == :stable
 }
 
 test "one that's too heavy by more sinks" {
-  (curve, _) = submarine(3200.004).solve(both_sides, Settings { is_symmetric: each(false, true) })
+  curve = submarine(3200.004).solve(both_sides, Settings { is_symmetric: each(false, true) })
   expect curve.points.all(point => point.outcome == :failed(:sinks))
 }
 
-// The tank is amidships on the bottom, 8 wide and 4 high.
-fn with_tank(ship: Model, length: F64, water: F64) -> Model {
-  tank = Space { from: at(-length / 2.0, -4.0, 0.0), to: at(length / 2.0, 4.0, 4.0) }
-  Model { ..ship, tanks: [Tank { amount: water, density: 1.0 }], spaces: [[tank]] }
+// It's amidships on the bottom, 8 wide and 4 high.
+fn bottom_tank(length: F64) -> Space {
+  Space { from: at(-length / 2.0, -4.0, 0.0), to: at(length / 2.0, 4.0, 4.0) }
 }
 
 test "a submarine with a short slack tank floats upright and level" {
-  ship = with_tank(submarine(3136.001), length: 4.0, water: 64.0)
-  (curve, _) = ship.solve(both_sides, Settings { is_symmetric: each(false, true) })
+  ship = submarine(3136.001).with_tank(water(64.0), [bottom_tank(4.0)])
+  curve = ship.solve(both_sides, Settings { is_symmetric: each(false, true) })
   expect curve.floating is some(rest)
     and rest.at.position.heel == 0.0
     and rest.at.position.trim.is_near(0.0, 0.01)
@@ -45,8 +42,8 @@ test "a submarine with a short slack tank floats upright and level" {
 }
 
 test "a long slack tank tips a submarine by the bow or the stern" {
-  ship = with_tank(submarine(2880.001), length: 20.0, water: 320.0)
-  (curve, _) = ship.solve(both_sides, Settings { is_symmetric: each(false, true) })
+  ship = submarine(2880.001).with_tank(water(320.0), [bottom_tank(20.0)])
+  curve = ship.solve(both_sides, Settings { is_symmetric: each(false, true) })
   expect curve.floating is some(rest)
     and rest.at.position.heel == 0.0
     and rest.at.position.trim.abs().is_near(22.08, 0.01)
@@ -74,7 +71,7 @@ test "a hull that's all under is solved just when it balances within the toleran
   volume = hull.length * hull.beam * hull.height
   fixed = Weight { amount: volume * (1.0 + overload * weight_tolerance), center }
   settings = Settings { weight_tolerance, max_step: 10.0, is_symmetric: rng.below(2) == 0 }
-  (curve, _) = Model { hull, fixed }.solve(both_sides, settings)
+  curve = Model { hull, fixed }.solve(both_sides, settings)
 
   for point in curve.track {
     if is_too_heavy {

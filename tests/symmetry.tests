@@ -1,11 +1,10 @@
 // Runs whole calls on a hull that's the same to port as to starboard.
 
-import ../hull { Curve, default_settings, solve, solve_with_tanks }
+import ../hull { Curve, default_settings, solve }
 import ../shapes { Space, at, is_at, lighter, measure_spaces, tank_a }
-import ../space { Position, Vector }
-import ../task { Settings, Ship, Tank, Weight }
+import ../task { Settings, Ship }
 import ./curves { solved }
-import ./model { both_sides }
+import ./model { Model, both_sides, laden, oil }
 
 // A row ends with the owner's baseline: how often the hull and the tank were once measured.
 test "an ordinary curve takes at most a tenth more measurements than its baseline" {
@@ -17,60 +16,29 @@ test "an ordinary curve takes at most a tenth more measurements than its baselin
     (at(2.0, 0.3, 3.5), 288.0, true, 198, 646),
   )
 
-  weights = [Weight { amount: 1600.0 - liquid, center }]
-  ship = Ship { weights, water_density: 1.0, tanks: [Tank { amount: liquid, density: 0.9 }] }
-  var hull_calls = 0, tank_calls = 0
-  curve = solve_with_tanks(
-    ship,
-    both_sides,
-    if is_symmetric { symmetric } else { default_settings() },
-    position => {
-      hull_calls += 1
-      lighter.measure(position)
-    },
-    (_, position) => {
-      tank_calls += 1
-      measure_spaces([tank_a], position)
-    },
-  )
-
-  expect hull_calls * 10 <= hull_base * 11 and tank_calls * 10 <= tank_base * 11
+  ship = laden(lighter, 1600.0 - liquid, center).with_tank(oil(liquid), [tank_a])
+  (curve, log) = ship.solve_logged(both_sides, Settings { ..default_settings(), is_symmetric })
+  expect log.hull.size * 10 <= hull_base * 11 and log.tanks[0] * 10 <= tank_base * 11
   if center.z == 3.0 { expect_plain_levers(curve) }
 }
 
 const symmetric = Settings { is_symmetric: true }
 
-fn fixed(x: F64, y: F64, z: F64) -> List<Weight> {
-  [Weight { amount: 1600.0, center: at(x, y, z) }]
-}
-
-fn curve_of(weights: [Weight], heels: [F64], openings: [Vector] = []) -> Curve {
-  follow(Ship { weights, water_density: 1.0, openings }, heels, symmetric).0
-}
+// The lighter at half of its height, with its weight at this place.
+fn weighted_at(x: F64, y: F64, z: F64) -> Model { laden(lighter, 1600.0, at(x, y, z)) }
 
 // Returns the curve, and how often the hull was measured. No point may be just a mirror image.
-fn follow(ship: Ship, heels: [F64], settings: Settings) -> (Curve, Int) {
-  var asked = List<Position>()
-  curve = solve_with_tanks(
-    ship,
-    heels,
-    settings,
-    position => {
-      asked.push(position)
-      lighter.measure(position)
-    },
-    (_, position) => measure_spaces([tank_a], position),
-  )
-
+fn follow(ship: Model, heels: [F64], settings: Settings) -> (Curve, Int) {
+  (curve, log) = ship.solve_logged(heels, settings)
   for found in curve.track.filter_map(point => point.solution()) {
-    expect asked.has(found.position) and lighter.measure(found.position) == found.immersion
+    expect log.hull.has(found.position) and ship.hull.measure(found.position) == found.immersion
   }
 
-  (curve, asked.size)
+  (curve, log.hull.size)
 }
 
 // Returns the curve with the setting on, which has to save a quarter of the hull's measurements.
-fn saving_curve(ship: Ship, heels: [F64] = both_sides, plain: Settings = Settings {}) -> Curve {
+fn saving_curve(ship: Model, heels: [F64] = both_sides, plain: Settings = Settings {}) -> Curve {
   (curve, calls) = follow(ship, heels, Settings { ..plain, is_symmetric: true })
   expect calls * 4 <= follow(ship, heels, plain).1 * 3
   curve
@@ -84,14 +52,14 @@ fn expect_plain_levers(curve: Curve) {
 }
 
 test "both sides take three quarters of the measurements, whichever is requested first" {
-  ship = Ship { weights: fixed(0.0, 0.0, 3.0), water_density: 1.0 }
+  ship = weighted_at(0.0, 0.0, 3.0)
   curve = saving_curve(ship, each(both_sides, both_sides.reversed()))
   expect_plain_levers(curve)
   expect curve.floating?.at.position.heel == 0.0 and curve.gaps.is_empty()
 }
 
 test "a ship trims and sinks alike to both sides" {
-  ship = Ship { weights: fixed(2.0, 0.0, 3.5), water_density: 1.0 }
+  ship = weighted_at(2.0, 0.0, 3.5)
   curve = saving_curve(ship)
   for heel in [30.0, -30.0] {
     position = solved(curve, heel).position
@@ -105,26 +73,26 @@ test "a ship trims and sinks alike to both sides" {
 
 test "uneven angles come back in the caller's order" {
   heels = [25.0, -45.0, 0.0, -10.0, -45.0]
-  curve = curve_of(fixed(0.0, 0.0, 3.0), heels)
+  (curve, _) = follow(weighted_at(0.0, 0.0, 3.0), heels, symmetric)
   expect curve.points.map(point => point.heel) == heels
   for i, lever in [0.5536, -1.3435, 0.0, -0.1937, -1.3435] {
     expect curve.points[i].solution() is some(found) and found.lever.is_near(lever, 1e-4)
   }
 
-  expect solved(curve_of(fixed(0.0, 0.0, 3.0), [-45.0]), -45.0).lever.is_near(-1.3435, 1e-4)
+  (one_side, _) = follow(weighted_at(0.0, 0.0, 3.0), [-45.0], symmetric)
+  expect solved(one_side, -45.0).lever.is_near(-1.3435, 1e-4)
 }
 
 test "a symmetric ship that lolls still floats to starboard" {
-  curve = curve_of(fixed(0.0, 0.0, 4.2), [-30.0, 30.0])
+  (curve, _) = follow(weighted_at(0.0, 0.0, 4.2), [-30.0, 30.0], symmetric)
   expect curve.rests.map(rest => rest.stability) == [:stable, :unstable, :stable]
   for i, heel in [-18.50, 0.0, 18.50] { expect curve.rests[i].at.position.heel.is_near(heel, 0.01) }
   expect curve.floating == curve.rests[2]
 }
 
 test "a slack tank runs to port, and the hull's measurements are still saved" {
-  weights = [Weight { amount: 1312.0, center: at(0.0, 0.0, 3.5) }]
-  tanks = [Tank { amount: 288.0, density: 0.9 }]
-  point = solved(saving_curve(Ship { weights, water_density: 1.0, tanks }), -20.0)
+  ship = laden(lighter, 1312.0, at(0.0, 0.0, 3.5)).with_tank(oil(288.0), [tank_a])
+  point = solved(saving_curve(ship), -20.0)
   expect point.lever.is_near(-0.2256, 1e-4)
   expect point.tanks is [liquid]
     and liquid.level.is_near(1.8794, 1e-4)
@@ -135,7 +103,8 @@ test "a slack tank runs to port, and the hull's measurements are still saved" {
 
 test "each opening goes under on its own side" {
   openings = [at(18.0, -5.0, 7.0), at(18.0, 5.0, 7.0)]
-  found = curve_of(fixed(2.0, 0.0, 3.5), both_sides, openings).openings
+  (curve, _) = follow(Model { ..weighted_at(2.0, 0.0, 3.5), openings }, both_sides, symmetric)
+  found = curve.openings
   expect found[0].to_starboard is :goes_under_at(a) and a.is_near(20.54, 0.01)
   expect found[1].to_port is :goes_under_at(b) and b.is_near(20.54, 0.01)
   expect found[0].to_port == :stays_dry_to(60.0) and found[1].to_starboard == :stays_dry_to(60.0)
@@ -143,7 +112,7 @@ test "each opening goes under on its own side" {
 
 test "a hull that's wrongly called symmetric still has its own levers" {
   hull = [Space { from: at(-20.0, -5.0, 0.0), to: at(20.0, each(5.001, 6.0), 8.0) }]
-  ship = Ship { weights: fixed(2.0, 0.0, 3.5), water_density: 1.0 }
+  ship = Ship { weights: [weighted_at(2.0, 0.0, 3.5).fixed], water_density: 1.0 }
   curve = solve(ship, both_sides, symmetric, position => measure_spaces(hull, position))
   plain = solve(ship, both_sides, Settings {}, position => measure_spaces(hull, position))
   for heel in both_sides {
@@ -153,7 +122,7 @@ test "a hull that's wrongly called symmetric still has its own levers" {
 
 test "an angle that the geometry refuses fails on just that side" {
   side = each(1.0, -1.0)
-  ship = Ship { weights: fixed(2.0, 0.0, 3.5), water_density: 1.0 }
+  ship = Ship { weights: [weighted_at(2.0, 0.0, 3.5).fixed], water_density: 1.0 }
   curve = solve(ship, both_sides, symmetric, position => {
     if 25.0 < position.heel * side < 35.0 { none } else { lighter.measure(position) }
   })
@@ -167,17 +136,17 @@ test "an angle that the geometry refuses fails on just that side" {
 
 test "the saving holds for a weight to one side, for other steps, and for angles with rounding" {
   heels = each(both_sides, List.filled_by(201, i => -70.0 + F64(i) * 0.7))
-  ship = Ship { weights: fixed(2.0, each(0.0, 0.4), 3.5), water_density: 1.0 }
+  ship = weighted_at(2.0, each(0.0, 0.4), 3.5)
   _ = saving_curve(ship, heels, Settings { max_step: each(0.5, 2.0, 5.0) })
 }
 
 test "the saving holds with many openings to close in on" {
   openings = List.filled_by(20, i => at(F64(18 - i / 2 * 4), F64(i % 2 * 10 - 5), 7.0))
-  _ = saving_curve(Ship { weights: fixed(2.0, each(0.0, 0.4), 3.5), water_density: 1.0, openings })
+  _ = saving_curve(Model { ..weighted_at(2.0, each(0.0, 0.4), 3.5), openings })
 }
 
 test "the saving holds at other tolerances" {
-  ship = Ship { weights: fixed(each(0.0, 2.0), 0.0, 3.5), water_density: 1.0 }
+  ship = weighted_at(each(0.0, 2.0), 0.0, 3.5)
   (weight_tolerance, lever_tolerance) = each((1e-2, 1e-5), (1e-3, 1e-3), (1e-9, 1e-8))
   _ = saving_curve(ship, both_sides, Settings { weight_tolerance, lever_tolerance })
 }

@@ -1,33 +1,20 @@
 // Runs whole calls on ships with tanks, whose answers are known.
 
 import ../hull { Curve, solve, solve_with_tanks }
-import ../reason { Reason }
-import ../shapes { Barge, Space, at, is_at, lighter, measure_spaces, tank_a }
-import ../space { Immersion, Position, Vector }
+import ../shapes { Barge, Space, at, is_at, lighter, measure_a, measure_spaces, tank_a }
+import ../space { Immersion }
 import ../task { Problem, Settings, Ship, Tank, Weight }
 import ./curves { solved }
-
-fn oil(amount: F64) -> Tank { Tank { amount, density: 0.9 } }
+import ./model { Model, laden, oil, water }
 
 const fixed = Weight { amount: 1312.0, center: at(0.0, 0.0, 3.5) }
 
-fn curve_of(
-  weight: Weight,
-  tanks: [Tank],
-  heels: [F64],
-  measure_tank: fn(Size, Position) -> Immersion?,
-  openings: [Vector] = [],
-  hull: Barge = lighter,
-) -> Curve {
-  ship = Ship { weights: [weight], water_density: 1.0, openings, tanks }
-  solve_with_tanks(ship, heels, Settings {}, position => hull.measure(position), measure_tank)
-}
-
-fn measure_a(_tank: Size, position: Position) -> Immersion? { measure_spaces([tank_a], position) }
+// Its tank is half full.
+const oiler = Model { hull: lighter, fixed }.with_tank(oil(288.0), [tank_a])
 
 test "a slack tank shortens the levers" {
   heels = [-20.0, 10.0, 20.0, 40.0, 90.0]
-  curve = curve_of(fixed, [oil(288.0)], heels, measure_a)
+  curve = oiler.solve(heels)
   for i, lever in [-0.2256, 0.1004, 0.2256, 0.8155, 0.7700] {
     expect solved(curve, heels[i]).lever.is_near(lever, 1e-4)
   }
@@ -50,10 +37,9 @@ test "a ship with no tanks has its fixed weights at every point" {
     and point.tanks.is_empty()
 }
 
-const high = Weight { ..fixed, center: at(0.0, 0.0, 4.3) }
-
 test "a slack tank makes a ship loll" {
-  curve = curve_of(high, [oil(288.0)], [-30.0, 30.0], measure_a)
+  ship = laden(lighter, 1312.0, at(0.0, 0.0, 4.3)).with_tank(oil(288.0), [tank_a])
+  curve = ship.solve([-30.0, 30.0])
   expect curve.rests.map(rest => rest.stability) == [:stable, :unstable, :stable]
   for i, heel in [-19.69, 0.0, 19.69] { expect curve.rests[i].at.position.heel.is_near(heel, 0.01) }
   expect curve.floating == curve.rests[2]
@@ -62,13 +48,13 @@ test "a slack tank makes a ship loll" {
 test "turned sideways, that ship lolls in trim" {
   hull = Barge { length: 10.0, beam: 40.0, height: 8.0 }
   tank = Space { from: at(-4.0, -10.0, 0.0), to: at(4.0, 10.0, 4.0) }
-  curve = curve_of(high, [oil(288.0)], [0.0], (_, p) => measure_spaces([tank], p), [], hull)
+  curve = laden(hull, 1312.0, at(0.0, 0.0, 4.3)).with_tank(oil(288.0), [tank]).solve([0.0])
   expect solved(curve, 0.0).position.trim.abs().is_near(19.69, 0.01)
 }
 
 test "liquid runs forward, and an opening goes under sooner" {
   forward = Weight { ..fixed, center: at(2.0, 0.0, 3.5) }
-  curve = curve_of(forward, [oil(288.0)], [0.0, 30.0], measure_a, [at(18.0, -5.0, 7.0)])
+  curve = Model { ..oiler, fixed: forward, openings: [at(18.0, -5.0, 7.0)] }.solve([0.0, 30.0])
   upright = solved(curve, 0.0)
   expect upright.position.trim.is_near(3.20, 0.01)
   expect is_at(upright.tanks[0].center, 0.9319, 0.0, 1.0261)
@@ -76,24 +62,23 @@ test "liquid runs forward, and an opening goes under sooner" {
 }
 
 test "wing tanks cost more of the lever if they're joined" {
-  weight = Weight { amount: 1360.0, center: at(0.0, 0.0, 3.0) }
+  ship = laden(lighter, 1360.0, at(0.0, 0.0, 3.0))
   wings = [3.0, -5.0].map(y => Space { from: at(-10.0, y, 0.0), to: at(10.0, y + 2.0, 6.0) })
-  half = Tank { amount: 120.0, density: 1.0 }
-  apart = curve_of(weight, [half, half], [10.0], (i, p) => measure_spaces([wings[i]], p))
+  apart = ship.with_tank(water(120.0), [wings[0]]).with_tank(water(120.0), [wings[1]]).solve([10.0])
   expect solved(apart, 10.0).lever.is_near(0.2299, 1e-4)
   expect solved(apart, 10.0).tanks[0].center.y > 3.0
     and solved(apart, 10.0).tanks[1].center.y < -3.0
 
-  all = Tank { amount: 240.0, density: 1.0 }
-  joined = curve_of(weight, [all], [10.0], (_, p) => measure_spaces(wings, p))
+  joined = ship.with_tank(water(240.0), wings).solve([10.0])
   expect solved(joined, 10.0).lever.is_near(0.0888, 1e-4)
 }
 
+// The first tank is empty, and mustn't be measured.
 fn with_second_tank(amount: F64) -> Curve {
-  curve_of(Weight { ..fixed, amount: 1024.0 }, [oil(0.0), oil(amount)], [20.0, 0.0], (index, p) => {
-    expect index == 1
-    measure_a(index, p)
-  })
+  ship = laden(lighter, 1024.0, fixed.center).with_tank(oil(0.0), [tank_a])
+  (curve, log) = ship.with_tank(oil(amount), [tank_a]).solve_logged([20.0, 0.0])
+  expect log.tanks[0] == 0
+  curve
 }
 
 test "a full tank is a fixed weight, and an empty one is never measured" {
@@ -106,18 +91,26 @@ test "a tank that's full within a loose tolerance has no free surface" {
   tanks = [oil(576.0 * each(0.995, 1.005))]
   ship = Ship { weights: [Weight { ..fixed, amount: 1024.0 }], water_density: 1.0, tanks }
   settings = Settings { weight_tolerance: 0.01 }
-  curve = solve_with_tanks(ship, [360.0], settings, p => lighter.measure(p), measure_a)
+  curve = solve_with_tanks(ship, [360.0], settings, p => lighter.measure(p), (_, p) => measure_a(p))
   for point in curve.track {
     expect point.solution() is some(found) and is_at(found.tanks[0].center, 0.0, 0.0, 2.0)
   }
 }
 
 test "a tank whose volume jumps past its amount can't be leveled" {
-  curve = curve_of(fixed, [oil(0.0), oil(288.0)], [10.0, 20.0, 30.0], (index, p) => {
-    below = try measure_a(index, p)
-    is_jumping = p.heel == 20.0 and below.volume > 319.0
-    if is_jumping { Immersion { ..below, volume: below.volume + 2.0 } } else { below }
-  })
+  ship = Ship { weights: [fixed], water_density: 1.0, tanks: [oil(0.0), oil(288.0)] }
+  heels = [10.0, 20.0, 30.0]
+  curve = solve_with_tanks(
+    ship,
+    heels,
+    Settings {},
+    p => lighter.measure(p),
+    (_, p) => {
+      below = try measure_a(p)
+      is_jumping = p.heel == 20.0 and below.volume > 319.0
+      if is_jumping { Immersion { ..below, volume: below.volume + 2.0 } } else { below }
+    },
+  )
 
   expect curve.points[1].outcome == :failed(:tank_not_leveled(1))
   expect solved(curve, 10.0).lever.is_near(0.1004, 1e-4) and curve.points[2].outcome is :solved(_)
@@ -131,14 +124,17 @@ test "a tank that's too small fails every angle" {
 
 test "a tank that can't be measured leaves a gap, and spares the other angles" {
   answer = each(none, some(Immersion { volume: F64.nan(), center: at(0.0, 0.0, 1.0) }))
-  curve = curve_of(
-    fixed,
-    [oil(288.0)],
-    [20.0, 30.0, 40.0],
-    (index, p) => {
-      if 25.0 < p.heel < 35.0 { answer } else { measure_a(index, p) }
+  openings = [at(0.0, -5.0, 7.0)]
+  ship = Ship { weights: [fixed], water_density: 1.0, openings, tanks: [oil(288.0)] }
+  heels = [20.0, 30.0, 40.0]
+  curve = solve_with_tanks(
+    ship,
+    heels,
+    Settings {},
+    p => lighter.measure(p),
+    (_, p) => {
+      if 25.0 < p.heel < 35.0 { answer } else { measure_a(p) }
     },
-    [at(0.0, -5.0, 7.0)],
   )
 
   expect solved(curve, 20.0).lever.is_near(0.2256, 1e-4)

@@ -47,7 +47,7 @@ test "a flooded barge keeps the trim that it fell to, and its low opening goes u
     openings: [at(23.0, 0.0, 4.0), at(-23.0, 0.0, 4.0)],
   }
 
-  (curve, _) = ship.solve(both_sides, Settings { is_symmetric: each(false, true) })
+  curve = ship.solve(both_sides, Settings { is_symmetric: each(false, true) })
   expect_one_end_down(curve, 38.0, 40.50)
   expect_trims(curve, [(38.0, 0.33), (40.0, 0.96), (60.0, 4.40)])
 }
@@ -59,7 +59,7 @@ test "a flooded barge doesn't have both of its ends go under" {
     openings: [at(15.0, 0.0, 5.0), at(-15.0, 0.0, 5.0)],
   }
 
-  (curve, _) = ship.solve(both_sides, Settings { is_symmetric: each(false, true) })
+  curve = ship.solve(both_sides, Settings { is_symmetric: each(false, true) })
   expect_one_end_down(curve, 50.0, 48.84)
   expect_trims(curve, [(50.0, 0.58), (60.0, 3.53)])
 }
@@ -67,7 +67,7 @@ test "a flooded barge doesn't have both of its ends go under" {
 test "a longer step doesn't move a flooded barge from the bow to the stern" {
   hull = Barge { length: 48.0, beam: 8.0, height: 6.0 }
   ship = flooded(hull, Weight { amount: 817.0, center: at(0.001, 0.0, 2.8) }, 1053.0, 0.0, 4.0)
-  (curve, _) = ship.solve(both_sides, Settings { max_step: 5.0, is_symmetric: each(false, true) })
+  curve = ship.solve(both_sides, Settings { max_step: 5.0, is_symmetric: each(false, true) })
   found = solved(curve, 40.0)
   expect found.position.trim.is_near(1.25, 0.01) and found.lever.is_near(0.2422, 1e-4)
 }
@@ -81,7 +81,7 @@ test "a barge with a little water in its hold doesn't float level, and lolls" {
     Space { from: at(-7.0, -6.0, 0.0), to: at(-2.0, -5.0, 3.5) },
   ])
 
-  (curve, _) = ship.solve(both_sides, Settings { is_symmetric: each(false, true) })
+  curve = ship.solve(both_sides, Settings { is_symmetric: each(false, true) })
   upright = solved(curve, 0.0)
   expect upright.position.trim.abs().is_near(0.08, 0.01)
   expect upright.lever.abs().is_near(0.0005, 1e-4)
@@ -95,7 +95,7 @@ test "a barge that's upside down isn't left level, if it would fall from there" 
   hull = Barge { length: 36.0, beam: 10.0, height: 2.5 }
   ship = flooded(hull, Weight { amount: 185.0, center: at(0.0, 0.0, 1.7) }, 79.0, 0.5, 1.5)
   heels = List.filled_by(19, i => F64(i) * 10.0)
-  (curve, _) = ship.solve(heels, Settings { is_symmetric: each(false, true) })
+  curve = ship.solve(heels, Settings { is_symmetric: each(false, true) })
   expect solved(curve, 180.0).position.trim.abs().is_near(0.75, 0.01)
 }
 
@@ -123,7 +123,7 @@ test "a flooded barge is never left where it would fall by a hundredth of a degr
   is_deep = rng.below(2) == 0
   ship = draw_flooded(edit rng, is_deep)
   settings = Settings { max_step: between(edit rng, 2.0, 10.0), is_symmetric: rng.below(2) == 0 }
-  (curve, _) = ship.solve([-10.0, 60.0], settings)
+  curve = ship.solve([-10.0, 60.0], settings)
   expect curve.track.all(point => point.outcome is :solved(_) | :failed(:upends))
 
   for found in curve.track.filter_map(point => point.solution()) {
@@ -161,7 +161,7 @@ fn expect_no_flip(seed: u32) {
   var rng = random.new(seed)
   ship = draw_flooded(edit rng, true)
   settings = Settings { max_step: between(edit rng, 2.0, 10.0), is_symmetric: rng.below(2) == 0 }
-  (curve, _) = ship.solve([-60.0, 60.0], settings)
+  curve = ship.solve([-60.0, 60.0], settings)
 
   for i in 1..curve.track.size {
     a = curve.track[i - 1].solution()?.position else continue
