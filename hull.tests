@@ -1,6 +1,6 @@
 import ./rests { Stability }
-import ./shapes { Barge, at, barge, measure_ball, wall_sided_lever, with_levers }
-import ./tests/curves { has_rests }
+import ./shapes { Barge, at, barge, measure_ball, wall_sided_lever, with_righting }
+import ./tests/curves { has_rests, made_up_curve }
 import ./tests/model { laden }
 
 test "angles come back in the caller's order, once for each request" {
@@ -89,8 +89,7 @@ test "a ship that lolls to a requested angle isn't stable upright" {
 }
 
 test "a ball with its weight in the middle is neutral" {
-  ship = Ship { weights: [Weight { amount: 1.0, center: at(0.0, 0.0, 0.0) }], water_density: 1.0 }
-  expect has_rests(solve(ship, [30.0], Settings {}, measure_ball), [(0.0, :neutral)])
+  expect has_rests(made_up_curve([30.0], Settings {}, measure_ball), [(0.0, :neutral)])
 }
 
 test "upright isn't called stable if the geometry only measures one side" {
@@ -182,26 +181,21 @@ test "an angle that fails beside a rest is on the track, and nothing is vouched 
   expect curve.openings[0].to_starboard == :unknown_from(0.0)
 }
 
-// Follows a made-up hull that floats level, and whose lever at each heel is given.
-fn curve_with(heels: [F64], lever_at: fn(F64) -> F64) -> Curve {
-  ship = Ship { weights: [Weight { amount: 1.0, center: at(0.0, 0.0, 0.0) }], water_density: 1.0 }
-  solve(ship, heels, Settings {}, position => {
-    with_levers(position, position.trim, lever_at(position.heel))
-  })
-}
-
 test "a ship whose stability ends just one step from upright doesn't capsize" {
-  curve = curve_with([], heel => 0.01 * heel * (2.0 - heel.abs()))
+  curve = made_up_curve([], Settings {}, position => {
+    with_righting(position, 0.01 * position.heel * (2.0 - position.heel.abs()))
+  })
+
   expect curve.floating?.at.position.heel == 0.0
 }
 
 test "noise on a lever that's about to pass the tolerance doesn't add a rest" {
   // The lever is 0.9 of the tolerance from 2 to 4 degrees, and noise takes it over between them.
   side = each(1.0, -1.0)
-  curve = curve_with([], heel => {
-    tilt = heel * side
+  curve = made_up_curve([], Settings {}, position => {
+    tilt = position.heel * side
     size = if 2.0 < tilt < 4.0 { 1.1 } else if 2.0 <= tilt <= 4.0 { 0.9 } else { tilt * 0.45 }
-    size * side * 1e-5
+    with_righting(position, size * side * 1e-5)
   })
 
   expect has_rests(curve, [(0.0, :neutral)])
@@ -210,20 +204,26 @@ test "noise on a lever that's about to pass the tolerance doesn't add a rest" {
 test "a lever that crosses zero very steeply has a rest there, and no gap" {
   // The lever is only within its tolerance for 2e-11 degrees.
   zero = each(13.37, -13.37, 359.123)
-  curve = curve_with([], heel => ((heel - zero) * 1e6).clamp(-0.3, 1.0))
+  curve = made_up_curve([], Settings {}, position => {
+    with_righting(position, ((position.heel - zero) * 1e6).clamp(-0.3, 1.0))
+  })
+
   expect has_rests(curve, [(zero, :stable)], 1e-11) and curve.gaps.is_empty()
 }
 
 test "a lever that jumps across zero leaves a gap of at most 1e-11 degrees" {
   jump = each(13.37, -13.37, 359.123)
-  curve = curve_with([], heel => if heel < jump { -0.3 } else { 1.0 })
+  curve = made_up_curve([], Settings {}, position => {
+    with_righting(position, if position.heel < jump { -0.3 } else { 1.0 })
+  })
+
   expect curve.rests.is_empty() and curve.floating is none
   expect curve.gaps is [gap] and gap.from < jump <= gap.to and gap.to - gap.from <= 1e-11
   expect every i in 1..curve.track.size { curve.track[i - 1].heel < curve.track[i].heel }
 }
 
 test "a ship that nothing holds is followed one step beyond a full turn each way" {
-  curve = curve_with([], _ => 0.0)
+  curve = made_up_curve([], Settings {}, position => with_righting(position, 0.0))
   steps = curve.track.map(point => point.heel).filter(heel => heel == heel.round())
   expect steps == List.filled_by(363, i => F64(i - 181) * 2.0)
 

@@ -9,11 +9,11 @@ fn rests_of(track: [(F64, F64)]) -> List<(F64, Stability)> {
   find_rests(points_of(track), 0.1).map(rest => (rest.at.position.heel, rest.stability))
 }
 
-fn between(to_port: F64, to_starboard: F64) -> Stability {
+fn stability_between(to_port: F64, to_starboard: F64) -> Stability {
   rests_of([(4.5, to_port), (5.0, 0.0), (5.5, to_starboard)])[0].1
 }
 
-test between {
+test stability_between {
   -1.0, 1.0      => :stable
   1.0, -1.0      => :unstable
   1.0, 1.0       => :unstable

@@ -144,6 +144,11 @@ pub fn with_levers(position: Position, trimming: F64, righting: F64 = 0.0) -> Im
   Immersion { volume: (position.depth + 1.0).clamp(0.0, 2.0), center }
 }
 
+// A made-up hull that floats level, and has this righting lever.
+pub fn with_righting(position: Position, lever: F64) -> Immersion? {
+  with_levers(position, position.trim, lever)
+}
+
 // A made-up hull that can float at each multiple of `spacing` degrees of trim. From `brink` degrees
 // of heel on it can't float level, and falls to the first of them by the bow.
 pub fn with_many_trims(position: Position, spacing: F64, brink: F64) -> Immersion? {

@@ -1,8 +1,20 @@
-// Helpers for reading the curve that a whole call returns.
+// Helpers for making whole calls, and for reading their curves.
 
 import ../balance { Equilibrium }
-import ../hull { Curve }
+import ../hull { Curve, solve }
 import ../rests { Stability }
+import ../shapes { unit_load }
+import ../space { Immersion, Position }
+import ../task { Settings, Ship }
+
+// Follows a hull that's made up by `with_levers`.
+pub fn made_up_curve(
+  heels: [F64],
+  settings: Settings,
+  measure: fn(Position) -> Immersion?,
+) -> Curve {
+  solve(Ship { weights: [unit_load().total], water_density: 1.0 }, heels, settings, measure)
+}
 
 // Returns the answer for a requested heel, or else the track's point at that heel.
 pub fn solved(curve: Curve, heel: F64) -> Equilibrium {

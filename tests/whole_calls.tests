@@ -2,9 +2,10 @@
 
 import random
 import ../hull { Curve, solve }
-import ../shapes { Barge, at, barge, between, with_levers, with_many_trims }
+import ../shapes { Barge, at, barge, between, with_levers, with_many_trims, with_righting }
 import ../space { Immersion, Position, Vector }
 import ../task { Settings, Ship, Weight }
+import ./curves { made_up_curve }
 
 // Checks what has to hold of any curve.
 fn expect_sound(curve: Curve, heels: [F64], max_step: F64, lever_tolerance: F64 = 1e-5) {
@@ -74,12 +75,6 @@ test "any barge with a sensible load is solved all the way round" (seed: u32) {
   }
 }
 
-// Follows a hull that's made up by `with_levers`.
-fn made_up_curve(heels: [F64], settings: Settings, measure: fn(Position) -> Immersion?) -> Curve {
-  ship = Ship { weights: [Weight { amount: 1.0, center: at(0.0, 0.0, 0.0) }], water_density: 1.0 }
-  solve(ship, heels, settings, measure)
-}
-
 // A lever that rises through the first of `zeros`, falls through the second, and so on.
 fn zigzag(zeros: [F64], heel: F64) -> F64 {
   distance = zeros.map(zero => (heel - zero).abs()).min() else panic("there are zeros")
@@ -101,7 +96,7 @@ test "each rest that's requested or has a step to itself is found, and judged ri
 
   slope = 10.0.pow(between(edit rng, -3.0, 0.0))
   curve = made_up_curve(heels, Settings { max_step }, position => {
-    with_levers(position, position.trim, slope * zigzag(zeros, position.heel))
+    with_righting(position, slope * zigzag(zeros, position.heel))
   })
 
   expect curve.rests.size == zeros.size
@@ -284,7 +279,7 @@ test "coarse geometry meets loose tolerances, and is marked failed under fine on
 
 // A made-up hull that can float at two trims, near 10 degrees either way. The one by the stern
 // vanishes at 20 degrees of heel, and the lever has opposite signs at the two.
-fn measure_two_trims(position: Position) -> Immersion? {
+fn measure_vanishing_trim(position: Position) -> Immersion? {
   t = position.trim / 10.0
   forward = t.powi(3) - t - position.heel / 20.0 * 2.0 / 27.0.sqrt()
   center = position.ahead() * (forward + 0.2 - position.heel / 100.0) + position.left() * -t
@@ -292,10 +287,9 @@ fn measure_two_trims(position: Position) -> Immersion? {
 }
 
 test "a ship keeps its trim for as long as it can, and the jump to another is a gap" {
-  ship = Ship { weights: [Weight { amount: 1.0, center: at(0.0, 0.0, 0.0) }], water_density: 1.0 }
   heels = [19.5, 20.5]
   max_step = each(2.0, 30.0)
-  curve = solve(ship, heels, Settings { max_step }, measure_two_trims)
+  curve = made_up_curve(heels, Settings { max_step }, measure_vanishing_trim)
   expect_sound(curve, heels, max_step)
   expect curve.points[0].solution() is some(before) and before.position.trim < -5.0
   expect curve.points[1].solution() is some(after) and after.position.trim > 10.0
