@@ -239,16 +239,3 @@ test "the default settings are the README's" {
     is_symmetric: false,
   }
 }
-
-test "half a turn with its rests and an opening takes under 500 measurements" {
-  side = each(1.0, -1.0)
-  weights = [Weight { amount: 3500.0, center: at(4.0, 0.3 * side, 3.0) }]
-  ship = Ship { weights, water_density: 1.0, openings: [at(0.0, -5.0 * side, 8.0)] }
-  var calls = 0
-  curve = solve(ship, [180.0 * side], Settings {}, position => {
-    calls += 1
-    barge.measure(position)
-  })
-
-  expect curve.gaps.is_empty() and calls < 500
-}

@@ -27,3 +27,11 @@ pub fn has_rests(curve: Curve, expected: [(F64, Stability)], accuracy: F64 = 1e-
     rest.at.position.heel.is_near(expected[i].0, accuracy) and rest.stability == expected[i].1
   }
 }
+
+// Checks the levers of the lighter with 1600 at (0, 0, 3), to both sides.
+pub fn expect_plain_levers(curve: Curve) {
+  for (heel, lever) in [(20.0, 0.4177), (40.0, 1.1605), (60.0, 1.4938)] {
+    expect solved(curve, heel).lever.is_near(lever, 1e-4)
+    expect solved(curve, -heel).lever.is_near(-lever, 1e-4)
+  }
+}

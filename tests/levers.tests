@@ -3,8 +3,12 @@
 import ../hull { solve }
 import ../shapes { Space, at, lighter, measure_spaces }
 import ../task { Settings, Ship, Weight }
-import ./curves { has_rests, solved }
-import ./model { Model, both_sides }
+import ./curves { expect_plain_levers, has_rests, solved }
+import ./model { Model, both_sides, laden }
+
+test "a lighter that's loaded amidships has its known levers, to both sides" {
+  expect_plain_levers(laden(lighter, 1600.0, at(0.0, 0.0, 3.0)).solve(both_sides))
+}
 
 test "moving the origin changes no lever, trim, rest or opening" {
   shift = each(at(0.0, 0.0, 0.0), at(1000.0, -200.0, 50.0))

@@ -1,7 +1,8 @@
 // A ship made of boxes, and a slow model of it that only uses bisection.
 
+import random
 import ../hull { Curve, solve_with_tanks }
-import ../shapes { Barge, Space, at, measure_spaces }
+import ../shapes { Barge, Space, at, between, measure_spaces }
 import ../space { Immersion, Position, Vector }
 import ../task { Settings, Ship, Tank, Weight }
 
@@ -26,6 +27,45 @@ pub fn Model.with_tank(self, liquid: Tank, spaces: List<Space>) -> Model {
 pub fn oil(amount: F64) -> Tank { Tank { amount, density: 0.9 } }
 
 pub fn water(amount: F64) -> Tank { Tank { amount, density: 1.0 } }
+
+// Draws a barge with up to three tanks, each of one space or two, filled anyhow.
+pub fn draw_ship(edit rng: random.Rng, length: F64) -> Model {
+  hull = Barge { length, beam: between(edit rng, 8.0, 20.0), height: between(edit rng, 4.0, 10.0) }
+  var tanks = List<Tank>(), spaces = List<List<Space>>()
+  for _ in 0..=rng.below(3) {
+    joined = List.filled_by(1 + rng.below(2), _ => draw_space(edit rng, hull))
+    fill = [0.0, 0.02, 0.98, 1.0].get(rng.below(8)) else between(edit rng, 0.01, 0.99)
+    density = between(edit rng, 0.7, 1.1)
+    capacity = joined.map(space => space.volume()).sum()
+    tanks.push(Tank { amount: capacity * fill * density, density })
+    spaces.push(joined)
+  }
+
+  amount = between(edit rng, 0.15, 0.4) * length * hull.beam * hull.height
+  center = at(
+    between(edit rng, -0.02, 0.02) * length,
+    between(edit rng, -0.2, 0.2),
+    between(edit rng, 0.2, 0.6) * hull.height,
+  )
+
+  Model { hull, fixed: Weight { amount, center }, tanks, spaces }
+}
+
+fn draw_space(edit rng: random.Rng, hull: Barge) -> Space {
+  size = at(
+    between(edit rng, 0.05, 0.25) * hull.length,
+    between(edit rng, 0.1, 0.7) * hull.beam,
+    between(edit rng, 0.1, 0.4) * hull.height,
+  )
+
+  from = at(
+    between(edit rng, -0.3, 0.3) * hull.length - size.x / 2.0,
+    between(edit rng, 0.0, hull.beam - size.y) - hull.beam / 2.0,
+    between(edit rng, 0.0, hull.height - size.z),
+  )
+
+  Space { from, to: from + size }
+}
 
 // The heels from -60 to 60 degrees, by tens.
 pub const both_sides = List.filled_by(13, i => F64(i - 6) * 10.0)

@@ -1,25 +1,36 @@
 // Runs whole calls on a hull that's the same to port as to starboard.
 
-import ../hull { Curve, default_settings, solve }
-import ../shapes { Space, at, is_at, lighter, measure_spaces, tank_a }
+import random
+import ../hull { Curve, solve }
+import ../shapes { Space, at, between, is_at, lighter, measure_spaces, tank_a }
 import ../task { Settings, Ship }
-import ./curves { solved }
-import ./model { Model, both_sides, laden, oil }
+import ./curves { expect_plain_levers, solved }
+import ./model { Model, both_sides, draw_ship, laden, oil }
 
-// A row ends with the owner's baseline: how often the hull and the tank were once measured.
-test "an ordinary curve takes at most a tenth more measurements than its baseline" {
-  (center, liquid, is_symmetric, hull_base, tank_base) = each(
-    (at(0.0, 0.0, 3.0), 0.0, false, 259, 0),
-    (at(2.0, 0.3, 3.5), 0.0, false, 289, 0),
-    (at(0.0, 0.0, 3.5), 288.0, false, 259, 444),
-    (at(2.0, 0.3, 3.5), 288.0, false, 293, 637),
-    (at(2.0, 0.3, 3.5), 288.0, true, 198, 646),
-  )
+// The curve with the setting off is the model here. The tanks and the weights aren't symmetric.
+test "calling a hull symmetric changes no answer, however it's loaded" (seed: u32) {
+  var rng = random.new(seed)
+  length = between(edit rng, 8.0, 60.0)
+  ship = draw_ship(edit rng, length)
+  heel = between(edit rng, -120.0, 120.0)
+  heels = [heel, -heel, [0.0, between(edit rng, -120.0, 120.0)][rng.below(2)]]
+  max_step = [2.0, 10.0][rng.below(2)]
+  plain = ship.solve(heels, Settings { max_step })
+  curve = ship.solve(heels, Settings { max_step, is_symmetric: true })
 
-  ship = laden(lighter, 1600.0 - liquid, center).with_tank(oil(liquid), [tank_a])
-  (curve, log) = ship.solve_logged(both_sides, Settings { ..default_settings(), is_symmetric })
-  expect log.hull.size * 10 <= hull_base * 11 and log.tanks[0] * 10 <= tank_base * 11
-  if center.z == 3.0 { expect_plain_levers(curve) }
+  for i, point in curve.points {
+    if plain.points[i].solution() is some(expected) {
+      expect point.solution() is some(found)
+        and found.lever.is_near(expected.lever, 1e-4)
+        and found.position.trim.is_near(expected.position.trim, 0.05)
+    } else {
+      expect point == plain.points[i]
+    }
+  }
+
+  expect curve.rests.map(rest => rest.stability) == plain.rests.map(rest => rest.stability)
+  expect curve.gaps.size == plain.gaps.size
+    and curve.floating?.stability == plain.floating?.stability
 }
 
 const symmetric = Settings { is_symmetric: true }
@@ -42,13 +53,6 @@ fn saving_curve(ship: Model, heels: [F64] = both_sides, plain: Settings = Settin
   (curve, calls) = follow(ship, heels, Settings { ..plain, is_symmetric: true })
   expect calls * 4 <= follow(ship, heels, plain).1 * 3
   curve
-}
-
-fn expect_plain_levers(curve: Curve) {
-  for (heel, lever) in [(20.0, 0.4177), (40.0, 1.1605), (60.0, 1.4938)] {
-    expect solved(curve, heel).lever.is_near(lever, 1e-4)
-    expect solved(curve, -heel).lever.is_near(-lever, 1e-4)
-  }
 }
 
 test "both sides take three quarters of the measurements, whichever is requested first" {

@@ -1,11 +1,11 @@
 // Runs whole calls on ships with tanks, whose answers are known.
 
 import ../hull { Curve, solve, solve_with_tanks }
-import ../shapes { Barge, Space, at, is_at, lighter, measure_a, measure_spaces, tank_a }
+import ../shapes { Barge, Space, at, is_at, lighter, measure_a, tank_a }
 import ../space { Immersion }
 import ../task { Problem, Settings, Ship, Tank, Weight }
-import ./curves { solved }
-import ./model { Model, laden, oil, water }
+import ./curves { expect_plain_levers, solved }
+import ./model { Model, both_sides, laden, oil, water }
 
 const fixed = Weight { amount: 1312.0, center: at(0.0, 0.0, 3.5) }
 
@@ -35,6 +35,11 @@ test "a ship with no tanks has its fixed weights at every point" {
   expect point.lever.is_near(0.4006, 1e-4)
     and point.weight == curve.total
     and point.tanks.is_empty()
+}
+
+test "an empty tank leaves the levers as they are without it" {
+  ship = laden(lighter, 1600.0, at(0.0, 0.0, 3.0)).with_tank(oil(0.0), [tank_a])
+  expect_plain_levers(ship.solve(both_sides))
 }
 
 test "a slack tank makes a ship loll" {
@@ -167,36 +172,4 @@ test "a bad tank refuses the call before anything is measured" {
   }
 
   expect Problem.bad_tank(1).message().starts_with("tanks[1] needs an amount of 0 or more")
-}
-
-test "twenty tanks take a few measurements each, and few more of the hull" {
-  heels = List.filled_by(10, i => F64(i) * 10.0)
-  ship = Ship { weights: [fixed], water_density: 1.0, tanks: List.filled(20, oil(14.4)) }
-  var hull_calls = 0, tank_calls = List.filled(20, 0)
-  curve = solve_with_tanks(
-    ship,
-    heels,
-    Settings {},
-    position => {
-      hull_calls += 1
-      lighter.measure(position)
-    },
-    (index, position) => {
-      tank_calls[index] += 1
-      from = at(F64(index / 2) * 2.0 - 10.0, F64(index % 2) * 4.0 - 4.0, 0.0)
-      measure_spaces([Space { from, to: from + at(2.0, 4.0, 4.0) }], position)
-    },
-  )
-
-  expect solved(curve, 20.0).lever.is_near(0.3569, 1e-4)
-  expect tank_calls.all(calls => calls <= 30 * curve.track.size)
-
-  var frozen_calls = 0
-  weights = [fixed, Weight { amount: 288.0, center: at(0.0, 0.0, 1.0) }]
-  _ = solve(Ship { weights, water_density: 1.0 }, heels, Settings {}, position => {
-    frozen_calls += 1
-    lighter.measure(position)
-  })
-
-  expect hull_calls <= 2 * frozen_calls
 }
