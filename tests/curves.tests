@@ -35,3 +35,30 @@ pub fn expect_plain_levers(curve: Curve) {
     expect solved(curve, -heel).lever.is_near(-lever, 1e-4)
   }
 }
+
+// Checks what has to hold of any curve.
+pub fn expect_sound(curve: Curve, heels: [F64], max_step: F64, lever_tolerance: F64 = 1e-5) {
+  expect curve.points.map(point => point.heel) == heels
+  expect every i in 1..curve.track.size { curve.track[i - 1].heel < curve.track[i].heel }
+  for point in curve.points { expect curve.track.has(point) }
+
+  // No step is too long, and a rest's stability is read from within 0.02 degrees of its points.
+  for i in 1..curve.track.size {
+    (a, b) = (curve.track[i - 1], curve.track[i])
+    is_beside_rest = curve.rests.any(rest => rest.first == i or rest.last == i - 1)
+    is_solved = a.outcome is :solved(_) and b.outcome is :solved(_)
+    expect b.heel - a.heel <= if is_beside_rest and is_solved { 0.02 } else { max_step * 1.000001 }
+  }
+
+  // No rest is left out: the lever only changes sign at one, or in a gap.
+  for i, point in curve.track {
+    lever = point.solution()?.lever else continue
+    is_rest = curve.rests.any(rest => rest.first <= i <= rest.last)
+    expect is_rest == (lever.abs() <= lever_tolerance)
+
+    next = curve.track.get(i + 1)?.solution() else continue
+    if not is_rest and next.lever.abs() > lever_tolerance and lever * next.lever < 0.0 {
+      expect curve.gaps.any(gap => gap.from <= point.heel < gap.to)
+    }
+  }
+}
