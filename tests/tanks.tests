@@ -1,11 +1,12 @@
-// Runs whole calls on ships with tanks, whose answers are known.
+// Runs whole calls on ships with tanks, against known answers and the slow model.
 
+import random
 import ../hull { Curve, solve, solve_with_tanks }
-import ../shapes { Barge, Space, at, is_at, lighter, measure_a, tank_a }
-import ../space { Immersion }
+import ../shapes { Barge, Space, at, between, is_at, lighter, measure_a, measure_spaces, tank_a }
+import ../space { Immersion, Position }
 import ../task { Problem, Settings, Ship, Tank, Weight }
 import ./curves { expect_plain_levers, solved }
-import ./model { Model, both_sides, laden, oil, water }
+import ./model { Model, both_sides, draw_ship, laden, oil, water }
 
 const fixed = Weight { amount: 1312.0, center: at(0.0, 0.0, 3.5) }
 
@@ -172,4 +173,30 @@ test "a bad tank refuses the call before anything is measured" {
   }
 
   expect Problem.bad_tank(1).message().starts_with("tanks[1] needs an amount of 0 or more")
+}
+
+test "each point keeps its liquids, has the model's levers, and is held in trim" (seed: u32) {
+  var rng = random.new(seed)
+  length = between(edit rng, 8.0, 60.0)
+  ship = draw_ship(edit rng, length)
+  curve = ship.solve([between(edit rng, -120.0, 120.0)], Settings { max_step: 30.0 })
+  expect curve.track.all(point => point.outcome is :solved(_) | :failed(:upends))
+
+  for found in curve.track.filter_map(point => point.solution()) {
+    expect found.tanks.size == ship.tanks.size
+    for i, liquid in found.tanks {
+      Tank { amount, density } = ship.tanks[i]
+      expect (liquid.volume * density).is_near(amount, amount * 1e-6)
+      expect amount == 0.0
+        or measure_spaces(ship.spaces[i], Position { ..found.position, depth: liquid.level })
+          == Immersion { volume: liquid.volume, center: liquid.center }
+    }
+
+    Position { heel, trim, .. } = found.position
+    (trimming, righting) = ship.levers(heel, trim)
+    expect trimming.abs() <= 2e-5 and righting.is_near(found.lever, 2e-5)
+
+    // On a knife edge, a push either way would be carried on.
+    expect ship.levers(heel, trim + 0.1).0 > -2e-5 or ship.levers(heel, trim - 0.1).0 < 2e-5
+  }
 }

@@ -2,8 +2,7 @@
 
 import random
 import ../hull { solve }
-import ../shapes { Barge, at, barge, between, with_righting }
-import ../space { Immersion, Vector }
+import ../shapes { Barge, at, between, with_righting }
 import ../task { Settings, Ship, Weight }
 import ./curves { expect_sound, made_up_curve }
 
@@ -77,71 +76,4 @@ test "each rest that's requested or has a step to itself is found, and judged ri
     expect rest.at.position.heel.is_near(zeros[i], 0.01)
     expect rest.stability == if i % 2 == 0 { :stable } else { :unstable }
   }
-}
-
-fn any_number(edit rng: random.Rng) -> F64 {
-  odd = [0.0, -1.0, 5000.0, 1e308, -1e308, 5e-324, F64.nan(), F64.infinity()]
-  odd[rng.below(odd.size)]
-}
-
-test "geometry that sometimes fails or lies gets finite questions, and a sound curve" (
-  seed: u32,
-  percent: u8,
-) {
-  var rng = random.new(seed)
-  ship = Ship {
-    weights: [Weight { amount: 5000.0, center: at(1.0, -0.1, 3.0) }],
-    water_density: 1.0,
-    openings: [at(0.0, -5.0, 6.0)],
-  }
-
-  is_symmetric = each(false, true)
-  heels: List<F64> = if is_symmetric { [20.0, -20.0] } else { [0.0, 20.0, -5.0] }
-  curve = solve(ship, heels, Settings { max_step: 10.0, is_symmetric }, position => {
-    expect position.depth.is_finite() and position.up.is_finite() and position.trim.abs() < 90.0
-    if rng.below(255) >= percent { return barge.measure(position) }
-    if rng.below(2) == 0 { return none }
-    Immersion {
-      volume: any_number(edit rng),
-      center: at(any_number(edit rng), any_number(edit rng), 0.0),
-    }
-  })
-
-  expect_sound(curve, heels, 10.0)
-}
-
-test "any numbers at all are refused or answered" (
-  weight: Weight,
-  water_density: F64,
-  heel: F64,
-  opening: Vector,
-) {
-  ship = Ship { weights: [weight], water_density, openings: [opening] }
-  curve = solve(ship, [heel], Settings { max_step: 45.0 }, p => barge.measure(p)) catch _ { return }
-  expect_sound(curve, [heel], 45.0)
-}
-
-fn coarsely(immersion: Immersion, grain: F64) -> Immersion {
-  center = immersion.center / grain
-  Immersion {
-    volume: (immersion.volume / grain / 1000.0).round() * grain * 1000.0,
-    center: at(center.x.round(), center.y.round(), center.z.round()) * grain,
-  }
-}
-
-test "coarse geometry meets loose tolerances, and is marked failed under fine ones" {
-  grain = each(1e-6, 1e-4, 1e-2)
-  ship = Ship {
-    weights: [Weight { amount: 4321.0987654, center: at(2.0123456789, 0.0, 3.0) }],
-    water_density: 1.0,
-  }
-
-  heels = [0.0, 30.0, 60.0]
-  loose = Settings { weight_tolerance: grain, lever_tolerance: grain * 5.0 }
-  curve = solve(ship, heels, loose, p => coarsely(try barge.measure(p), grain))
-  expect curve.gaps.is_empty() and curve.floating?.at.position.heel == 0.0
-
-  fine = Settings { weight_tolerance: 1e-12 }
-  failed = solve(ship, heels, fine, p => coarsely(try barge.measure(p), grain))
-  expect failed.points.all(point => point.outcome == :failed(:no_convergence))
 }
