@@ -7,7 +7,7 @@ import ../shapes { Barge, Space, at, between, with_levers, with_many_trims }
 import ../space { Immersion, Position }
 import ../task { Settings, Ship, Tank, Weight }
 import ./curves { expect_sound, made_up_curve, solved }
-import ./model { Model, both_sides }
+import ./model { Model, both_sides, laden }
 
 // A barge whose only tank is all of it between two heights.
 fn flooded(hull: Barge, fixed: Weight, water: F64, floor: F64, top: F64) -> Model {
@@ -290,25 +290,10 @@ test "a ship isn't followed to another trim through angles where it can't float"
   expect flooding is :unknown_from(tilt) and from - 0.03 < tilt <= from
 }
 
-// Floats the hull at a fixed heel and trim by bisection, and returns how far ahead of the weight
-// it's held up.
-fn trimming_lever(hull: Barge, load: Weight, heel: F64, trim: F64) -> F64 {
-  var low = -100.0, high = 100.0, lever = 0.0
-  for _ in 0..40 {
-    depth = (low + high) / 2.0
-    position = Position.holding(load.center, depth, heel, trim)
-    immersion = hull.measure(position) else panic("a barge can always be measured")
-    if immersion.volume < load.amount { low = depth } else { high = depth }
-    lever = position.ahead().dot(immersion.center - load.center)
-  }
-
-  lever
-}
-
 // Tips the ship further and further by the bow (1) or the stern (-1), until it has a clear lever.
-fn falls_away(hull: Barge, load: Weight, from: Position, side: F64, tolerance: F64) -> Bool {
+fn falls_away(ship: Model, from: Position, side: F64, tolerance: F64) -> Bool {
   for tenths in 1..=50 {
-    restoring = trimming_lever(hull, load, from.heel, from.trim + F64(tenths) / 10.0 * side) * side
+    restoring = ship.levers(from.heel, from.trim + F64(tenths) / 10.0 * side).0 * side
     if restoring > tolerance { return false }
     if restoring < -2.0 * tolerance { return true }
   }
@@ -317,18 +302,16 @@ fn falls_away(hull: Barge, load: Weight, from: Position, side: F64, tolerance: F
 }
 
 // Checks that no solved point is one that the ship would fall away from, by the bow and the stern.
-fn expect_no_knife_edge(hull: Barge, load: Weight, settings: Settings, heels: [F64] = [180.0]) {
-  ship = Ship { weights: [load], water_density: 1.0 }
-  curve = solve(ship, heels, settings, position => hull.measure(position))
+fn expect_no_knife_edge(ship: Model, settings: Settings, heels: [F64] = [180.0]) {
+  curve = ship.solve(heels, settings)
   tolerance = settings.lever_tolerance
   expect_sound(curve, heels, settings.max_step, tolerance)
   for found in curve.track.filter_map(point => point.solution()) {
     Position { heel, trim, .. } = found.position
-    change =
-      trimming_lever(hull, load, heel, trim + 0.01) - trimming_lever(hull, load, heel, trim - 0.01)
+    change = ship.levers(heel, trim + 0.01).0 - ship.levers(heel, trim - 0.01).0
     metacentric_height = change / 0.02.to_radians()
     expect metacentric_height > -2.0 * tolerance
-      or not [1.0, -1.0].all(side => falls_away(hull, load, found.position, side, tolerance))
+      or not [1.0, -1.0].all(side => falls_away(ship, found.position, side, tolerance))
   }
 }
 
@@ -338,7 +321,7 @@ test "a long step doesn't leave a short barge on a knife edge in trim" {
     (Barge { length: 16.5, beam: 21.23, height: 5.38 }, 232.68, at(0.0, -0.23, 1.47), 10.0),
   )
 
-  expect_no_knife_edge(hull, Weight { amount, center }, Settings { max_step })
+  expect_no_knife_edge(laden(hull, amount, center), Settings { max_step })
 }
 
 test "no short barge is left on a knife edge in trim, at any tolerance" (seed: u32) {
@@ -353,17 +336,13 @@ test "no short barge is left on a knife edge in trim, at any tolerance" (seed: u
   center = at(0.0, between(edit rng, -1.0, 1.0), between(edit rng, 0.1, 1.0) * hull.height)
   amount = between(edit rng, 0.05, 0.95) * hull.length * hull.beam * hull.height
   lever_tolerance = [1e-5, 1e-3, 1e-2][rng.below(3)]
-  expect_no_knife_edge(
-    hull,
-    Weight { amount, center },
-    Settings { lever_tolerance, max_step: 45.0 },
-  )
+  expect_no_knife_edge(laden(hull, amount, center), Settings { lever_tolerance, max_step: 45.0 })
 }
 
 test "a side that's stiff in trim doesn't vouch for the other, where the weight is higher" {
   hull = Barge { length: each(12.0, 16.0), beam: 16.0, height: 8.0 }
-  load = Weight { amount: hull.length * 64.0, center: at(0.0, each(1.5, -1.5), 5.0) }
-  expect_no_knife_edge(hull, load, Settings { is_symmetric: true }, [90.0, -90.0])
+  ship = laden(hull, hull.length * 64.0, at(0.0, each(1.5, -1.5), 5.0))
+  expect_no_knife_edge(ship, Settings { is_symmetric: true }, [90.0, -90.0])
 }
 
 test "a deeply loaded barge floats at the trim that its weight was placed for" (seed: u32) {
@@ -372,7 +351,7 @@ test "a deeply loaded barge floats at the trim that its weight was placed for" (
   hull = Barge { length, beam: length / 5.0, height: length / between(edit rng, 10.0, 25.0) }
   amount = between(edit rng, 0.85, 0.98) * hull.length * hull.beam * hull.height
   height = between(edit rng, 0.7, 1.2) * hull.height
-  amidships = Weight { amount, center: at(0.0, 0.0, height) }
+  amidships = laden(hull, amount, at(0.0, 0.0, height))
 
   // Each trim balances one place of the weight. The trim holds if that place is still moving ahead
   // half a degree further on, and the ship falls to it if the place has done so all the way.
@@ -380,16 +359,15 @@ test "a deeply loaded barge floats at the trim that its weight was placed for" (
   var places = List<F64>()
   for i in 0..80 {
     trim = F64(i) * 0.25
-    place = trimming_lever(hull, amidships, 0.0, trim) / trim.to_radians().cos()
+    place = amidships.levers(0.0, trim).0 / trim.to_radians().cos()
     if place < (places.last() else -1.0) + 1e-3 { break }
     places.push(place)
   }
 
   if places.size < 4 { return }
   index = max(places.size - 3 - rng.below(4), 1)
-  weights = [Weight { amount, center: at(places[index] * side, 0.0, height) }]
-  ship = Ship { weights, water_density: 1.0 }
-  curve = solve(ship, [0.0], Settings { max_step: 90.0 }, position => hull.measure(position))
+  ship = laden(hull, amount, at(places[index] * side, 0.0, height))
+  curve = ship.solve([0.0], Settings { max_step: 90.0 })
   expect curve.points[0].solution() is some(found)
     and found.position.trim.is_near(F64(index) * 0.25 * side, 0.01)
 }
