@@ -118,7 +118,7 @@ fn measure_lopsided(shape: Shape, position: Position) -> Immersion? {
   with_levers(position, if shape is :hull { position.trim } else { run })
 }
 
-test "nor is it accepted where a tank makes it one" {
+test "a trim that's stiff to one side isn't accepted where a tank makes it a knife edge" {
   tanks = [Tank { amount: 0.5, density: 0.5 }]
   task = Task { ..loaded(0.5, at(0.0, 0.0, 0.0)), tanks, whole_amount: 1.0 }
   known = mirrored(task, Pose { ..level_pose, heel: 20.0 }, measure_lopsided)

@@ -77,7 +77,7 @@ test "a step that can't be measured is shortened" {
   ) fails :no_measurement
 }
 
-test "so is a step at which a tank can't be measured" {
+test "a step at which a tank can't be measured is shortened" {
   reason = Reason.tank_not_measured(2)
   expect find_zero(from_zero, x => measurable_up_to_five(x, 4.5, reason)).at.is_near(4.5, 1e-9)
   expect find_zero(from_zero, x => measurable_up_to_five(x, 6.0, reason)) fails :tank_not_measured(

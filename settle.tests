@@ -85,7 +85,7 @@ test "a top-heavy ship that's awash upends at the least push" {
   expect settled(loaded(9999.99, at(0.0, 0.0, 15.0))) fails :upends
 }
 
-test "with a millimeter of freeboard it stays level, since that holds it for 0.03 degrees" {
+test "a top-heavy ship stays level if a millimeter of freeboard holds it for 0.03 degrees" {
   expect settled(loaded(9999.0, at(0.0, 0.0, 15.0))).position.trim == 0.0
 }
 
@@ -161,7 +161,7 @@ test "a hull that's content at any trim keeps the one that it has" {
   expect settle(unit_load(), start, (_, p) => measure_ball(p)).position.trim == 7.0
 }
 
-test "so does one whose lever would upend it, if that's never beyond the tolerance" {
+test "a hull keeps its trim if the lever that would upend it is never beyond the tolerance" {
   (task, start) = (unit_load(), Pose { heel: 30.0, trim: 7.0, sinkage: 0.0 })
   expect settle(task, start, (_, p) => with_levers(p, 9e-6)).position.trim == 7.0
   expect settle(task, start, (_, p) => with_levers(p, 9e-6 - p.trim * 1e-7)) fails :upends

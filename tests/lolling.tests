@@ -39,7 +39,7 @@ test "a pontoon that lolls has only a neutral rest when it's measured in millime
   expect curve.rests.size == 1
 }
 
-test "so does a buoy" {
+test "a buoy that lolls has only a neutral rest" {
   buoy = prism(32, 4.0, 16.0)
   ship = Ship {
     weights: [Weight { amount: 400.0, center: at(0.0, 0.0, 4.61) }],
@@ -78,7 +78,7 @@ test "any pontoon that lolls has one neutral rest, as wide as its lean" (seed: u
   expect_to_lean(curve, lean)
 }
 
-test "so has any buoy" (seed: u32) {
+test "any buoy that lolls has one neutral rest, as wide as its lean" (seed: u32) {
   var rng = random.new(seed)
   (sides, radius) = (5 + rng.below(8), between(edit rng, 1.0, 7.0))
   (draft, lean) = (between(edit rng, 0.8, 1.8) * radius, between(edit rng, 3.0, 25.0))

@@ -22,7 +22,7 @@ test "a submarine that's too heavy by less than the tolerance floats upright" {
   expect curve.floating?.at.position.heel == 0.0 and curve.floating?.stability == :stable
 }
 
-test "one that's too heavy by more sinks" {
+test "a submarine that's too heavy by more than the tolerance sinks" {
   curve = submarine(3200.004).solve(both_sides, Settings { is_symmetric: each(false, true) })
   expect curve.points.all(point => point.outcome == :failed(:sinks))
 }

@@ -138,18 +138,18 @@ test "an angle that the geometry refuses fails on just that side" {
   expect solved(curve, -30.0 * side).lever.is_near(-0.4978 * side, 1e-4) and curve.gaps.size == 1
 }
 
-test "the saving holds for a weight to one side, for other steps, and for angles with rounding" {
+test "symmetry saves measurements with a weight to one side, other steps or rounded angles" {
   heels = each(both_sides, List.filled_by(201, i => -70.0 + F64(i) * 0.7))
   ship = weighted_at(2.0, each(0.0, 0.4), 3.5)
   _ = saving_curve(ship, heels, Settings { max_step: each(0.5, 2.0, 5.0) })
 }
 
-test "the saving holds with many openings to close in on" {
+test "symmetry saves measurements with many openings to close in on" {
   openings = List.filled_by(20, i => at(F64(18 - i / 2 * 4), F64(i % 2 * 10 - 5), 7.0))
   _ = saving_curve(Model { ..weighted_at(2.0, each(0.0, 0.4), 3.5), openings })
 }
 
-test "the saving holds at other tolerances" {
+test "symmetry saves measurements at other tolerances" {
   ship = weighted_at(each(0.0, 2.0), 0.0, 3.5)
   (weight_tolerance, lever_tolerance) = each((1e-2, 1e-5), (1e-3, 1e-3), (1e-9, 1e-8))
   _ = saving_curve(ship, both_sides, Settings { weight_tolerance, lever_tolerance })

@@ -51,7 +51,7 @@ test "a slack tank makes a ship loll" {
   expect curve.floating == curve.rests[2]
 }
 
-test "turned sideways, that ship lolls in trim" {
+test "a slack tank makes a short, wide ship loll in trim" {
   hull = Barge { length: 10.0, beam: 40.0, height: 8.0 }
   tank = Space { from: at(-4.0, -10.0, 0.0), to: at(4.0, 10.0, 4.0) }
   curve = laden(hull, 1312.0, at(0.0, 0.0, 4.3)).with_tank(oil(288.0), [tank]).solve([0.0])

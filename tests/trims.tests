@@ -154,7 +154,7 @@ test "a flooded barge only goes from one end to the other once it has lost its t
   expect_no_flip(seed)
 }
 
-test "so does one that's on the brink of falling by either end, or has only just left level" {
+test "a flooded barge doesn't change ends on the brink of a fall, or just after it has left level" {
   expect_no_flip(each(1_231_355_865, 3_774_843_420))
 }
 
@@ -190,7 +190,7 @@ test "of two trims that both last, a ship keeps its own, however they move" (see
   expect_own_trim(seed)
 }
 
-test "it does so where a stiff guess is beyond level" {
+test "a ship keeps its own trim where a stiff guess is beyond level" {
   expect_own_trim(each(1_284_372_982, 2_568_745_964))
 }
 
