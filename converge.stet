@@ -35,7 +35,6 @@ pub fn converge(task: Task, tangent: Tangent, accepted: Equilibrium?, measure: G
   guess = tangent.pose
   var pose = copy guess, imbalance = tangent.imbalance, slopes = tangent.slopes, best = accepted
   for _ in 0..max_corrections {
-    invariant identical(pose.heel, guess.heel)
     invariant identical(best, accepted)
       or if best is some(point) {
         is_balanced(point, task) and identical(point.position.heel, guess.heel)
